@@ -4,5 +4,13 @@
 pub module
 
 import ./shape
+import ./tree
+
+pub type Shape = shape.Shape
 
 pub type Node = shape.Node
+pub type Tree = tree.Tree
+pub type Label = tree.Label
+pub type Row = tree.Row
+pub type Flaw = tree.Flaw
+pub type InvalidTree = tree.InvalidTree

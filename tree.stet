@@ -1,0 +1,210 @@
+// A rooted binary tree with names, which serves for both the copies and their hosts.
+
+import ./shape { Node, Shape }
+
+pub data Label {
+  // Each leaf needs a name of its own. An ancestor's name is optional.
+  name: Text = "",
+  // The confidence in the branch above this node, on any scale where more is stronger.
+  support: F64? = none,
+  // The length of the branch above this node. It's carried along, and affects no cost.
+  length: F64? = none,
+}
+
+// One node of a tree that's given as a table. `parent` is another row's position.
+pub data Row { label: Label = Label {}, parent: Size? = none }
+
+pub type Flaw =
+  | no_root
+  | second_root
+  | unknown_parent
+  | cycle
+  | one_child
+  | too_many_children
+  | unnamed_leaf
+  | repeated_leaf(Text)
+  | not_finite
+
+Flaw is Shown {
+  fn text(self) -> Text {
+    match self {
+      :no_root => "the tree has no root"
+      :second_root => "the tree has a second root"
+      :unknown_parent => "this node's parent isn't in the table"
+      :cycle => "this node's ancestors form a cycle"
+      :one_child => "this node has one child, but the tree has to be binary"
+      :too_many_children =>
+        "this node has over two children, but the tree has to be rooted and binary"
+      :unnamed_leaf => "this leaf has no name"
+      :repeated_leaf(name) => "two leaves are named {name}"
+      :not_finite => "this node's support or length isn't a finite number"
+    }
+  }
+}
+
+// `row` is none if no one row is at fault.
+pub data InvalidTree { row: Size?, flaw: Flaw }
+
+InvalidTree is Shown {
+  fn text(self) -> Text {
+    if @row is some(row) { "row {row}: {@flaw}" } else { "{@flaw}" }
+  }
+}
+
+// The parts are frozen, so that many reconciliations can share one large tree of hosts.
+pub type Tree {
+  pub readonly shape: Frozen<Shape>,
+  labels: Frozen<List<Label>>,
+  leaves: Frozen<Map<Text, Node>>,
+}
+  claim @labels.size == @shape.size()
+  claim is_leaf_index(@shape.value, @labels.value, @leaves.value)
+
+// Makes a tree from rows in any order. Of two children, the earlier row is the left one. The nodes
+// are numbered afresh, so a node's number needn't be its row's.
+pub fn Tree.new(rows: [Row]) -> Tree fails InvalidTree {
+  for row, Row { label, .. } in rows {
+    if not is_finite(label.support) or not is_finite(label.length) {
+      fail InvalidTree { row, flaw: :not_finite }
+    }
+  }
+
+  root = find_root(rows)
+  children = find_children(rows)
+  order = postorder(root, children)
+  shape = Shape.of(order.map(row => children[row] is not none))
+    else panic("a walk from one root makes one tree")
+  labels = order.map(row => rows[row].label)
+  leaves = index_leaves(shape, labels, order)
+  Tree { shape: Frozen.of(shape), labels: Frozen.of(labels), leaves: Frozen.of(leaves) }
+}
+
+// The number of nodes, which are numbered from 0. Children come before their parents.
+pub fn Tree.size(self) -> Size { @shape.size() }
+
+pub fn Tree.root(self) -> Node { @shape.root() }
+
+pub fn Tree.is_leaf(self, node: Node) -> Bool {
+  require node < @size()
+
+  not @shape.is_fork(node)
+}
+
+pub fn Tree.children(self, node: Node) -> (Node, Node)? {
+  require node < @size()
+
+  if @is_leaf(node) { none } else { (@shape.left(node), @shape.right(node)) }
+}
+
+pub fn Tree.parent(self, node: Node) -> Node? {
+  require node < @size()
+
+  if node == @root() { none } else { @shape.parent(node) }
+}
+
+// Whether `node` is `ancestor` or one of its descendants.
+pub fn Tree.contains(self, ancestor: Node, node: Node) -> Bool {
+  require ancestor < @size() and node < @size()
+
+  @shape.contains(ancestor, node)
+}
+
+pub fn Tree.common_ancestor(self, a: Node, b: Node) -> Node {
+  require a < @size() and b < @size()
+
+  @shape.common_ancestor(a, b)
+}
+
+pub fn Tree.label(self, node: Node) -> read Label {
+  require node < @size()
+
+  @labels[node]
+}
+
+pub fn Tree.find_leaf(self, name: Str) -> Node? {
+  claim every node in 0..@size() {
+    (result == node) == (@is_leaf(node) and @label(node).name == name)
+  }
+
+  claim if result is some(leaf) { leaf < @size() }
+
+  try @leaves.get(name)
+}
+
+fn is_finite(number: F64?) -> Bool { number is not some(value) or value.is_finite() }
+
+fn find_root(rows: [Row]) -> Size {
+  root = rows.find_where(row => row.parent is none)
+    else fail InvalidTree { row: none, flaw: :no_root }
+  for row in root + 1..rows.size {
+    if rows[row].parent is none { fail InvalidTree { row, flaw: :second_root } }
+  }
+
+  root
+}
+
+fn find_children(rows: [Row]) -> List<(Size, Size)?> {
+  var lefts: List<Size?> = List.filled(rows.size, none)
+  var children: List<(Size, Size)?> = List.filled(rows.size, none)
+  for row in 0..rows.size {
+    parent = rows[row].parent else continue
+    if parent >= rows.size { fail InvalidTree { row, flaw: :unknown_parent } }
+    if children[parent] is not none { fail InvalidTree { row: parent, flaw: :too_many_children } }
+    if lefts[parent] is some(left) { children[parent] = (left, row) } else { lefts[parent] = row }
+  }
+
+  for row, left in lefts {
+    if left is not none and children[row] is none { fail InvalidTree { row, flaw: :one_child } }
+  }
+
+  children
+}
+
+// Returns the rows in the order of their nodes.
+fn postorder(root: Size, children: [(Size, Size)?]) -> List<Size> {
+  var order = List<Size>(), is_reached = List.filled(children.size, false)
+  var pending: List<Size> = [root]
+  for _ in 0..children.size {
+    // Every other row has a parent, so one that the root doesn't lead to hangs from a cycle.
+    row = pending.pop() else fail InvalidTree { row: is_reached.find(false), flaw: :cycle }
+    is_reached[row] = true
+    order.push(row)
+    if children[row] is some((left, right)) { pending.extend([left, right]) }
+  }
+
+  order.reverse()
+  order
+}
+
+fn index_leaves(shape: Shape, labels: [Label], rows: [Size]) -> Map<Text, Node> {
+  require labels.size == shape.size() and rows.size == shape.size()
+  claim if succeeds { is_leaf_index(shape, labels, result) }
+
+  var leaves = Map<Text, Node>()
+  for node, Label { name, .. } in labels {
+    invariant every known, leaf in leaves {
+      leaf < node and not shape.is_fork(leaf) and labels[leaf].name == known
+    }
+
+    invariant every done in 0..node { shape.is_fork(done) or leaves.get(labels[done].name) == done }
+
+    if shape.is_fork(node) { continue }
+    if name.is_empty() { fail InvalidTree { row: rows[node], flaw: :unnamed_leaf } }
+    if leaves.has(name) {
+      fail InvalidTree { row: rows[node], flaw: :repeated_leaf(name) }
+    }
+
+    leaves[name] = node
+  }
+
+  leaves
+}
+
+// The index finds every leaf by its name and nothing else, so no two leaves share a name.
+spec fn is_leaf_index(shape: Shape, labels: [Label], leaves: Map<Text, Node>) -> Bool {
+  labels.size == shape.size()
+    and (every name, leaf in leaves {
+      leaf < shape.size() and not shape.is_fork(leaf) and labels[leaf].name == name
+    })
+    and every node, label in labels { shape.is_fork(node) or leaves.get(label.name) == node }
+}
