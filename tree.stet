@@ -1,5 +1,8 @@
 // A rooted binary tree with names, which serves for both the copies and their hosts.
 
+part newick
+
+import scan { Scanner }
 import ./shape { Node, Shape }
 
 pub data Label {

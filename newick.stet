@@ -1,0 +1,148 @@
+// Reads and writes trees in Newick format, as in "((human,mouse)95:0.2,chicken)amniotes;".
+
+part of tree
+
+const delimiters = ascii_set("()[]':;, \t\r\n")
+
+// Reads one tree. An ancestor's label is its support if it's a number without quotes, and otherwise
+// its name. Comments in brackets are skipped, apart from NHX's support, as in `[&&NHX:B=95]`.
+pub fn Tree.from_newick(text: Str) -> Tree fails scan.ParseError {
+  var input = scan.new(text, scan.Comments { open: "[", close: "]" })
+  _ = input.eat("\u{feff}")  // Some editors begin a file with a byte order mark.
+  (rows, offsets) = read_rows(edit input)
+  _ = input.eat_token(";")
+  input.expect_end()
+
+  Tree.new(rows) catch e {
+    fail input.error_at(if e.row is some(row) { offsets[row] } else { 0 }, "{e.flaw}")
+  }
+}
+
+// Returns text that `from_newick` reads as the same tree.
+pub fn Tree.to_newick(self) -> Text {
+  // A fork's parenthesis opens just before its first leaf.
+  var openings: List<Size> = List.filled(@size(), 0)
+  for node in 0..@size() {
+    if not @is_leaf(node) { openings[@shape.first_leaf(node)] += 1 }
+  }
+
+  var text = ""
+  for node, label in @labels.value {
+    if @is_leaf(node) {
+      if node > 0 { text.push(',') }
+      text.add("(".repeat(openings[node]))
+    } else {
+      text.push(')')
+    }
+
+    write_label(edit text, label, @is_leaf(node))
+  }
+
+  text + ";"
+}
+
+// Returns a row for each node, and where each one starts in the text.
+fn read_rows(edit input: Scanner) -> (List<Row>, List<Size>) {
+  var rows = List<Row>(), offsets = List<Size>()
+  var open_fork: Size? = none
+  loop {
+    decreases input.remaining()
+
+    _ = input.skip_to_token()
+    offsets.push(input.offset())
+    if input.eat("(") {
+      rows.push(Row { parent: open_fork })
+      open_fork = rows.size - 1
+      continue
+    }
+
+    rows.push(Row { label: read_label(edit input, true), parent: open_fork })
+    while open_fork is some(fork) and input.eat_token(")") {
+      rows[fork].label = read_label(edit input, false)
+      open_fork = rows[fork].parent
+    }
+
+    if open_fork is none { return (rows, offsets) }
+    if not input.eat_token(",") {
+      fail input.error("expected a comma or a closing parenthesis")
+    }
+  }
+}
+
+fn read_label(edit input: Scanner, is_leaf: Bool) -> Label {
+  claim input.remaining() <= (old input).remaining()
+
+  var label = Label {}
+  read_comments(edit input, edit label)
+  if input.eat("'") {
+    label.name = read_quoted(edit input)
+  } else {
+    word = input.eat_until_one_of(delimiters)
+    if not is_leaf and word.to_float() is some(support) {
+      label.support = support
+    } else {
+      label.name = word
+    }
+  }
+
+  read_comments(edit input, edit label)
+  if input.eat(":") {
+    read_comments(edit input, edit label)
+    start = input.offset()
+    label.length = input.eat_until_one_of(delimiters).to_float()
+      else fail input.error_at(start, "expected a branch length")
+    read_comments(edit input, edit label)
+  }
+
+  label
+}
+
+// Reads the rest of a name that began with a quote. Two quotes in a row stand for one.
+fn read_quoted(edit input: Scanner) -> Text {
+  claim input.remaining() <= (old input).remaining()
+
+  start = input.offset()
+  var name = ""
+  loop {
+    name.add(input.eat_until('\''))
+    if not input.eat("'") { fail input.error_at(start, "this name has no closing quote") }
+    if not input.eat("'") { return name }
+    name.push('\'')
+  }
+}
+
+// Skips whitespace and comments, and notes any support that they give.
+fn read_comments(edit input: Scanner, edit label: Label) {
+  claim input.remaining() <= (old input).remaining()
+
+  loop {
+    input.skip_while(ascii_set(" \t\r\n"))
+    start = input.offset()
+    if not input.eat("[") { return }
+    comment = input.eat_until(']')
+    if not input.eat("]") {
+      fail input.error_at(start, "this comment has no closing bracket")
+    }
+
+    tags = comment.strip_prefix("&&NHX:") else continue
+    for tag in tags.split(':') {
+      value = tag.strip_prefix("B=") else continue
+      label.support = value.to_float() else fail input.error_at(start, "expected a number after B=")
+    }
+  }
+}
+
+fn write_label(edit text: Text, label: Label, is_leaf: Bool) {
+  Label { name, support, length } = label
+  looks_like_support = not is_leaf and name.to_float() is not none
+  if looks_like_support or name.find_in(delimiters) is not none or name.starts_with("\u{feff}") {
+    text.add("'{name.replace("'", "''")}'")
+  } else {
+    text.add(name)
+  }
+
+  // Plain Newick has room for a name or a support, but not for both.
+  if name.is_empty() and support is some(value) { text.add("{value}") }
+  if length is some(value) { text.add(":{value}") }
+  if not name.is_empty() and support is some(value) { text.add("[&&NHX:B={value}]") }
+}

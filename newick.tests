@@ -1,0 +1,72 @@
+import ./tree { Label, Row, Tree }
+
+fn rewritten(text: Str) -> Text {
+  tree = Tree.from_newick(text) catch e { return "{e.line}:{e.column}: {e.message}" }
+  tree.to_newick()
+}
+
+test "a number on an ancestor is its support, and anything else is a name" {
+  tree = Tree.from_newick("((9606:0.5,mouse)95:1e-2,(c,d)'8782')amniotes;")
+  expect tree.label(0) == Label { name: "9606", length: 0.5 }
+  expect tree.label(2) == Label { support: 95.0, length: 0.01 }
+  expect tree.label(5) == Label { name: "8782" }
+  expect tree.label(6) == Label { name: "amniotes" }
+}
+
+test rewritten {
+  "a"                                   => "a;"
+  "\u{feff}[&R] ( a ,\r\n  b : 2 ) ;\n" => "(a,b:2);"
+  "(a_1,(señor,c)0.9:[rate]0.25[x]);"   => "(a_1,(señor,c)0.9:0.25);"
+  "('it''s','a (b)');"                  => "('it''s','a (b)');"
+  "((a,b):1[&&NHX:S=x:B=87:D=N],c);"    => "((a,b)87:1,c);"
+  "((a,b)apes[&&NHX:B=87],c);"          => "((a,b)apes[&&NHX:B=87],c);"
+  "((a,b)95.3/100,c);"                  => "((a,b)95.3/100,c);"
+
+  ""                                    => "1:1: this leaf has no name"
+  "(a,);"                               => "1:4: this leaf has no name"
+  "(a,\n(b,a));"                        => "2:4: two leaves are named a"
+  "(a,(b));"                            => "1:4: this node has one child, but the tree has to be binary"
+  "(a,b"                                => "1:5: expected a comma or a closing parenthesis"
+  "(a b,c);"                            => "1:4: expected a comma or a closing parenthesis"
+  "(a:x,b);"                            => "1:4: expected a branch length"
+  "('a,b);"                             => "1:3: this name has no closing quote"
+  "(a[,b);"                             => "1:3: this comment has no closing bracket"
+  "(a,b)[&&NHX:B=high];"                => "1:6: expected a number after B="
+}
+
+test "an unrooted tree is refused, and so is anything after the tree" {
+  expect rewritten("(a,b,c);").starts_with("1:1: this node has over two children")
+  expect rewritten("(a,b);(c,d);").starts_with("1:7: ")
+  expect rewritten("(a,b));").starts_with("1:6: ")
+}
+
+test "a tree that's written reads back the same" (labels: [Label; 7]) {
+  parents: List<Size?> = [none, 0, 0, 1, 1, 4, 4]
+  tree = Tree.new(List.filled_by(7, at => Row { label: labels[at], parent: parents[at] })) catch _ {
+    return
+  }
+
+  expect Tree.from_newick(tree.to_newick()) == tree
+}
+
+test "an awkward name reads back, on a leaf or an ancestor" {
+  name = each("1e3", "'", "''a", "[x]", "a:b", " ", "a\nb", "\u{feff}a", "a;")
+  label = Label { name, support: each(none, -0.5, 1e300), length: each(none, 1e-300) }
+  leaves = ["x", "y"].map(leaf => Row { label: Label { name: leaf }, parent: 0 })
+  tree = Tree.new(if each(true, false) { [Row { label }] } else { [Row { label }] + leaves })
+  expect Tree.from_newick(tree.to_newick()) == tree
+}
+
+test "damaged text is refused, or reads as a tree that can be written" (at: u8, byte: u8) {
+  var bytes = copy "((a:1,'b c')90[&&NHX:B=9],(d,e)f);".bytes
+  bytes[Int(at) % bytes.size] = byte % 128
+  tree = Tree.from_newick(bytes.utf8_lossy()) catch _ { return }
+  expect Tree.from_newick(tree.to_newick()) == tree
+}
+
+test "a very deep tree needs no stack" {
+  var text = "(".repeat(100_000) + "a"
+  for leaf in 0..100_000 { text.add(",{leaf})") }
+  text.push(';')
+  expect rewritten(text) == text
+}
