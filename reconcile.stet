@@ -3,6 +3,7 @@
 
 pub module
 
+import ./reconciliation
 import ./shape
 import ./tree
 
@@ -14,3 +15,5 @@ pub type Label = tree.Label
 pub type Row = tree.Row
 pub type Flaw = tree.Flaw
 pub type InvalidTree = tree.InvalidTree
+pub type Reconciliation = reconciliation.Reconciliation
+pub type InvalidHost = reconciliation.InvalidHost

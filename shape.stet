@@ -91,10 +91,7 @@ pub fn Shape.contains(self, ancestor: Node, node: Node) -> Bool {
 // Returns the lowest node that contains both, in logarithmic time.
 pub fn Shape.common_ancestor(self, a: Node, b: Node) -> Node {
   require a < @size() and b < @size()
-  claim result < @size() and @contains(result, a) and @contains(result, b)
-  claim every other in 0..@size() {
-    if @contains(other, a) and @contains(other, b) { @contains(other, result) }
-  }
+  claim @is_common_ancestor(result, a, b)
 
   earlier = min(a, b)
   var node = max(a, b)
@@ -108,6 +105,16 @@ pub fn Shape.common_ancestor(self, a: Node, b: Node) -> Node {
   }
 
   node
+}
+
+// `ancestor` contains both, and is inside every other node that does.
+pub spec fn Shape.is_common_ancestor(self, ancestor: Node, a: Node, b: Node) -> Bool {
+  ancestor < @size()
+    and @contains(ancestor, a)
+    and @contains(ancestor, b)
+    and every other in 0..@size() {
+      if @contains(other, a) and @contains(other, b) { @contains(other, ancestor) }
+    }
 }
 
 fn find_firsts(is_fork: [Bool]) -> List<Node>? {

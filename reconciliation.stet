@@ -1,0 +1,74 @@
+// The cheapest explanation of a tree of copies within a tree of hosts.
+
+import ./mapping
+import ./shape { Node }
+import ./tree { Tree }
+
+pub type InvalidHost = missing(leaf: Text) | unknown(leaf: Text, host: Text)
+
+InvalidHost is Shown {
+  fn text(self) -> Text {
+    match self {
+      :missing(leaf) => "no host is given for {leaf}"
+      :unknown(leaf, host) => "the host of {leaf} is {host}, which isn't a leaf of the hosts' tree"
+    }
+  }
+}
+
+pub type Reconciliation {
+  pub readonly copies: Tree,
+  pub readonly hosts: Tree,
+  // The host of each node of `copies`.
+  pub readonly host_of: List<Node>,
+}
+  // A copy is never mapped below the host of one of its descendants.
+  claim mapping.respects_descent(@copies.shape, @hosts.shape, @host_of)
+  claim mapping.is_lowest(@copies.shape, @hosts.shape, @host_of)
+  claim every node, host in @host_of {
+    if @copies.is_leaf(node) { @hosts.is_leaf(host) }
+  }
+
+// `host_names` takes each leaf copy's name to its host's name. It may have other entries too, so
+// one map can serve many trees.
+pub fn Reconciliation.new(copies: Tree, hosts: Tree, host_names: Map<Text, Text>) -> Reconciliation
+    fails InvalidHost {
+  // It's refused only if some leaf copy has no leaf host.
+  claim succeeds == every node in 0..copies.size() {
+    if copies.is_leaf(node) {
+      host_names.get(copies.label(node).name) is some(name) and hosts.find_leaf(name) is not none
+    }
+  }
+
+  // Each leaf copy stays in the host that it was given.
+  claim if succeeds {
+    identical(result.copies, copies)
+      and identical(result.hosts, hosts)
+      and every node, host in result.host_of {
+        if copies.is_leaf(node) {
+          host_names.get(copies.label(node).name) == hosts.label(host).name
+        }
+      }
+  }
+
+  var host_of = List.filled(copies.size(), hosts.root())
+  for node in 0..copies.size() {
+    invariant mapping.is_mapping(copies.shape, hosts.shape, host_of)
+    invariant every done in 0..node {
+      if copies.is_leaf(done) {
+        host_names.get(copies.label(done).name) is some(name)
+          and hosts.find_leaf(name) == host_of[done]
+      }
+    }
+
+    if not copies.is_leaf(node) { continue }
+    leaf = copies.label(node).name
+    host = host_names.get(leaf) else fail :missing(leaf)
+    host_of[node] = hosts.find_leaf(host) else fail :unknown(leaf, host)
+  }
+
+  mapping.place_forks(copies.shape, hosts.shape, edit host_of)
+  Reconciliation { copies, hosts, host_of }
+}
+
+// The host in which the first copy arose.
+pub fn Reconciliation.origin(self) -> Node { @host_of[@copies.root()] }

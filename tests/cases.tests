@@ -1,0 +1,33 @@
+// Cases that the other tests share.
+
+import random
+import reconcile { Reconciliation, Tree }
+
+// The first letter of each copy's name is its host's name, so a1 and a2 are in a.
+pub fn explain(copies_newick: Str, hosts_newick: Str) -> Reconciliation {
+  copies = Tree.from_newick(copies_newick)
+  host_names = Map<Text, Text>.of(leaf_names(copies, copies.root()), name => (name, name[..1]))
+  Reconciliation.new(copies, Tree.from_newick(hosts_newick), host_names)
+}
+
+pub fn leaf_names(tree: Tree, node: Int) -> List<Text> {
+  (left, right) = tree.children(node) else return [tree.label(node).name]
+  leaf_names(tree, left) + leaf_names(tree, right)
+}
+
+// Two random trees, with up to this many leaves each.
+pub fn random_case(edit rng: random.Rng, max_copies: Int, max_hosts: Int) -> Reconciliation {
+  hosts = List.filled_by(1 + rng.below(max_hosts), at => "{Char(u8('a' + at))}")
+  copies = List.filled_by(1 + rng.below(max_copies), at => "{hosts[rng.below(hosts.size)]}{at}")
+  explain(random_newick(edit rng, copies), random_newick(edit rng, hosts))
+}
+
+fn random_newick(edit rng: random.Rng, take subtrees: List<Text>) -> Text {
+  while subtrees.size > 1 {
+    left = subtrees.swap_remove(rng.below(subtrees.size))
+    right = subtrees.swap_remove(rng.below(subtrees.size))
+    subtrees.push("({left},{right}){["", "10", "40", "69.9", "70", "100"][rng.below(6)]}")
+  }
+
+  subtrees[0]
+}
