@@ -3,6 +3,7 @@
 
 pub module
 
+import ./explanation
 import ./reconciliation
 import ./shape
 import ./tree
@@ -17,3 +18,6 @@ pub type Flaw = tree.Flaw
 pub type InvalidTree = tree.InvalidTree
 pub type Reconciliation = reconciliation.Reconciliation
 pub type InvalidHost = reconciliation.InvalidHost
+pub type Weight = explanation.Weight
+pub type Costs = explanation.Costs
+pub type Tally = explanation.Tally

@@ -1,5 +1,6 @@
 // The cheapest explanation of a tree of copies within a tree of hosts.
 
+import ./explanation { Costs, Tally }
 import ./mapping
 import ./shape { Node }
 import ./tree { Tree }
@@ -20,6 +21,9 @@ pub type Reconciliation {
   pub readonly hosts: Tree,
   // The host of each node of `copies`.
   pub readonly host_of: List<Node>,
+  // Whether each node of `copies` is a duplication. The other ancestors are shared splits.
+  pub readonly is_duplication: List<Bool>,
+  pub readonly tally: Tally,
 }
   // A copy is never mapped below the host of one of its descendants.
   claim mapping.respects_descent(@copies.shape, @hosts.shape, @host_of)
@@ -27,6 +31,12 @@ pub type Reconciliation {
   claim every node, host in @host_of {
     if @copies.is_leaf(node) { @hosts.is_leaf(host) }
   }
+  // This history could have happened, and the tally is its own.
+  claim explanation.is_explanation(@copies.shape, @hosts.shape, @host_of, @is_duplication)
+  claim explanation.has_only_forced_duplications(@copies.shape, @host_of, @is_duplication)
+  claim @tally.duplications == @is_duplication.count(it_is => it_is)
+  claim @tally.losses
+    == explanation.losses_in(@copies.shape, @hosts.shape, @host_of, @is_duplication)
 
 // `host_names` takes each leaf copy's name to its host's name. It may have other entries too, so
 // one map can serve many trees.
@@ -67,8 +77,35 @@ pub fn Reconciliation.new(copies: Tree, hosts: Tree, host_names: Map<Text, Text>
   }
 
   mapping.place_forks(copies.shape, hosts.shape, edit host_of)
-  Reconciliation { copies, hosts, host_of }
+  (is_duplication, tally) = explanation.explain(copies.shape, hosts.shape, host_of)
+  Reconciliation { copies, hosts, host_of, is_duplication, tally }
 }
 
 // The host in which the first copy arose.
 pub fn Reconciliation.origin(self) -> Node { @host_of[@copies.root()] }
+
+pub fn Reconciliation.cost(self, costs: Costs = Costs {}) -> i128 {
+  claim result == @tally.duplications * costs.duplication + @tally.losses * costs.loss
+
+  @tally.cost(costs)
+}
+
+// No other explanation of the same two trees and leaf hosts is cheaper, at any costs.
+pub proof fn nothing_is_cheaper(
+  found: Reconciliation,
+  costs: Costs,
+  host_of: [Node],
+  is_duplication: [Bool],
+) {
+  require explanation.is_explanation(found.copies.shape, found.hosts.shape, host_of, is_duplication)
+  require explanation.has_same_leaves(found.copies.shape, found.host_of, host_of)
+  claim found.cost(costs)
+    <= is_duplication.count(it_is => it_is) * costs.duplication
+      + explanation.losses_in(found.copies.shape, found.hosts.shape, host_of, is_duplication)
+        * costs.loss
+
+  explanation.lowest_is_cheapest(
+    found.copies.shape, found.hosts.shape, found.host_of, found.is_duplication, host_of,
+    is_duplication,
+  )
+}

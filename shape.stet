@@ -117,6 +117,14 @@ pub spec fn Shape.is_common_ancestor(self, ancestor: Node, a: Node, b: Node) -> 
     }
 }
 
+pub proof fn Shape.descendant_is_deeper(self, ancestor: Node, node: Node) {
+  require ancestor < @size() and @contains(ancestor, node)
+  decreases ancestor - node
+  claim @depth(ancestor) <= @depth(node)
+
+  if node < ancestor { @descendant_is_deeper(ancestor, @parents[node]) }
+}
+
 fn find_firsts(is_fork: [Bool]) -> List<Node>? {
   claim if result is some(firsts) {
     is_tree(firsts)
