@@ -3,6 +3,7 @@
 
 pub module
 
+import ./events
 import ./explanation
 import ./reconciliation
 import ./shape
@@ -21,3 +22,5 @@ pub type InvalidHost = reconciliation.InvalidHost
 pub type Weight = explanation.Weight
 pub type Costs = explanation.Costs
 pub type Tally = explanation.Tally
+pub type Kind = events.Kind
+pub type Event = events.Event

@@ -1,5 +1,6 @@
 // The cheapest explanation of a tree of copies within a tree of hosts.
 
+import ./events { Event }
 import ./explanation { Costs, Tally }
 import ./mapping
 import ./shape { Node }
@@ -88,6 +89,31 @@ pub fn Reconciliation.cost(self, costs: Costs = Costs {}) -> i128 {
   claim result == @tally.duplications * costs.duplication + @tally.losses * costs.loss
 
   @tally.cost(costs)
+}
+
+// The origin, and every shared split, duplication and loss. Each lineage's events come in the order
+// that they happened.
+pub fn Reconciliation.events(self) -> List<Event> {
+  claim every event in result { event.node < @copies.size() and event.host < @hosts.size() }
+  claim result.count(event => event.kind is :duplication) == @tally.duplications
+  claim result.count(event => event.kind is :loss) == @tally.losses
+
+  events.list(@copies.shape, @hosts.shape, @host_of, @is_duplication)
+}
+
+// The hosts that lost a copy along the branch above `node`, earliest first. Deep trees can have far
+// more losses than nodes, and this visits them without holding them all.
+pub fn Reconciliation.losses_above(self, node: Node) -> List<Node> {
+  require node < @copies.size()
+
+  parent = @copies.parent(node) else return []
+  events.branch_losses(
+    @hosts.shape,
+    @host_of[parent],
+    @is_duplication[parent],
+    node,
+    @host_of[node],
+  ).map(loss => loss.host)
 }
 
 // No other explanation of the same two trees and leaf hosts is cheaper, at any costs.

@@ -1,0 +1,121 @@
+// Lists what happened in an explanation, one event at a time.
+
+import ./explanation { is_explanation, losses_at, losses_in }
+import ./shape { Node, Shape }
+
+// `change` is the number of copies that the event adds to its host.
+pub table Kind | change: Int {
+  origin       | 1
+  shared_split | 0
+  duplication  | 1
+  loss         | -1
+}
+
+// `node` is in the tree of copies, and `host` in the tree of hosts. A loss lies on the branch above
+// each of them: `host` inherited a copy from the lineage that leads to `node`, and didn't keep it.
+pub data Event { kind: Kind, node: Node, host: Node }
+
+// Each lineage's events come in the order that they happened.
+pub fn list(copies: Shape, hosts: Shape, host_of: [Node], is_duplication: [Bool]) -> List<Event> {
+  proved require is_explanation(copies, hosts, host_of, is_duplication)
+  claim every event in result { event.node < copies.size() and event.host < hosts.size() }
+  claim result.count(event => event.kind is :duplication) == is_duplication.count(it_is => it_is)
+  claim result.count(event => event.kind is :loss)
+    == losses_in(copies, hosts, host_of, is_duplication)
+
+  root = copies.root()
+  var events: List<Event> = [Event { kind: :origin, node: root, host: host_of[root] }]
+  for fork in reverse 0..copies.size() {
+    invariant every event in events { event.node < copies.size() and event.host < hosts.size() }
+    invariant events.count(event => event.kind is :duplication)
+      == is_duplication[fork..].count(it_is => it_is)
+    invariant events.count(event => event.kind is :loss) == range_list(fork, copies.size())
+      .sum(done => losses_at(copies, hosts, host_of, is_duplication, done))
+
+    if copies.is_fork(fork) {
+      events.append(fork_events(copies, hosts, host_of, is_duplication, fork))
+    }
+  }
+
+  events
+}
+
+// The event at a fork, and then the losses on its two branches.
+fn fork_events(
+  copies: Shape,
+  hosts: Shape,
+  host_of: [Node],
+  is_duplication: [Bool],
+  fork: Node,
+) -> List<Event> {
+  proved require is_explanation(copies, hosts, host_of, is_duplication)
+  proved require fork < copies.size() and copies.is_fork(fork)
+  claim every event in result { event.node < copies.size() and event.host < hosts.size() }
+  claim result.count(event => event.kind is :duplication)
+    == if is_duplication[fork] { 1 } else { 0 }
+  claim result.count(event => event.kind is :loss)
+    == losses_at(copies, hosts, host_of, is_duplication, fork)
+
+  (left, right, host) = (copies.left(fork), copies.right(fork), host_of[fork])
+  kind: Kind = if is_duplication[fork] { :duplication } else { :shared_split }
+  left_losses = branch_losses(hosts, host, is_duplication[fork], left, host_of[left])
+  right_losses = branch_losses(hosts, host, is_duplication[fork], right, host_of[right])
+  prove hosts.depth(branch_start(hosts, host, is_duplication[fork], host_of[left]))
+    == hosts.depth(host) + if is_duplication[fork] { 0 } else { 1 }
+  prove hosts.depth(branch_start(hosts, host, is_duplication[fork], host_of[right]))
+    == hosts.depth(host) + if is_duplication[fork] { 0 } else { 1 }
+  prove left_losses.count(event => event.kind is :loss) == left_losses.size
+  prove right_losses.count(event => event.kind is :loss) == right_losses.size
+  var events: List<Event> = [Event { kind, node: fork, host }]
+  events.append(left_losses)
+  events.append(right_losses)
+  events
+}
+
+// Follows the branch above `node` down from its parent's host, `top`, to its own, `end`. Wherever
+// the host splits on the way, the other side has lost its copy.
+pub fn branch_losses(
+  hosts: Shape,
+  top: Node,
+  follows_duplication: Bool,
+  node: Node,
+  end: Node,
+) -> List<Event> {
+  proved require top < hosts.size() and hosts.contains(top, end)
+  proved require follows_duplication or end != top
+  claim every event in result {
+    event.kind is :loss and event.node == node and event.host < hosts.size()
+  }
+
+  claim result.size
+    == hosts.depth(end) - hosts.depth(branch_start(hosts, top, follows_duplication, end))
+
+  start = branch_start(hosts, top, follows_duplication, end)
+  var losses = List<Event>(), host = start
+  while host != end {
+    invariant host < hosts.size() and hosts.contains(host, end)
+    invariant every event in losses {
+      event.kind is :loss and event.node == node and event.host < hosts.size()
+    }
+
+    invariant losses.size == hosts.depth(host) - hosts.depth(start)
+    decreases host
+
+    (kept, lost) = sides(hosts, host, end)
+    losses.push(Event { kind: :loss, node, host: lost })
+    host = kept
+  }
+
+  losses
+}
+
+// A shared split hands each of its branches to one of the host's children.
+fn branch_start(hosts: Shape, top: Node, follows_duplication: Bool, end: Node) -> Node {
+  if follows_duplication { top } else { sides(hosts, top, end).0 }
+}
+
+// Returns the child of `fork` that contains `node`, and then its other child.
+fn sides(hosts: Shape, fork: Node, node: Node) -> (Node, Node) {
+  (left, right) = (hosts.left(fork), hosts.right(fork))
+  if node <= left { (left, right) } else { (right, left) }
+}

@@ -1,0 +1,83 @@
+import random
+import reconcile { Event, Reconciliation }
+import ./cases { explain, random_case }
+
+fn story(found: Reconciliation) -> List<Text> {
+  found.events().map(event => {
+    "{event.kind.name} {found.copies.label(event.node).name} {found.hosts.label(event.host).name}"
+  })
+}
+
+test "a tree that disagrees with its hosts needs a duplication and three losses" {
+  expect story(explain("((a1,c1)x,b1)y", "((a,b)ab,c)abc")) == [
+    "origin y abc",
+    "duplication y abc",
+    "loss b1 c",
+    "loss b1 a",
+    "shared_split x abc",
+    "loss a1 b",
+  ]
+}
+
+test "a whole group of hosts loses a copy once" {
+  expect story(explain("(a1,d1)x", "((a,(b,c)bc)abc,d)all"))
+    == ["origin x all", "shared_split x all", "loss a1 bc"]
+}
+
+test "hosts outside the origin lose nothing" {
+  expect story(explain("a1", "((a,b),c)")) == ["origin a1 a"]
+}
+
+test "the events move each copy down to its own host" (seed: u64) {
+  var rng = random.new(seed)
+  found = random_case(edit rng, 30, 12)
+  (copies, hosts) = (found.copies, found.hosts)
+
+  // Where each living lineage is now, by the node that it leads to.
+  var living = Map<Int, Int>()
+  for Event { kind, node, host } in found.events() {
+    match kind {
+      :origin => {
+        expect living.is_empty() and node == copies.root()
+        living[node] = host
+      }
+      :loss => {
+        (one, other) = hosts.children(living[node]) else panic("only a host that splits can lose")
+        expect host == one or host == other
+        living[node] = if host == one { other } else { one }
+      }
+      :duplication | :shared_split => {
+        expect living.swap_remove(node) == host and found.host_of[node] == host
+        expect found.is_duplication[node] == (kind is :duplication)
+        (left, right) = copies.children(node) else panic("only an ancestor divides")
+        (one, other) = if kind is :duplication {
+          (host, host)
+        } else {
+          hosts.children(host) else panic("only an ancestor splits")
+        }
+
+        (living[left], living[right]) = if hosts.contains(one, found.host_of[left]) {
+          (one, other)
+        } else {
+          (other, one)
+        }
+      }
+    }
+  }
+
+  expect living.size == (copies.size() + 1) / 2
+  for leaf, host in living {
+    expect copies.label(leaf).name[..1] == hosts.label(host).name
+  }
+}
+
+test "each branch's losses are those in the list of events" (seed: u64) {
+  var rng = random.new(seed)
+  found = random_case(edit rng, 30, 12)
+  losses = found.events().filter(event => event.kind is :loss)
+  expect losses.size == found.tally.losses
+  for node in 0..found.copies.size() {
+    expect found.losses_above(node)
+      == losses.filter(loss => loss.node == node).map(loss => loss.host)
+  }
+}
