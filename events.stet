@@ -1,6 +1,9 @@
-// Lists what happened in an explanation, one event at a time.
+// Lists what happened in an explanation one event at a time, and replays such a list.
+
+part proofs/replay
 
 import ./explanation { is_explanation, losses_at, losses_in }
+import ./mapping { has_leaves_in_leaves, is_mapping }
 import ./shape { Node, Shape }
 
 // `change` is the number of copies that the event adds to its host.
@@ -18,10 +21,16 @@ pub data Event { kind: Kind, node: Node, host: Node }
 // Each lineage's events come in the order that they happened.
 pub fn list(copies: Shape, hosts: Shape, host_of: [Node], is_duplication: [Bool]) -> List<Event> {
   proved require is_explanation(copies, hosts, host_of, is_duplication)
+  proved require has_leaves_in_leaves(copies, hosts, host_of)
   claim every event in result { event.node < copies.size() and event.host < hosts.size() }
   claim result.count(event => event.kind is :duplication) == is_duplication.count(it_is => it_is)
   claim result.count(event => event.kind is :loss)
     == losses_in(copies, hosts, host_of, is_duplication)
+  claim every host in 0..hosts.size() {
+    if not hosts.is_fork(host) {
+      copies_in(hosts, result, host) == observed_in(copies, host_of, host)
+    }
+  }
 
   root = copies.root()
   var events: List<Event> = [Event { kind: :origin, node: root, host: host_of[root] }]
@@ -31,13 +40,57 @@ pub fn list(copies: Shape, hosts: Shape, host_of: [Node], is_duplication: [Bool]
       == is_duplication[fork..].count(it_is => it_is)
     invariant events.count(event => event.kind is :loss) == range_list(fork, copies.size())
       .sum(done => losses_at(copies, hosts, host_of, is_duplication, done))
+    invariant every host in 0..hosts.size() {
+      if not hosts.is_fork(host) {
+        copies_in(hosts, events, host)
+          == reaches(hosts, host_of[root], host) + range_list(fork, copies.size())
+            .sum(done => gain_at(copies, hosts, host_of, done, host))
+      }
+    }
 
     if copies.is_fork(fork) {
       events.append(fork_events(copies, hosts, host_of, is_duplication, fork))
     }
   }
 
+  prove every host in 0..hosts.size() {
+    if not hosts.is_fork(host) {
+      copies_in(hosts, events, host) == observed_in(copies, host_of, host)
+    }
+  } by {
+    gains_add_up(copies, hosts, host_of, root, host)
+  }
+
   events
+}
+
+// Returns the number of copies in each host, once its own events have happened. A host starts with
+// as many as its parent ended with.
+pub fn replay(hosts: Shape, events: [Event]) -> List<Int> {
+  proved require every event in events { event.host < hosts.size() }
+  claim result.size == hosts.size()
+  claim every host, count in result { count == copies_in(hosts, events, host) }
+
+  var counts = List.filled(hosts.size(), 0)
+  for at, event in events {
+    invariant counts.size == hosts.size()
+    invariant every host, count in counts { count == change_in(events[..at], host) }
+
+    counts[event.host] += event.kind.change
+  }
+
+  proof root_inherits_nothing(hosts, events)
+  for host in reverse 0..hosts.root() {
+    invariant counts.size == hosts.size()
+    invariant every other, count in counts {
+      count == if other < host { change_in(events, other) } else { copies_in(hosts, events, other) }
+    }
+
+    proof child_inherits(hosts, events, host)
+    counts[host] += counts[hosts.parent(host)]
+  }
+
+  counts
 }
 
 // The event at a fork, and then the losses on its two branches.
@@ -55,6 +108,11 @@ fn fork_events(
     == if is_duplication[fork] { 1 } else { 0 }
   claim result.count(event => event.kind is :loss)
     == losses_at(copies, hosts, host_of, is_duplication, fork)
+  claim every leaf in 0..hosts.size() {
+    if not hosts.is_fork(leaf) {
+      copies_in(hosts, result, leaf) == gain_at(copies, hosts, host_of, fork, leaf)
+    }
+  }
 
   (left, right, host) = (copies.left(fork), copies.right(fork), host_of[fork])
   kind: Kind = if is_duplication[fork] { :duplication } else { :shared_split }
@@ -89,6 +147,13 @@ pub fn branch_losses(
 
   claim result.size
     == hosts.depth(end) - hosts.depth(branch_start(hosts, top, follows_duplication, end))
+  claim every leaf in 0..hosts.size() {
+    if not hosts.is_fork(leaf) {
+      copies_in(hosts, result, leaf)
+        == reaches(hosts, end, leaf)
+          - reaches(hosts, branch_start(hosts, top, follows_duplication, end), leaf)
+    }
+  }
 
   start = branch_start(hosts, top, follows_duplication, end)
   var losses = List<Event>(), host = start
@@ -99,6 +164,12 @@ pub fn branch_losses(
     }
 
     invariant losses.size == hosts.depth(host) - hosts.depth(start)
+    invariant every leaf in 0..hosts.size() {
+      if not hosts.is_fork(leaf) {
+        copies_in(hosts, losses, leaf) == reaches(hosts, host, leaf) - reaches(hosts, start, leaf)
+      }
+    }
+
     decreases host
 
     (kept, lost) = sides(hosts, host, end)
@@ -118,4 +189,21 @@ fn branch_start(hosts: Shape, top: Node, follows_duplication: Bool, end: Node) -
 fn sides(hosts: Shape, fork: Node, node: Node) -> (Node, Node) {
   (left, right) = (hosts.left(fork), hosts.right(fork))
   if node <= left { (left, right) } else { (right, left) }
+}
+
+// What replaying means: an event changes the count in its host, and in all that descend from it.
+pub spec fn copies_in(hosts: Shape, events: [Event], host: Int) -> Int {
+  events.sum(event => if reaches(hosts, event.host, host) == 1 { event.kind.change } else { 0 })
+}
+
+// The number of leaf copies that are in a host.
+pub spec fn observed_in(copies: Shape, host_of: [Node], host: Int) -> Int {
+  require host_of.size == copies.size()
+
+  range_list(0, copies.size()).count(node => not copies.is_fork(node) and host_of[node] == host)
+}
+
+// The number of copies that `host` inherits from one copy in `source`, if nothing else happens.
+spec fn reaches(hosts: Shape, source: Node, host: Int) -> Int {
+  if source < hosts.size() and hosts.first_leaf(source) <= host <= source { 1 } else { 0 }
 }

@@ -36,6 +36,11 @@ pub spec fn is_mapping(copies: Shape, hosts: Shape, host_of: [Node]) -> Bool {
   host_of.size == copies.size() and every host in host_of { host < hosts.size() }
 }
 
+pub spec fn has_leaves_in_leaves(copies: Shape, hosts: Shape, host_of: [Node]) -> Bool {
+  is_mapping(copies, hosts, host_of)
+    and every node, host in host_of { copies.is_fork(node) or not hosts.is_fork(host) }
+}
+
 // No copy is mapped below the host of one of its descendants, or beside it.
 pub spec fn respects_descent(copies: Shape, hosts: Shape, host_of: [Node]) -> Bool {
   is_mapping(copies, hosts, host_of) and every ancestor in 0..copies.size() {

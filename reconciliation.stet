@@ -29,9 +29,7 @@ pub type Reconciliation {
   // A copy is never mapped below the host of one of its descendants.
   claim mapping.respects_descent(@copies.shape, @hosts.shape, @host_of)
   claim mapping.is_lowest(@copies.shape, @hosts.shape, @host_of)
-  claim every node, host in @host_of {
-    if @copies.is_leaf(node) { @hosts.is_leaf(host) }
-  }
+  claim mapping.has_leaves_in_leaves(@copies.shape, @hosts.shape, @host_of)
   // This history could have happened, and the tally is its own.
   claim explanation.is_explanation(@copies.shape, @hosts.shape, @host_of, @is_duplication)
   claim explanation.has_only_forced_duplications(@copies.shape, @host_of, @is_duplication)
@@ -98,6 +96,14 @@ pub fn Reconciliation.events(self) -> List<Event> {
   claim result.count(event => event.kind is :duplication) == @tally.duplications
   claim result.count(event => event.kind is :loss) == @tally.losses
 
+  // Replaying them yields exactly the observed number of copies in each host.
+  claim every host in 0..@hosts.size() {
+    if @hosts.is_leaf(host) {
+      events.copies_in(@hosts.shape, result, host)
+        == events.observed_in(@copies.shape, @host_of, host)
+    }
+  }
+
   events.list(@copies.shape, @hosts.shape, @host_of, @is_duplication)
 }
 
@@ -114,6 +120,17 @@ pub fn Reconciliation.losses_above(self, node: Node) -> List<Node> {
     node,
     @host_of[node],
   ).map(loss => loss.host)
+}
+
+// Replays the events, and returns the number of copies in each node of `hosts`. For an ancestor,
+// that's the number that it had when it split.
+pub fn Reconciliation.copy_counts(self) -> List<Int> {
+  claim result.size == @hosts.size()
+  claim every host, count in result {
+    if @hosts.is_leaf(host) { count == events.observed_in(@copies.shape, @host_of, host) }
+  }
+
+  events.replay(@hosts.shape, @events())
 }
 
 // No other explanation of the same two trees and leaf hosts is cheaper, at any costs.

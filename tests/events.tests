@@ -1,6 +1,6 @@
 import random
 import reconcile { Event, Reconciliation }
-import ./cases { explain, random_case }
+import ./cases { explain, leaf_names, random_case }
 
 fn story(found: Reconciliation) -> List<Text> {
   found.events().map(event => {
@@ -79,5 +79,21 @@ test "each branch's losses are those in the list of events" (seed: u64) {
   for node in 0..found.copies.size() {
     expect found.losses_above(node)
       == losses.filter(loss => loss.node == node).map(loss => loss.host)
+  }
+}
+
+test "a replay gives the ancestors' counts too" {
+  // The hosts are a, b, ab, c, abc, d and the root.
+  expect explain("((a1,c1),b1)", "(((a,b),c),d)").copy_counts() == [1, 1, 2, 1, 2, 0, 0]
+}
+
+test "a replay leaves each host with the copies that were observed" (seed: u64) {
+  var rng = random.new(seed)
+  found = random_case(edit rng, 30, 12)
+  observed = leaf_names(found.copies, found.copies.root())
+  for host, count in found.copy_counts() {
+    expect count >= 0
+    if not found.hosts.is_leaf(host) { continue }
+    expect count == observed.count(name => name.starts_with(found.hosts.label(host).name))
   }
 }
