@@ -17,6 +17,7 @@ pub type Label = tree.Label
 pub type Row = tree.Row
 pub type Flaw = tree.Flaw
 pub type InvalidTree = tree.InvalidTree
+pub type UnmatchedLeaf = tree.UnmatchedLeaf
 pub type Reconciliation = reconciliation.Reconciliation
 pub type InvalidHost = reconciliation.InvalidHost
 pub type Weight = explanation.Weight

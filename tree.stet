@@ -1,8 +1,9 @@
 // A rooted binary tree with names, which serves for both the copies and their hosts.
 
-part newick
+part groups, newick
 
 import scan { Scanner }
+import ./mapping
 import ./shape { Node, Shape }
 
 pub data Label {

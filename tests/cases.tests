@@ -15,6 +15,11 @@ pub fn leaf_names(tree: Tree, node: Int) -> List<Text> {
   leaf_names(tree, left) + leaf_names(tree, right)
 }
 
+// Each node's group, as the sorted names of its leaves.
+pub fn groups_of(tree: Tree) -> List<List<Text>> {
+  List.filled_by(tree.size(), node => leaf_names(tree, node).sorted())
+}
+
 // Two random trees, with up to this many leaves each.
 pub fn random_case(edit rng: random.Rng, max_copies: Int, max_hosts: Int) -> Reconciliation {
   hosts = List.filled_by(1 + rng.below(max_hosts), at => "{Char(u8('a' + at))}")
@@ -22,7 +27,7 @@ pub fn random_case(edit rng: random.Rng, max_copies: Int, max_hosts: Int) -> Rec
   explain(random_newick(edit rng, copies), random_newick(edit rng, hosts))
 }
 
-fn random_newick(edit rng: random.Rng, take subtrees: List<Text>) -> Text {
+pub fn random_newick(edit rng: random.Rng, take subtrees: List<Text>) -> Text {
   while subtrees.size > 1 {
     left = subtrees.swap_remove(rng.below(subtrees.size))
     right = subtrees.swap_remove(rng.below(subtrees.size))
