@@ -25,3 +25,4 @@ pub type Costs = explanation.Costs
 pub type Tally = explanation.Tally
 pub type Kind = events.Kind
 pub type Event = events.Event
+pub type Threshold = reconciliation.Threshold

@@ -1,10 +1,13 @@
 // The cheapest explanation of a tree of copies within a tree of hosts.
 
+part rearrange
+
 import ./events { Event }
 import ./explanation { Costs, Tally }
 import ./mapping
+import ./search
 import ./shape { Node }
-import ./tree { Tree }
+import ./tree { Label, Row, Tree }
 
 pub type InvalidHost = missing(leaf: Text) | unknown(leaf: Text, host: Text)
 
@@ -74,6 +77,15 @@ pub fn Reconciliation.new(copies: Tree, hosts: Tree, host_names: Map<Text, Text>
     host = host_names.get(leaf) else fail :missing(leaf)
     host_of[node] = hosts.find_leaf(host) else fail :unknown(leaf, host)
   }
+
+  from_leaves(copies, hosts, host_of)
+}
+
+// Only the leaves' entries in `host_of` matter.
+fn from_leaves(copies: Tree, hosts: Tree, take host_of: List<Node>) -> Reconciliation {
+  proved require mapping.has_leaves_in_leaves(copies.shape, hosts.shape, host_of)
+  claim identical(result.copies, copies) and identical(result.hosts, hosts)
+  claim explanation.has_same_leaves(copies.shape, result.host_of, old host_of)
 
   mapping.place_forks(copies.shape, hosts.shape, edit host_of)
   (is_duplication, tally) = explanation.explain(copies.shape, hosts.shape, host_of)

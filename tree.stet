@@ -135,6 +135,17 @@ pub fn Tree.find_leaf(self, name: Str) -> Node? {
   try @leaves.get(name)
 }
 
+// Leaves keep their own labels, since they're looked up by name.
+internal fn Tree.relabel_ancestors(edit self, labels: [Label]) {
+  require labels.size == @size()
+
+  @labels = Frozen.of(List.filled_by(@size(), node => if @is_leaf(node) {
+    @labels[node]
+  } else {
+    labels[node]
+  }))
+}
+
 fn is_finite(number: F64?) -> Bool { number is not some(value) or value.is_finite() }
 
 fn find_root(rows: [Row]) -> Size {

@@ -1,0 +1,83 @@
+import random
+import reconcile { Costs, Reconciliation, Tree }
+import ./cases { explain, groups_of, random_case }
+
+fn rearranged(copies: Str) -> Text {
+  better = explain(copies, "(((a,b),c),d)").rearranged(70.0) else return "unchanged"
+  better.copies.to_newick()
+}
+
+test rearranged {
+  "a1"                                   => "unchanged"
+  "(a1,b1)0"                             => "unchanged"
+  "((a1,b1)10,c1)"                       => "unchanged"
+  "((a1,c1)69.9,b1)"                     => "(c1,(a1,b1)0);"
+  "((a1,c1)70,b1)"                       => "unchanged"
+  "((a1,c1),b1)"                         => "unchanged"
+  "((a1,a2)10,a3)"                       => "unchanged"
+  "(((d1,c1)10,b1)10,a1)"                => "(d1,(c1,(b1,a1)0)0);"
+  "(((d1,c1)90,b1)10,a1)"                => "((d1,c1)90,(b1,a1)0);"
+  "(((a1:1,c1:2)10:3,b1:4)20:5,d1:6)top" => "((c1:2,(a1:1,b1:4)0)20:5,d1:6)top;"
+}
+
+test "the costs decide whether a swap is worth it" {
+  // Pairing a2 with a1 saves a loss, but still needs the duplication.
+  found = explain("((a2,b1)10,a1)", "(a,b)")
+  expect found.rearranged(70.0) is not none
+  expect found.rearranged(70.0, Costs { loss: 0 }) is none
+}
+
+fn is_weak(tree: Tree, node: Int) -> Bool { tree.label(node).support is some(s) and s < 70.0 }
+
+// Writes the tree with two of its subtrees exchanged.
+fn exchanged(tree: Tree, at: Int, one: Int, other: Int) -> Text {
+  node = if at == one { other } else if at == other { one } else { at }
+  (left, right) = tree.children(node) else return tree.label(node).name
+  "({exchanged(tree, left, one, other)},{exchanged(tree, right, one, other)})"
+}
+
+// Explains every tree that's one swap away, from scratch.
+fn has_cheaper_neighbor(found: Reconciliation, costs: Costs) -> Bool {
+  tree = found.copies
+  for node in 0..tree.size() {
+    if not is_weak(tree, node) { continue }
+    (left, right) = tree.children(node) else continue
+    parent = tree.parent(node) else continue
+    (first, second) = tree.children(parent) else panic("a parent has children")
+    uncle = if first == node { second } else { first }
+    for child in [left, right] {
+      neighbor = explain(exchanged(tree, tree.root(), child, uncle), found.hosts.to_newick())
+      if neighbor.cost(costs) < found.cost(costs) { return true }
+    }
+  }
+
+  false
+}
+
+test "it stops exactly when no swap is cheaper" (seed: u64, duplication: u8, loss: u8) {
+  var rng = random.new(seed)
+  found = random_case(edit rng, 16, 8)
+  costs = Costs { duplication, loss }
+  rearrangement = found.rearranged(70.0, costs)
+  expect (rearrangement is not none) == has_cheaper_neighbor(found, costs)
+
+  better = rearrangement else return
+  expect not has_cheaper_neighbor(better, costs)
+  expect better.cost(costs) < found.cost(costs)
+  expect better == explain(better.copies.to_newick(), found.hosts.to_newick())
+}
+
+test "strong groups stay, and each label stays with its group" (seed: u64) {
+  var rng = random.new(seed)
+  found = random_case(edit rng, 30, 8)
+  better = found.rearranged(70.0) else return
+  (before, after) = (groups_of(found.copies), groups_of(better.copies))
+  for node, group in before { expect is_weak(found.copies, node) or after.has(group) }
+  for node, group in after {
+    if before.find(group) is some(source) {
+      expect better.copies.label(node) == found.copies.label(source)
+    } else {
+      expect better.copies.label(node).support == 0.0
+    }
+  }
+}
