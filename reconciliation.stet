@@ -1,6 +1,6 @@
 // The cheapest explanation of a tree of copies within a tree of hosts.
 
-part rearrange
+part rearrange, report
 
 import ./events { Event }
 import ./explanation { Costs, Tally }

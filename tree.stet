@@ -125,6 +125,16 @@ pub fn Tree.label(self, node: Node) -> read Label {
   @labels[node]
 }
 
+// A node's name. An ancestor that has none goes by a leaf from each side, as in "ancestor(a, b)".
+pub fn Tree.describe(self, node: Node) -> Text {
+  require node < @size()
+
+  name = @labels[node].name
+  (left, right) = @children(node) else return name
+  if not name.is_empty() { return name }
+  "ancestor({@labels[@shape.first_leaf(left)].name}, {@labels[@shape.first_leaf(right)].name})"
+}
+
 pub fn Tree.find_leaf(self, name: Str) -> Node? {
   claim every node in 0..@size() {
     (result == node) == (@is_leaf(node) and @label(node).name == name)

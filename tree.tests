@@ -66,3 +66,9 @@ test "every small table is refused, or keeps each row's parent" {
   // There are 5 choices for the root, 4 for the other fork and 3 for that fork's sibling.
   expect accepted == 60
 }
+
+test "an ancestor with no name is described by two leaves" {
+  tree = Tree.from_newick("((a,b)ab,(c,d))")
+  expect [0, 2, 5, 6].map(node => tree.describe(node))
+    == ["a", "ab", "ancestor(c, d)", "ancestor(a, c)"]
+}
