@@ -1,0 +1,66 @@
+// Runs trees that are far larger and deeper than the other tests', as a user of the package would.
+
+import random
+import reconcile { Reconciliation, Tree }
+
+data Wrong { what: Text }
+
+fn check(holds: Bool, what: Str) {
+  if not holds { fail Wrong { what } }
+}
+
+// Each leaf branches off above the one before it, and every branch is weak.
+fn ladder(names: [Text]) -> Tree {
+  var text = "(".repeat(names.size - 1) + names[0]
+  for name in names[1..] { text.add(",{name})0") }
+  Tree.from_newick(text)
+}
+
+fn random_tree(edit rng: random.Rng, take subtrees: List<Text>) -> Tree {
+  while subtrees.size > 1 {
+    left = subtrees.swap_remove(rng.below(subtrees.size))
+    right = subtrees.swap_remove(rng.below(subtrees.size))
+    subtrees.push("({left},{right}){rng.below(101)}")
+  }
+
+  Tree.from_newick(subtrees[0])
+}
+
+fn opposite_ladders(size: Int) -> Reconciliation {
+  names = List.filled_by(size, at => "{at}")
+  host_names = Map<Text, Text>.of(names, name => (name, name))
+  Reconciliation.new(ladder(names.reversed()), ladder(names), host_names)
+}
+
+fn check_deep_trees() {
+  // Every fork but the lowest is a duplication in the root, so each leaf loses a copy at each level
+  // above its host. The lowest fork is a shared split, which saves two.
+  size = 200_000
+  tally = opposite_ladders(size).tally
+  check(tally.duplications == size - 2, "a deep tree's duplications")
+  check(tally.losses == size * (size + 1) / 2 - 3, "a deep tree's losses")
+
+  // This is the search's slowest case, since each leaf has to pass all the others.
+  check(opposite_ladders(2000).rearranged(50.0)?.cost() == 0, "turning a ladder over")
+}
+
+fn check_a_large_family() {
+  var rng = random.new(1)
+  hosts = List.filled_by(1000, at => "host{at}")
+  copies = List.filled_by(200_000, at => "copy{at}")
+  host_names =
+    Map<Text, Text>.of_pairs(List.filled_by(copies.size, at => (copies[at], hosts[at % 1000])))
+  found =
+    Reconciliation.new(random_tree(edit rng, copies), random_tree(edit rng, hosts), host_names)
+  better = found.rearranged(70.0) else fail Wrong { what: "a random tree can be improved" }
+  for host, count in better.copy_counts() {
+    check(not better.hosts.is_leaf(host) or count == 200, "a replay's counts")
+  }
+
+  check(Tree.from_newick(better.copies.to_newick()) == better.copies, "reading a large tree back")
+}
+
+fn main() {
+  check_deep_trees()
+  check_a_large_family()
+}
