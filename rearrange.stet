@@ -35,8 +35,8 @@ fn is_weak_branch(copies: Tree, node: Node, min_support: F64) -> Bool {
   copies.label(node).support is some(support) and support < min_support
 }
 
-// Makes the tree that has these parents. A later swap can bring back a group that an earlier one
-// broke up, so each label goes by the node's group and not by its number.
+// Makes the tree that has these parents. A swap changes the group that a node stands for, so each
+// label goes by the group and not by the node's number.
 fn rebuild(original: Tree, parents: [Node?]) -> Tree {
   rows =
     List.filled_by(parents.size, node => Row { label: original.label(node), parent: parents[node] })

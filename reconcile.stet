@@ -3,21 +3,26 @@
 
 pub module
 
+// No input keeps a caller waiting forever.
+must terminate
+
 import ./events
 import ./explanation
 import ./reconciliation
 import ./shape
 import ./tree
 
-pub type Shape = shape.Shape
-
+// Trees. Start with `Tree.from_newick` or `Tree.new`.
 pub type Node = shape.Node
+pub type Shape = shape.Shape
 pub type Tree = tree.Tree
 pub type Label = tree.Label
 pub type Row = tree.Row
 pub type Flaw = tree.Flaw
 pub type InvalidTree = tree.InvalidTree
 pub type UnmatchedLeaf = tree.UnmatchedLeaf
+
+// Explanations. Start with `Reconciliation.new`.
 pub type Reconciliation = reconciliation.Reconciliation
 pub type InvalidHost = reconciliation.InvalidHost
 pub type Weight = explanation.Weight

@@ -40,6 +40,8 @@ pub type Reconciliation {
   claim @tally.losses
     == explanation.losses_in(@copies.shape, @hosts.shape, @host_of, @is_duplication)
 
+Reconciliation is Equal
+
 // `host_names` takes each leaf copy's name to its host's name. It may have other entries too, so
 // one map can serve many trees.
 pub fn Reconciliation.new(copies: Tree, hosts: Tree, host_names: Map<Text, Text>) -> Reconciliation

@@ -23,6 +23,8 @@ pub type Shape {
   claim every node in 0..@firsts.size - 1 { @depths[node] == @depths[@parents[node]] + 1 }
   claim every node, jump in @jumps { node <= jump < @firsts.size and @firsts[jump] <= node }
 
+Shape is Equal
+
 // Makes a shape from a list that says which of its nodes are forks, in postorder. Returns none
 // unless that's exactly one tree.
 pub fn Shape.of(is_fork: [Bool]) -> Shape? {

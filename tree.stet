@@ -64,6 +64,8 @@ pub type Tree {
   claim @labels.size == @shape.size()
   claim is_leaf_index(@shape.value, @labels.value, @leaves.value)
 
+Tree is Equal
+
 // Makes a tree from rows in any order. Of two children, the earlier row is the left one. The nodes
 // are numbered afresh, so a node's number needn't be its row's.
 pub fn Tree.new(rows: [Row]) -> Tree fails InvalidTree {

@@ -1,5 +1,5 @@
 import random
-import reconcile { Reconciliation, Tree }
+import reconcile { InvalidHost, Reconciliation, Tree }
 import ./cases { explain, leaf_names, random_case }
 
 fn host_names(copies: Str) -> Text {
@@ -38,4 +38,10 @@ test "a copy is in the smallest host that has all its descendants' hosts" (seed:
     possible = groups.filter(group => needed.all(name => group.has(name[..1])))
     expect possible.min_by(group => group.size) == groups[host]
   }
+}
+
+test "a refusal names the leaf" {
+  expect "{InvalidHost.missing("y")}" == "no host is given for y"
+  expect "{InvalidHost.unknown("y", "z")}"
+    == "the host of y is z, which isn't a leaf of the hosts' tree"
 }
