@@ -12,3 +12,14 @@
 4. Replaying the reported events yields exactly the observed number of copies in each host.
 5. A rearrangement is accepted only if it lowers the cost.
 6. A rearrangement keeps every strongly supported group, and neither adds nor drops a copy.
+
+## Other rules
+- A support that equals the threshold is strong. Supports can be on any scale, and a leaf's or the root's has no effect.
+- A swap that only ties the cost isn't made. If both swaps across a branch save the same, the left child stays.
+- A rearrangement keeps the label, with its branch length, of each group that the original has too. A new group has no name and no length, and two children may change sides.
+- The map of hosts may name copies that aren't in the tree, so that one map can serve many trees.
+- A loss is reported once, on the highest host branch that lacks the copy, and not again for each host below it.
+- Names are compared exactly. An underscore in Newick stays an underscore, and ancestors' names needn't be unique.
+- Newick text holds one tree, and its last semicolon is optional. A root with three children, as in an unrooted tree, is refused.
+- In Newick, an ancestor's name that looks like a number needs quotes. A label such as `95.3/100` is a name and not a support, so its branch is never changed.
+- Newick comments are dropped, apart from the support in `[&&NHX:B=95]`, which is also how a node with both a name and a support is written.
