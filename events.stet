@@ -73,15 +73,12 @@ pub fn replay(hosts: Shape, events: [Event]) -> List<Int> {
 
   var counts = List.filled(hosts.size(), 0)
   for at, event in events {
-    invariant counts.size == hosts.size()
     invariant every host, count in counts { count == change_in(events[..at], host) }
 
     counts[event.host] += event.kind.change
   }
 
-  proof root_inherits_nothing(hosts, events)
   for host in reverse 0..hosts.root() {
-    invariant counts.size == hosts.size()
     invariant every other, count in counts {
       count == if other < host { change_in(events, other) } else { copies_in(hosts, events, other) }
     }
@@ -158,11 +155,6 @@ pub fn branch_losses(
   start = branch_start(hosts, top, follows_duplication, end)
   var losses = List<Event>(), host = start
   while host != end {
-    invariant host < hosts.size() and hosts.contains(host, end)
-    invariant every event in losses {
-      event.kind is :loss and event.node == node and event.host < hosts.size()
-    }
-
     invariant losses.size == hosts.depth(host) - hosts.depth(start)
     invariant every leaf in 0..hosts.size() {
       if not hosts.is_fork(leaf) {

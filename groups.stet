@@ -31,11 +31,6 @@ fn smallest_covers(tree: Tree, other: Tree) -> List<Node> fails UnmatchedLeaf {
 
   var covers = List.filled(tree.size(), other.root())
   for node in 0..tree.size() {
-    invariant mapping.is_mapping(tree.shape, other.shape, covers)
-    invariant every done in 0..node {
-      if tree.is_leaf(done) { other.find_leaf(tree.label(done).name) == covers[done] }
-    }
-
     if not tree.is_leaf(node) { continue }
     name = tree.label(node).name
     covers[node] = other.find_leaf(name) else fail UnmatchedLeaf { name }

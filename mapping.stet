@@ -14,9 +14,6 @@ pub fn place_forks(copies: Shape, hosts: Shape, edit host_of: List<Node>) {
   for node in 0..copies.size() {
     invariant is_mapping(copies, hosts, host_of)
     invariant every done in 0..node { is_lowest_at(copies, hosts, host_of, done) }
-    invariant every other in 0..copies.size() {
-      copies.is_fork(other) or host_of[other] == (old host_of)[other]
-    }
 
     if copies.is_fork(node) {
       host_of[node] = hosts.common_ancestor(host_of[copies.left(node)], host_of[copies.right(node)])

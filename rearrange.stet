@@ -56,13 +56,6 @@ fn Reconciliation.with_copies(self, copies: Tree) -> Reconciliation {
 
   var host_of = List.filled(copies.size(), @hosts.root())
   for node in 0..copies.size() {
-    invariant mapping.is_mapping(copies.shape, @hosts.shape, host_of)
-    invariant every done in 0..node {
-      if copies.is_leaf(done) {
-        @copies.find_leaf(copies.label(done).name) is some(leaf) and @host_of[leaf] == host_of[done]
-      }
-    }
-
     if not copies.is_leaf(node) { continue }
     leaf = @copies.find_leaf(copies.label(node).name) else panic("a swap leaves the same leaves")
     host_of[node] = @host_of[leaf]

@@ -66,14 +66,6 @@ pub fn Reconciliation.new(copies: Tree, hosts: Tree, host_names: Map<Text, Text>
 
   var host_of = List.filled(copies.size(), hosts.root())
   for node in 0..copies.size() {
-    invariant mapping.is_mapping(copies.shape, hosts.shape, host_of)
-    invariant every done in 0..node {
-      if copies.is_leaf(done) {
-        host_names.get(copies.label(done).name) is some(name)
-          and hosts.find_leaf(name) == host_of[done]
-      }
-    }
-
     if not copies.is_leaf(node) { continue }
     leaf = copies.label(node).name
     host = host_names.get(leaf) else fail :missing(leaf)

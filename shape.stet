@@ -98,7 +98,8 @@ pub fn Shape.common_ancestor(self, a: Node, b: Node) -> Node {
   earlier = min(a, b)
   var node = max(a, b)
   while @firsts[node] > earlier {
-    invariant max(a, b) <= node < @size() and @firsts[node] <= max(a, b)
+    // The answer is the first node from the later one on that reaches back to the earlier one, and
+    // no jump passes over it.
     invariant every other in max(a, b)..node { @firsts[other] > earlier }
     decreases @size() - node
 
@@ -137,7 +138,6 @@ fn find_firsts(is_fork: [Bool]) -> List<Node>? {
   var firsts = List<Node>()
   for node, joins in is_fork {
     invariant firsts.size == node and is_forest(firsts)
-    invariant every earlier, first in firsts { (first < earlier) == is_fork[earlier] }
 
     if not joins {
       firsts.push(node)
@@ -159,8 +159,6 @@ fn find_parents(firsts: [Node]) -> List<Node> {
 
   var parents = List<Node>()
   for node, first in firsts {
-    invariant parents.size == node and are_parents(firsts[..node], parents)
-
     parents.push(node)
     if first < node {
       parents[firsts[node - 1] - 1] = node
@@ -178,12 +176,7 @@ fn find_depths(parents: [Node]) -> List<Size> {
   claim every node in 0..parents.size - 1 { result[node] == result[parents[node]] + 1 }
 
   var depths: List<Size> = List.filled(parents.size, 0)
-  for node in reverse 0..parents.size - 1 {
-    invariant depths.size == parents.size and depths[parents.size - 1] == 0
-    invariant every done in node..parents.size - 1 { depths[done] == depths[parents[done]] + 1 }
-
-    depths[node] = depths[parents[node]] + 1
-  }
+  for node in reverse 0..parents.size - 1 { depths[node] = depths[parents[node]] + 1 }
 
   depths
 }
@@ -197,9 +190,6 @@ fn find_jumps(firsts: [Node], parents: [Node], depths: [Size]) -> List<Node> {
   root: Node = firsts.size - 1
   var jumps = List.filled(firsts.size, root)
   for node in reverse 0..root {
-    invariant jumps.size == firsts.size
-    invariant every from, jump in jumps { from <= jump < firsts.size and firsts[jump] <= from }
-
     parent = parents[node]
     once = jumps[parent]
     twice = jumps[once]

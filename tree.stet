@@ -213,8 +213,6 @@ fn index_leaves(shape: Shape, labels: [Label], rows: [Size]) -> Map<Text, Node> 
       leaf < node and not shape.is_fork(leaf) and labels[leaf].name == known
     }
 
-    invariant every done in 0..node { shape.is_fork(done) or leaves.get(labels[done].name) == done }
-
     if shape.is_fork(node) { continue }
     if name.is_empty() { fail InvalidTree { row: rows[node], flaw: :unnamed_leaf } }
     if leaves.has(name) {

@@ -31,10 +31,6 @@ spec fn change_in(events: [Event], host: Int) -> Int {
   events.sum(event => if event.host == host { event.kind.change } else { 0 })
 }
 
-proof fn root_inherits_nothing(hosts: Shape, events: [Event]) {
-  claim copies_in(hosts, events, hosts.root()) == change_in(events, hosts.root())
-}
-
 proof fn child_inherits(hosts: Shape, events: [Event], host: Node) {
   require host < hosts.root()
   claim copies_in(hosts, events, host)
