@@ -153,8 +153,10 @@ pub fn branch_losses(
   }
 
   start = branch_start(hosts, top, follows_duplication, end)
+  proof hosts.descendant_is_deeper(start, end)
   var losses = List<Event>(), host = start
-  while host != end {
+  for depth in hosts.depth(start)..hosts.depth(end) {
+    invariant host < hosts.size() and hosts.contains(host, end) and hosts.depth(host) == depth
     invariant losses.size == hosts.depth(host) - hosts.depth(start)
     invariant every leaf in 0..hosts.size() {
       if not hosts.is_fork(leaf) {
@@ -162,13 +164,12 @@ pub fn branch_losses(
       }
     }
 
-    decreases host
-
     (kept, lost) = sides(hosts, host, end)
     losses.push(Event { kind: :loss, node, host: lost })
     host = kept
   }
 
+  proof hosts.descendant_is_deeper(host, end)
   losses
 }
 

@@ -97,12 +97,13 @@ pub fn Shape.common_ancestor(self, a: Node, b: Node) -> Node {
 
   earlier = min(a, b)
   var node = max(a, b)
-  while @firsts[node] > earlier {
+  for passed in max(a, b)..@root() {
     // The answer is the first node from the later one on that reaches back to the earlier one, and
     // no jump passes over it.
     invariant every other in max(a, b)..node { @firsts[other] > earlier }
-    decreases @size() - node
+    invariant passed <= node
 
+    if @firsts[node] <= earlier { break }
     jump = @jumps[node]
     node = if jump > node and @firsts[jump] > earlier { jump } else { @parents[node] }
   }
@@ -123,7 +124,7 @@ pub spec fn Shape.is_common_ancestor(self, ancestor: Node, a: Node, b: Node) -> 
 pub proof fn Shape.descendant_is_deeper(self, ancestor: Node, node: Node) {
   require ancestor < @size() and @contains(ancestor, node)
   decreases ancestor - node
-  claim @depth(ancestor) <= @depth(node)
+  claim node == ancestor or @depth(ancestor) < @depth(node)
 
   if node < ancestor { @descendant_is_deeper(ancestor, @parents[node]) }
 }
