@@ -142,6 +142,21 @@ pub fn branch_losses(
     event.kind is :loss and event.node == node and event.host < hosts.size()
   }
 
+  claim every event in result {
+    is_lost_between(hosts, top, follows_duplication, end, event.host)
+  }
+
+  claim every lost in 0..hosts.size() {
+    if is_lost_between(hosts, top, follows_duplication, end, lost) {
+      result.has(Event { kind: :loss, node, host: lost })
+    }
+  }
+
+  claim every at, event in result {
+    hosts.depth(event.host)
+      == hosts.depth(branch_start(hosts, top, follows_duplication, end)) + at + 1
+  }
+
   claim result.size
     == hosts.depth(end) - hosts.depth(branch_start(hosts, top, follows_duplication, end))
   claim every leaf in 0..hosts.size() {
@@ -157,7 +172,20 @@ pub fn branch_losses(
   var losses = List<Event>(), host = start
   for depth in hosts.depth(start)..hosts.depth(end) {
     invariant host < hosts.size() and hosts.contains(host, end) and hosts.depth(host) == depth
+    invariant hosts.contains(start, host)
     invariant losses.size == hosts.depth(host) - hosts.depth(start)
+    invariant every at, event in losses {
+      is_lost_between(hosts, top, follows_duplication, end, event.host)
+        and hosts.depth(event.host) == hosts.depth(start) + at + 1
+    }
+
+    invariant every other in 0..hosts.size() {
+      if is_lost_between(hosts, top, follows_duplication, end, other)
+          and not hosts.contains(host, other) {
+        losses.has(Event { kind: :loss, node, host: other })
+      }
+    }
+
     invariant every leaf in 0..hosts.size() {
       if not hosts.is_fork(leaf) {
         copies_in(hosts, losses, leaf) == reaches(hosts, host, leaf) - reaches(hosts, start, leaf)
@@ -182,6 +210,51 @@ fn branch_start(hosts: Shape, top: Node, follows_duplication: Bool, end: Node) -
 fn sides(hosts: Shape, fork: Node, node: Node) -> (Node, Node) {
   (left, right) = (hosts.left(fork), hosts.right(fork))
   if node <= left { (left, right) } else { (right, left) }
+}
+
+// A copy was lost in `host` on the branch above `node`.
+pub spec fn is_loss(
+  copies: Shape,
+  hosts: Shape,
+  host_of: [Node],
+  is_duplication: [Bool],
+  node: Node,
+  host: Node,
+) -> Bool {
+  if not is_mapping(copies, hosts, host_of) or is_duplication.size != copies.size() { return false }
+  if node >= copies.root() { return false }
+
+  parent = copies.parent(node)
+  is_lost_between(hosts, host_of[parent], is_duplication[parent], host_of[node], host)
+}
+
+// The lineage was in this host's parent when that split, and went on in the other child only.
+spec fn is_lost_between(
+  hosts: Shape,
+  top: Node,
+  follows_duplication: Bool,
+  end: Node,
+  host: Node,
+) -> Bool {
+  host < hosts.root()
+    and passes_through(hosts, top, follows_duplication, end, hosts.parent(host))
+    and not hosts.contains(host, end)
+}
+
+// `host` split while it held a lineage that runs from `top` to `end`. A lineage that began with a
+// shared split wasn't there yet when `top` split.
+spec fn passes_through(
+  hosts: Shape,
+  top: Node,
+  follows_duplication: Bool,
+  end: Node,
+  host: Node,
+) -> Bool {
+  top < hosts.size()
+    and hosts.contains(top, host)
+    and hosts.contains(host, end)
+    and host != end
+    and (follows_duplication or host != top)
 }
 
 // What replaying means: an event changes the count in its host, and in all that descend from it.

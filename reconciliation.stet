@@ -117,6 +117,23 @@ pub fn Reconciliation.events(self) -> List<Event> {
 // more losses than nodes, and this visits them without holding them all.
 pub fn Reconciliation.losses_above(self, node: Node) -> List<Node> {
   require node < @copies.size()
+  claim every host in result { host < @hosts.size() }
+  claim every host in 0..@hosts.size() {
+    result.has(host)
+      == events.is_loss(@copies.shape, @hosts.shape, @host_of, @is_duplication, node, host)
+  }
+
+  // Each is further from the root than the one before, so none is listed twice.
+  claim every at in 1..result.size {
+    @hosts.shape.depth(result[at - 1]) < @hosts.shape.depth(result[at])
+  }
+
+  // A copy is never said to be lost in a host that has one of its descendants.
+  claim every host in result {
+    every descendant in @copies.shape.first_leaf(node)..node + 1 {
+      not @hosts.contains(host, @host_of[descendant])
+    }
+  }
 
   parent = @copies.parent(node) else return []
   events.branch_losses(
