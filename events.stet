@@ -23,6 +23,11 @@ pub fn list(copies: Shape, hosts: Shape, host_of: [Node], is_duplication: [Bool]
   proved require is_explanation(copies, hosts, host_of, is_duplication)
   proved require has_leaves_in_leaves(copies, hosts, host_of)
   claim every event in result { event.node < copies.size() and event.host < hosts.size() }
+  claim every event: Event {
+    result.has(event) == has_happened(copies, hosts, host_of, is_duplication, event)
+  }
+
+  claim is_in_order(copies, hosts, result)
   claim result.count(event => event.kind is :duplication) == is_duplication.count(it_is => it_is)
   claim result.count(event => event.kind is :loss)
     == losses_in(copies, hosts, host_of, is_duplication)
@@ -36,6 +41,18 @@ pub fn list(copies: Shape, hosts: Shape, host_of: [Node], is_duplication: [Bool]
   var events: List<Event> = [Event { kind: :origin, node: root, host: host_of[root] }]
   for fork in reverse 0..copies.size() {
     invariant every event in events { event.node < copies.size() and event.host < hosts.size() }
+    invariant every event in events {
+      has_happened(copies, hosts, host_of, is_duplication, event) and fork_of(copies, event) >= fork
+    }
+
+    invariant every event: Event {
+      if has_happened(copies, hosts, host_of, is_duplication, event)
+          and fork_of(copies, event) >= fork {
+        events.has(event)
+      }
+    }
+
+    invariant is_in_order(copies, hosts, events)
     invariant events.count(event => event.kind is :duplication)
       == is_duplication[fork..].count(it_is => it_is)
     invariant events.count(event => event.kind is :loss) == range_list(fork, copies.size())
@@ -101,6 +118,18 @@ fn fork_events(
   proved require is_explanation(copies, hosts, host_of, is_duplication)
   proved require fork < copies.size() and copies.is_fork(fork)
   claim every event in result { event.node < copies.size() and event.host < hosts.size() }
+  claim every event in result {
+    has_happened(copies, hosts, host_of, is_duplication, event) and fork_of(copies, event) == fork
+  }
+
+  claim every event: Event {
+    if has_happened(copies, hosts, host_of, is_duplication, event)
+        and fork_of(copies, event) == fork {
+      result.has(event)
+    }
+  }
+
+  claim is_in_order(copies, hosts, result)
   claim result.count(event => event.kind is :duplication)
     == if is_duplication[fork] { 1 } else { 0 }
   claim result.count(event => event.kind is :loss)
@@ -210,6 +239,49 @@ fn branch_start(hosts: Shape, top: Node, follows_duplication: Bool, end: Node) -
 fn sides(hosts: Shape, fork: Node, node: Node) -> (Node, Node) {
   (left, right) = (hosts.left(fork), hosts.right(fork))
   if node <= left { (left, right) } else { (right, left) }
+}
+
+// Whether an event is part of this explanation.
+pub spec fn has_happened(
+  copies: Shape,
+  hosts: Shape,
+  host_of: [Node],
+  is_duplication: [Bool],
+  event: Event,
+) -> Bool {
+  Event { kind, node, host } = event
+  if not is_mapping(copies, hosts, host_of) or is_duplication.size != copies.size() { return false }
+  if node >= copies.size() { return false }
+
+  match kind {
+    :origin => node == copies.root() and host == host_of[node]
+    :shared_split => copies.is_fork(node) and host == host_of[node] and not is_duplication[node]
+    :duplication => copies.is_fork(node) and host == host_of[node] and is_duplication[node]
+    :loss => is_loss(copies, hosts, host_of, is_duplication, node, host)
+  }
+}
+
+// No event is listed twice, or after one that it led to.
+pub spec fn is_in_order(copies: Shape, hosts: Shape, events: [Event]) -> Bool {
+  every at, later in events {
+    every before in 0..at {
+      events[before] != later and not leads_to(copies, hosts, later, events[before])
+    }
+  }
+}
+
+// The two are on one lineage, and `earlier` happened first.
+spec fn leads_to(copies: Shape, hosts: Shape, earlier: Event, later: Event) -> Bool {
+  if earlier.node >= copies.size() or earlier.host >= hosts.size() or later.host >= hosts.size() {
+    return false
+  }
+
+  if earlier.kind is :origin { return true }
+  if earlier.node != later.node { return copies.contains(earlier.node, later.node) }
+
+  // The losses above a node run from the top down, and then it divides.
+  earlier.kind is :loss
+    and (later.kind is not :loss or hosts.depth(earlier.host) < hosts.depth(later.host))
 }
 
 // A copy was lost in `host` on the branch above `node`.

@@ -99,6 +99,12 @@ pub fn Reconciliation.cost(self, costs: Costs = Costs {}) -> i128 {
 // that they happened.
 pub fn Reconciliation.events(self) -> List<Event> {
   claim every event in result { event.node < @copies.size() and event.host < @hosts.size() }
+  claim every event: Event {
+    result.has(event)
+      == events.has_happened(@copies.shape, @hosts.shape, @host_of, @is_duplication, event)
+  }
+
+  claim events.is_in_order(@copies.shape, @hosts.shape, result)
   claim result.count(event => event.kind is :duplication) == @tally.duplications
   claim result.count(event => event.kind is :loss) == @tally.losses
 

@@ -36,3 +36,12 @@ proof fn child_inherits(hosts: Shape, events: [Event], host: Node) {
   claim copies_in(hosts, events, host)
     == copies_in(hosts, events, hosts.parent(host)) + change_in(events, host)
 }
+
+// The fork that an event is listed with. The origin comes before them all.
+spec fn fork_of(copies: Shape, event: Event) -> Int {
+  match event.kind {
+    :origin => copies.size()
+    :loss if event.node < copies.root() => copies.parent(event.node)
+    else => event.node
+  }
+}
