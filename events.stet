@@ -32,6 +32,10 @@ pub fn list(copies: Shape, hosts: Shape, host_of: [Node], is_duplication: [Bool]
   claim result.count(event => event.kind is :loss)
     == losses_in(copies, hosts, host_of, is_duplication)
   claim every host in 0..hosts.size() {
+    copies_in(hosts, result, host) == lineages_in(copies, hosts, host_of, is_duplication, host)
+  }
+
+  claim every host in 0..hosts.size() {
     if not hosts.is_fork(host) {
       copies_in(hosts, result, host) == observed_in(copies, host_of, host)
     }
@@ -58,11 +62,9 @@ pub fn list(copies: Shape, hosts: Shape, host_of: [Node], is_duplication: [Bool]
     invariant events.count(event => event.kind is :loss) == range_list(fork, copies.size())
       .sum(done => losses_at(copies, hosts, host_of, is_duplication, done))
     invariant every host in 0..hosts.size() {
-      if not hosts.is_fork(host) {
-        copies_in(hosts, events, host)
-          == reaches(hosts, host_of[root], host) + range_list(fork, copies.size())
-            .sum(done => gain_at(copies, hosts, host_of, done, host))
-      }
+      copies_in(hosts, events, host)
+        == reaches(hosts, host_of[root], host) + range_list(fork, copies.size())
+          .sum(done => gain_at(copies, hosts, host_of, is_duplication, done, host))
     }
 
     if copies.is_fork(fork) {
@@ -71,11 +73,9 @@ pub fn list(copies: Shape, hosts: Shape, host_of: [Node], is_duplication: [Bool]
   }
 
   prove every host in 0..hosts.size() {
-    if not hosts.is_fork(host) {
-      copies_in(hosts, events, host) == observed_in(copies, host_of, host)
-    }
+    copies_in(hosts, events, host) == lineages_in(copies, hosts, host_of, is_duplication, host)
   } by {
-    gains_add_up(copies, hosts, host_of, root, host)
+    gains_add_up(copies, hosts, host_of, is_duplication, root, host)
   }
 
   events
@@ -134,10 +134,8 @@ fn fork_events(
     == if is_duplication[fork] { 1 } else { 0 }
   claim result.count(event => event.kind is :loss)
     == losses_at(copies, hosts, host_of, is_duplication, fork)
-  claim every leaf in 0..hosts.size() {
-    if not hosts.is_fork(leaf) {
-      copies_in(hosts, result, leaf) == gain_at(copies, hosts, host_of, fork, leaf)
-    }
+  claim every other in 0..hosts.size() {
+    copies_in(hosts, result, other) == gain_at(copies, hosts, host_of, is_duplication, fork, other)
   }
 
   (left, right, host) = (copies.left(fork), copies.right(fork), host_of[fork])
@@ -188,12 +186,11 @@ pub fn branch_losses(
 
   claim result.size
     == hosts.depth(end) - hosts.depth(branch_start(hosts, top, follows_duplication, end))
-  claim every leaf in 0..hosts.size() {
-    if not hosts.is_fork(leaf) {
-      copies_in(hosts, result, leaf)
-        == reaches(hosts, end, leaf)
-          - reaches(hosts, branch_start(hosts, top, follows_duplication, end), leaf)
-    }
+  claim every other in 0..hosts.size() {
+    copies_in(hosts, result, other)
+      == reaches(hosts, end, other)
+        - reaches(hosts, branch_start(hosts, top, follows_duplication, end), other)
+        + one_if(passes_through(hosts, top, follows_duplication, end, other))
   }
 
   start = branch_start(hosts, top, follows_duplication, end)
@@ -215,10 +212,11 @@ pub fn branch_losses(
       }
     }
 
-    invariant every leaf in 0..hosts.size() {
-      if not hosts.is_fork(leaf) {
-        copies_in(hosts, losses, leaf) == reaches(hosts, host, leaf) - reaches(hosts, start, leaf)
-      }
+    invariant every other in 0..hosts.size() {
+      copies_in(hosts, losses, other)
+        == reaches(hosts, host, other)
+          - reaches(hosts, start, other)
+          + one_if(passes_through(hosts, start, true, host, other))
     }
 
     (kept, lost) = sides(hosts, host, end)
@@ -339,6 +337,42 @@ pub spec fn observed_in(copies: Shape, host_of: [Node], host: Int) -> Int {
   require host_of.size == copies.size()
 
   range_list(0, copies.size()).count(node => not copies.is_fork(node) and host_of[node] == host)
+}
+
+// The number of lineages that a host held when it split, or that a leaf host holds today.
+pub spec fn lineages_in(
+  copies: Shape,
+  hosts: Shape,
+  host_of: [Node],
+  is_duplication: [Bool],
+  host: Node,
+) -> Int {
+  range_list(0, copies.size()).count(node => {
+    ends_in(host_of, is_duplication, node, host)
+      or is_carried(copies, hosts, host_of, is_duplication, node, host)
+  })
+}
+
+// The branch above `node` ends in this host, in a leaf or a shared split. A duplication is over
+// before its host splits, so it's counted as its two children.
+spec fn ends_in(host_of: [Node], is_duplication: [Bool], node: Int, host: Node) -> Bool {
+  host_of.get(node) == host and is_duplication.get(node) == false
+}
+
+// The branch above `node` runs on through this host.
+spec fn is_carried(
+  copies: Shape,
+  hosts: Shape,
+  host_of: [Node],
+  is_duplication: [Bool],
+  node: Int,
+  host: Node,
+) -> Bool {
+  if not is_mapping(copies, hosts, host_of) or is_duplication.size != copies.size() { return false }
+  if not 0 <= node < copies.root() { return false }
+
+  parent = copies.parent(node)
+  passes_through(hosts, host_of[parent], is_duplication[parent], host_of[node], host)
 }
 
 // The number of copies that `host` inherits from one copy in `source`, if nothing else happens.

@@ -108,6 +108,11 @@ pub fn Reconciliation.events(self) -> List<Event> {
   claim result.count(event => event.kind is :duplication) == @tally.duplications
   claim result.count(event => event.kind is :loss) == @tally.losses
 
+  claim every host in 0..@hosts.size() {
+    events.copies_in(@hosts.shape, result, host)
+      == events.lineages_in(@copies.shape, @hosts.shape, @host_of, @is_duplication, host)
+  }
+
   // Replaying them yields exactly the observed number of copies in each host.
   claim every host in 0..@hosts.size() {
     if @hosts.is_leaf(host) {
@@ -158,6 +163,14 @@ pub fn Reconciliation.copy_counts(self) -> List<Int> {
   claim every host, count in result {
     if @hosts.is_leaf(host) { count == events.observed_in(@copies.shape, @host_of, host) }
   }
+
+  claim every host, count in result {
+    count == events.lineages_in(@copies.shape, @hosts.shape, @host_of, @is_duplication, host)
+  }
+
+  // No host has a negative number of copies, and none outside the origin has any.
+  claim every count in result { count >= 0 }
+  claim every host, count in result { @hosts.contains(@origin(), host) or count == 0 }
 
   events.replay(@hosts.shape, @events())
 }

@@ -97,3 +97,17 @@ test "a replay leaves each host with the copies that were observed" (seed: u64) 
     expect count == observed.count(name => name.starts_with(found.hosts.label(host).name))
   }
 }
+
+test "an ancestor's count is the number of copies that split with it" (seed: u64) {
+  var rng = random.new(seed)
+  found = random_case(edit rng, 30, 12)
+  events = found.events()
+  for host, count in found.copy_counts() {
+    (one, other) = found.hosts.children(host) else continue
+
+    // Each copy that it had went to both of its children, or was lost in one of them.
+    shared = events.count(event => event.kind is :shared_split and event.host == host)
+    halved = events.count(event => event.kind is :loss and [one, other].has(event.host))
+    expect count == shared + halved
+  }
+}
