@@ -33,6 +33,8 @@ pub fn Shape.of(is_fork: [Bool]) -> Shape? {
       and every node in 0..is_fork.size { shape.is_fork(node) == is_fork[node] }
   }
 
+  claim if is_postorder(is_fork) { result is not none }
+
   firsts = try find_firsts(is_fork)
   parents = find_parents(firsts)
   depths = find_depths(parents)
@@ -121,6 +123,18 @@ pub spec fn Shape.is_common_ancestor(self, ancestor: Node, a: Node, b: Node) -> 
     }
 }
 
+// Each fork has two subtrees to join, and just one is left at the end.
+pub spec fn is_postorder(is_fork: [Bool]) -> Bool {
+  subtrees_in(is_fork, is_fork.size) == 1
+    and every size in 1..=is_fork.size { subtrees_in(is_fork, size) >= 1 }
+}
+
+// The number of subtrees that the first `size` nodes make. A leaf starts one, and a fork joins two.
+pub spec fn subtrees_in(is_fork: [Bool], size: Int) -> Int {
+  if size <= 0 or size > is_fork.size { return 0 }
+  subtrees_in(is_fork, size - 1) + if is_fork[size - 1] { -1 } else { 1 }
+}
+
 pub proof fn Shape.descendant_is_deeper(self, ancestor: Node, node: Node) {
   require ancestor < @size() and @contains(ancestor, node)
   decreases ancestor - node
@@ -136,9 +150,14 @@ fn find_firsts(is_fork: [Bool]) -> List<Node>? {
       and every node, first in firsts { (first < node) == is_fork[node] }
   }
 
+  claim if is_postorder(is_fork) { result is not none }
+
   var firsts = List<Node>()
   for node, joins in is_fork {
     invariant firsts.size == node and is_forest(firsts)
+    invariant every done, first in firsts {
+      subtrees_in(is_fork, done + 1) == subtrees_in(is_fork, first) + 1
+    }
 
     if not joins {
       firsts.push(node)

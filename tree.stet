@@ -1,10 +1,10 @@
 // A rooted binary tree with names, which serves for both the copies and their hosts.
 
-part groups, newick
+part groups, newick, proofs/rows
 
 import scan { Scanner }
 import ./mapping
-import ./shape { Node, Shape }
+import ./shape { Node, Shape, is_postorder, subtrees_in }
 
 pub data Label {
   // Each leaf needs a name of its own. An ancestor's name is optional.
@@ -69,6 +69,18 @@ Tree is Equal
 // Makes a tree from rows in any order. Of two children, the earlier row is the left one. The nodes
 // are numbered afresh, so a node's number needn't be its row's.
 pub fn Tree.new(rows: [Row]) -> Tree fails InvalidTree {
+  claim if succeeds {
+    any row_of: List<Size> { is_made_from(result, rows, row_of) }
+  }
+
+  from_rows(rows).0
+}
+
+// Returns the tree, and the row of each of its nodes.
+internal fn from_rows(rows: [Row]) -> (Tree, List<Size>) fails InvalidTree {
+  claim never panics
+  claim if succeeds { is_made_from(result.0, rows, result.1) }
+
   for row, Row { label, .. } in rows {
     if not is_finite(label.support) or not is_finite(label.length) {
       fail InvalidTree { row, flaw: :not_finite }
@@ -77,12 +89,18 @@ pub fn Tree.new(rows: [Row]) -> Tree fails InvalidTree {
 
   root = find_root(rows)
   children = find_children(rows)
-  order = postorder(root, children)
-  shape = Shape.of(order.map(row => children[row] is not none))
-    else panic("a walk from one root makes one tree")
+  order = postorder(rows, root, children)
+  is_fork = order.map(row => children[row] is not none)
+  proof walk_is_postorder(root, children, order, is_fork)
+  shape = Shape.of(is_fork) else panic("a walk from one root makes one tree")
+  prove every node in 0..shape.size() { has_children_of_row(shape, children, order, node) } by {
+    subtree_follows_walk(root, children, order, shape, node)
+  }
+
   labels = order.map(row => rows[row].label)
   leaves = index_leaves(shape, labels, order)
-  Tree { shape: Frozen.of(shape), labels: Frozen.of(labels), leaves: Frozen.of(leaves) }
+  tree = Tree { shape: Frozen.of(shape), labels: Frozen.of(labels), leaves: Frozen.of(leaves) }
+  (tree, order)
 }
 
 // The number of nodes, which are numbered from 0. Children come before their parents.
@@ -161,6 +179,8 @@ internal fn Tree.relabel_ancestors(edit self, labels: [Label]) {
 fn is_finite(number: F64?) -> Bool { number is not some(value) or value.is_finite() }
 
 fn find_root(rows: [Row]) -> Size {
+  claim if succeeds { is_only_root(rows, result) }
+
   root = rows.find_where(row => row.parent is none)
     else fail InvalidTree { row: none, flaw: :no_root }
   for row in root + 1..rows.size {
@@ -171,9 +191,29 @@ fn find_root(rows: [Row]) -> Size {
 }
 
 fn find_children(rows: [Row]) -> List<(Size, Size)?> {
+  claim if succeeds { are_children(rows, result) }
+
   var lefts: List<Size?> = List.filled(rows.size, none)
   var children: List<(Size, Size)?> = List.filled(rows.size, none)
   for row in 0..rows.size {
+    invariant lefts.size == rows.size and children.size == rows.size
+    invariant every fork, first in lefts {
+      if first is some(left) { left < row and rows[left].parent == fork }
+    }
+
+    invariant every fork, pair in children {
+      if pair is some((left, right)) {
+        lefts[fork] == left and left < right < row and rows[right].parent == fork
+      }
+    }
+
+    invariant every done in 0..row {
+      if rows[done].parent is some(fork) {
+        fork < rows.size
+          and (lefts[fork] == done or (children[fork] is some((_, right)) and right == done))
+      }
+    }
+
     parent = rows[row].parent else continue
     if parent >= rows.size { fail InvalidTree { row, flaw: :unknown_parent } }
     if children[parent] is not none { fail InvalidTree { row: parent, flaw: :too_many_children } }
@@ -188,10 +228,30 @@ fn find_children(rows: [Row]) -> List<(Size, Size)?> {
 }
 
 // Returns the rows in the order of their nodes.
-fn postorder(root: Size, children: [(Size, Size)?]) -> List<Size> {
-  var order = List<Size>(), is_reached = List.filled(children.size, false)
+fn postorder(rows: [Row], root: Size, children: [(Size, Size)?]) -> List<Size> {
+  proved require is_only_root(rows, root) and are_children(rows, children)
+  claim if succeeds {
+    is_numbering(result, rows.size) and is_walk(root, children, result)
+  }
+
+  var order = List<Size>(), is_reached = List.filled(rows.size, false)
   var pending: List<Size> = [root]
-  for _ in 0..children.size {
+  for steps in 0..rows.size {
+    invariant order.size == steps and is_reached.size == rows.size
+    invariant is_reached.count(it_is => it_is) == steps
+    invariant pending == pending_after(root, children, steps)
+    invariant every step, row in order { pending_after(root, children, step).last() == row }
+    invariant every row in order { row < rows.size }
+    invariant every row in pending { row < rows.size }
+    invariant order.all_distinct(row => row) and pending.all_distinct(row => row)
+    invariant every row, it_is in is_reached { it_is == order.has(row) }
+    invariant every row in pending { not is_reached[row] }
+
+    // A row is found when its parent is reached, and then waits until it's reached itself.
+    invariant every row, it_is in is_reached {
+      (it_is or pending.has(row)) == (rows[row].parent is not some(parent) or is_reached[parent])
+    }
+
     // Every other row has a parent, so one that the root doesn't lead to hangs from a cycle.
     row = pending.pop() else fail InvalidTree { row: is_reached.find(false), flaw: :cycle }
     is_reached[row] = true
@@ -199,6 +259,9 @@ fn postorder(root: Size, children: [(Size, Size)?]) -> List<Size> {
     if children[row] is some((left, right)) { pending.extend([left, right]) }
   }
 
+  prove every it_is in is_reached { it_is }
+  prove if pending.size > 0 { not is_reached[pending[0]] }
+  prove pending.size == 0
   order.reverse()
   order
 }
@@ -223,6 +286,29 @@ fn index_leaves(shape: Shape, labels: [Label], rows: [Size]) -> Map<Text, Node> 
   }
 
   leaves
+}
+
+// The tree has a node for each row and no other, with that row's label and parent. Of two children,
+// the one with the earlier row is on the left.
+pub spec fn is_made_from(tree: Tree, rows: [Row], row_of: [Size]) -> Bool {
+  tree.size() == rows.size
+    and is_numbering(row_of, rows.size)
+    and (every node, row in row_of { identical(tree.label(node), rows[row].label) })
+    and rows[row_of[tree.root()]].parent is none
+    and (every node in 0..tree.root() {
+      rows[row_of[node]].parent == row_of[tree.shape.parent(node)]
+    })
+    and every node in 0..tree.size() {
+      tree.is_leaf(node) or row_of[tree.shape.left(node)] < row_of[tree.shape.right(node)]
+    }
+}
+
+// The list has each number below `size` exactly once.
+pub spec fn is_numbering(numbers: [Size], size: Int) -> Bool {
+  numbers.size == size
+    and (every number in numbers { number < size })
+    and numbers.all_distinct(number => number)
+    and every number in 0..size { numbers.has(number) }
 }
 
 // The index finds every leaf by its name and nothing else, so no two leaves share a name.
