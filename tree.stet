@@ -63,6 +63,7 @@ pub type Tree {
 }
   claim @labels.size == @shape.size()
   claim is_leaf_index(@shape.value, @labels.value, @leaves.value)
+  claim every label in @labels.value { has_finite_numbers(label) }
 
 Tree is Equal
 
@@ -73,6 +74,11 @@ pub fn Tree.new(rows: [Row]) -> Tree fails InvalidTree {
     any row_of: List<Size> { is_made_from(result, rows, row_of) }
   }
 
+  // A table is refused only if it isn't a binary tree with named leaves and finite numbers.
+  claim every heights: List<Size> {
+    if is_valid_table(rows, heights) { succeeds }
+  }
+
   from_rows(rows).0
 }
 
@@ -80,6 +86,9 @@ pub fn Tree.new(rows: [Row]) -> Tree fails InvalidTree {
 internal fn from_rows(rows: [Row]) -> (Tree, List<Size>) fails InvalidTree {
   claim never panics
   claim if succeeds { is_made_from(result.0, rows, result.1) }
+  claim every heights: List<Size> {
+    if is_valid_table(rows, heights) { succeeds }
+  }
 
   for row, Row { label, .. } in rows {
     if not is_finite(label.support) or not is_finite(label.length) {
@@ -168,6 +177,7 @@ pub fn Tree.find_leaf(self, name: Str) -> Node? {
 // Leaves keep their own labels, since they're looked up by name.
 internal fn Tree.relabel_ancestors(edit self, labels: [Label]) {
   require labels.size == @size()
+  proved require every label in labels { has_finite_numbers(label) }
 
   @labels = Frozen.of(List.filled_by(@size(), node => if @is_leaf(node) {
     @labels[node]
@@ -180,6 +190,7 @@ fn is_finite(number: F64?) -> Bool { number is not some(value) or value.is_finit
 
 fn find_root(rows: [Row]) -> Size {
   claim if succeeds { is_only_root(rows, result) }
+  claim if has_one_root(rows) { succeeds }
 
   root = rows.find_where(row => row.parent is none)
     else fail InvalidTree { row: none, flaw: :no_root }
@@ -192,6 +203,7 @@ fn find_root(rows: [Row]) -> Size {
 
 fn find_children(rows: [Row]) -> List<(Size, Size)?> {
   claim if succeeds { are_children(rows, result) }
+  claim if is_binary(rows) { succeeds }
 
   var lefts: List<Size?> = List.filled(rows.size, none)
   var children: List<(Size, Size)?> = List.filled(rows.size, none)
@@ -234,6 +246,10 @@ fn postorder(rows: [Row], root: Size, children: [(Size, Size)?]) -> List<Size> {
     is_numbering(result, rows.size) and is_walk(root, children, result)
   }
 
+  claim every heights: List<Size> {
+    if rises_to_parents(rows, heights) { succeeds }
+  }
+
   var order = List<Size>(), is_reached = List.filled(rows.size, false)
   var pending: List<Size> = [root]
   for steps in 0..rows.size {
@@ -250,6 +266,14 @@ fn postorder(rows: [Row], root: Size, children: [(Size, Size)?]) -> List<Size> {
     // A row is found when its parent is reached, and then waits until it's reached itself.
     invariant every row, it_is in is_reached {
       (it_is or pending.has(row)) == (rows[row].parent is not some(parent) or is_reached[parent])
+    }
+
+    prove every heights: List<Size> {
+      if pending.is_empty() and rises_to_parents(rows, heights) { is_reached.all(it_is => it_is) }
+    } by {
+      prove every start in 0..rows.size { is_reached[start] } by {
+        reached_from_root(rows, heights, is_reached, start)
+      }
     }
 
     // Every other row has a parent, so one that the root doesn't lead to hangs from a cycle.
@@ -269,6 +293,11 @@ fn postorder(rows: [Row], root: Size, children: [(Size, Size)?]) -> List<Size> {
 fn index_leaves(shape: Shape, labels: [Label], rows: [Size]) -> Map<Text, Node> {
   require labels.size == shape.size() and rows.size == shape.size()
   claim if succeeds { is_leaf_index(shape, labels, result) }
+  claim succeeds == every node, label in labels {
+    shape.is_fork(node)
+      or (not label.name.is_empty()
+        and every other in 0..node { shape.is_fork(other) or labels[other].name != label.name })
+  }
 
   var leaves = Map<Text, Node>()
   for node, Label { name, .. } in labels {
@@ -303,6 +332,60 @@ pub spec fn is_made_from(tree: Tree, rows: [Row], row_of: [Size]) -> Bool {
     }
 }
 
+// `heights` is any numbering that shows that there's no cycle.
+pub spec fn is_valid_table(rows: [Row], heights: [Size]) -> Bool {
+  has_one_root(rows)
+    and is_binary(rows)
+    and rises_to_parents(rows, heights)
+    and has_named_leaves(rows)
+    and every row in rows { has_finite_numbers(row.label) }
+}
+
+spec fn has_one_root(rows: [Row]) -> Bool {
+  any root in 0..rows.size { is_only_root(rows, root) }
+}
+
+spec fn is_only_root(rows: [Row], root: Size) -> Bool {
+  root < rows.size and every at, row in rows { (row.parent is none) == (at == root) }
+}
+
+// Each row but the root has a parent in the table, and exactly one sibling.
+spec fn is_binary(rows: [Row]) -> Bool {
+  every at, row in rows {
+    if row.parent is some(parent) {
+      parent < rows.size and any sibling in 0..rows.size {
+        sibling != at and rows[sibling].parent == parent and every other in 0..rows.size {
+          rows[other].parent != parent or other == at or other == sibling
+        }
+      }
+    }
+  }
+}
+
+spec fn rises_to_parents(rows: [Row], heights: [Size]) -> Bool {
+  heights.size == rows.size and every at, row in rows {
+    if row.parent is some(parent) { parent < rows.size and heights[at] < heights[parent] }
+  }
+}
+
+spec fn has_named_leaves(rows: [Row]) -> Bool {
+  every at, row in rows {
+    has_child(rows, at)
+      or (not row.label.name.is_empty() and every other in 0..rows.size {
+        other == at or has_child(rows, other) or rows[other].label.name != row.label.name
+      })
+  }
+}
+
+spec fn has_child(rows: [Row], parent: Int) -> Bool {
+  any row in rows { row.parent == parent }
+}
+
+pub spec fn has_finite_numbers(label: Label) -> Bool {
+  (label.support is not some(support) or support.is_finite())
+    and (label.length is not some(length) or length.is_finite())
+}
+
 // The list has each number below `size` exactly once.
 pub spec fn is_numbering(numbers: [Size], size: Int) -> Bool {
   numbers.size == size
@@ -317,5 +400,7 @@ spec fn is_leaf_index(shape: Shape, labels: [Label], leaves: Map<Text, Node>) ->
     and (every name, leaf in leaves {
       leaf < shape.size() and not shape.is_fork(leaf) and labels[leaf].name == name
     })
-    and every node, label in labels { shape.is_fork(node) or leaves.get(label.name) == node }
+    and every node, label in labels {
+      shape.is_fork(node) or (not label.name.is_empty() and leaves.get(label.name) == node)
+    }
 }

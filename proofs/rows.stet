@@ -1,9 +1,5 @@
 part of tree
 
-spec fn is_only_root(rows: [Row], root: Size) -> Bool {
-  root < rows.size and every at, row in rows { (row.parent is none) == (at == root) }
-}
-
 // Each row's children are exactly the rows that name it as their parent, in order.
 spec fn are_children(rows: [Row], children: [(Size, Size)?]) -> Bool {
   children.size == rows.size
@@ -108,4 +104,17 @@ proof fn subtree_follows_walk(
     subtree_follows_walk(root, children, order, shape, shape.left(top))
     subtree_follows_walk(root, children, order, shape, shape.right(top))
   }
+}
+
+// With no cycle, a walk that has run out of rows has reached them all.
+proof fn reached_from_root(rows: [Row], heights: [Size], is_reached: [Bool], start: Size) {
+  require rises_to_parents(rows, heights) and is_reached.size == rows.size and start < rows.size
+  require every row, it_is in is_reached {
+    it_is == (rows[row].parent is not some(parent) or is_reached[parent])
+  }
+
+  decreases (1 << 56) - heights[start]
+  claim is_reached[start]
+
+  if rows[start].parent is some(parent) { reached_from_root(rows, heights, is_reached, parent) }
 }
