@@ -23,6 +23,10 @@ pub fn Tally.cost(self, costs: Costs) -> i128 {
 // common ancestor of its children's hosts, `left` and `right`.
 pub fn tally_fork(hosts: Shape, host: Node, left: Node, right: Node) -> Tally {
   require host < hosts.size() and left < hosts.size() and right < hosts.size()
+  proved require hosts.is_common_ancestor(host, left, right)
+  claim never panics
+
+  proof depths_below_fork(hosts, host, left, right)
 
   // A copy leaves a sibling to be lost at each split of its host that it passes.
   passed = hosts.depth(left) + hosts.depth(right) - 2 * hosts.depth(host)
@@ -140,6 +144,18 @@ pub spec fn losses_at(
   start = hosts.depth(host_of[node]) + if is_duplication[node] { 0 } else { 1 }
   (hosts.depth(host_of[copies.left(node)]) - start)
     + (hosts.depth(host_of[copies.right(node)]) - start)
+}
+
+// The cost of a fork that's in its children's common ancestor, with the losses on its two branches.
+pub spec fn fork_cost(hosts: Shape, costs: Costs, host: Node, left: Node, right: Node) -> Int {
+  if max(host, max(left, right)) >= hosts.size() { return 0 }
+
+  passed = hosts.depth(left) + hosts.depth(right) - 2 * hosts.depth(host)
+  if host == left or host == right {
+    costs.duplication + passed * costs.loss
+  } else {
+    (passed - 2) * costs.loss
+  }
 }
 
 pub spec fn has_same_leaves(copies: Shape, host_of: [Node], other: [Node]) -> Bool {

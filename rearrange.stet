@@ -24,8 +24,10 @@ pub fn Reconciliation.rearranged(
   }
 
   is_weak = List.filled_by(@copies.size(), node => is_weak_branch(@copies, node, min_support))
-  parents = try search.improve(@copies.shape, @hosts.shape, @host_of, is_weak, costs, @cost(costs))
-  better = @with_copies(rebuild(@copies, parents))
+  var draft = Draft.of(@copies.shape, @host_of)
+  proof draft_has_same_cost(self, draft, costs)
+  if not draft.improve(@hosts.shape, is_weak, costs, @cost(costs)) { return none }
+  better = @with_copies(rebuild(@copies, draft))
   if better.cost(costs) >= @cost(costs) { panic("the search should have lowered the cost") }
   check_groups(@copies, better.copies, min_support)
   better
@@ -35,11 +37,14 @@ fn is_weak_branch(copies: Tree, node: Node, min_support: F64) -> Bool {
   copies.label(node).support is some(support) and support < min_support
 }
 
-// Makes the tree that has these parents. A swap changes the group that a node stands for, so each
+// Makes the tree that a draft describes. A swap changes the group that a node stands for, so each
 // label goes by the group and not by the node's number.
-fn rebuild(original: Tree, parents: [Node?]) -> Tree {
-  rows =
-    List.filled_by(parents.size, node => Row { label: original.label(node), parent: parents[node] })
+fn rebuild(original: Tree, draft: Draft) -> Tree {
+  rows = List.filled_by(draft.links.size, node => Row {
+    label: original.label(node),
+    parent: draft.links[node].parent,
+  })
+
   var copies = Tree.new(rows) catch _ { panic("a swap leaves a binary tree") }
   sources = copies.match_groups(original) catch _ { panic("a swap leaves the same leaves") }
   copies.relabel_ancestors(sources.map(source => {

@@ -1,11 +1,11 @@
 // The cheapest explanation of a tree of copies within a tree of hosts.
 
-part rearrange, report
+part rearrange, report, proofs/rearrange
 
 import ./events { Event }
 import ./explanation { Costs, Tally }
 import ./mapping
-import ./search
+import ./search { Draft }
 import ./shape { Node }
 import ./tree { Label, Row, Tree }
 

@@ -4,61 +4,108 @@
 // ((kept, uncle), moved), which replaces the inner fork's group and no other. The outer fork keeps
 // its host, so only these two forks' costs change, and a swap can be priced in logarithmic time.
 
-import ./explanation { Costs, tally_fork }
+part proofs/search
+
+import ./explanation { Costs, depths_below_fork, fork_cost, tally_fork }
+import ./mapping { is_lowest }
 import ./shape { Node, Shape }
 
 type Cost = i128 where it >= 0
 
 // A node of a tree that's being rearranged. It keeps its number as it moves.
-type Link { parent: Node?, children: (Node, Node)?, host: Node }
+pub data Link { parent: Node?, children: (Node, Node)?, host: Node }
 
-type Swap { inner: Node, outer: Node, kept: Node, moved: Node, uncle: Node, saving: i128 }
+pub type Draft {
+  pub readonly links: List<Link>,
+  // The number of nodes in each subtree, which shows that there's no cycle.
+  pub readonly sizes: ProofOnly<List<Size>>,
+}
+  claim is_linked(@links, @sizes)
 
-// Makes swaps until none lowers the cost, which starts at `cost`. Returns each node's new parent,
-// or none if there was no swap to make.
-pub fn improve(
-  copies: Shape,
-  hosts: Shape,
-  host_of: [Node],
-  is_weak: [Bool],
-  costs: Costs,
-  cost: i128,
-) -> List<Node?>? {
-  claim terminates
+pub data Swap { inner: Node, outer: Node, kept: Node, moved: Node, uncle: Node }
 
-  var links = List.filled_by(copies.size(), node => Link {
+pub fn Draft.of(copies: Shape, host_of: [Node]) -> Draft {
+  proved require host_of.size == copies.size()
+  claim never panics
+  claim is_draft_of(copies, host_of, result.links)
+
+  links = List.filled_by(copies.size(), node => Link {
     parent: if node == copies.root() { none } else { copies.parent(node) },
     children: if copies.is_fork(node) { (copies.left(node), copies.right(node)) } else { none },
     host: host_of[node],
   })
 
+  Draft {
+    links,
+    sizes: proof_only(range_list(0, copies.size()).map(node => node - copies.first_leaf(node) + 1)),
+  }
+}
+
+// Makes swaps until none lowers the cost, which starts at `cost`. Returns whether it made any.
+pub fn Draft.improve(edit self, hosts: Shape, is_weak: [Bool], costs: Costs, cost: i128) -> Bool {
+  proved require is_placed(@links, hosts) and is_weak.size == @links.size
+  proved require cost == total_cost(@links, hosts, costs)
+  claim terminates
+  claim never panics
+  claim is_placed(@links, hosts) and has_same_leaves(old @links, @links)
+  claim if result { total_cost(@links, hosts, costs) < cost } else { @links == old @links }
+  claim every copies: Shape {
+    if keeps_groups(copies, is_weak, old @links) { keeps_groups(copies, is_weak, @links) }
+  }
+
   // The lowest branches come off the stack first.
-  var pending = List.filled_by(copies.size(), at => Node(copies.root() - at))
+  size = @links.size
+  var pending = List.filled_by(size, at => Node(size - 1 - at))
+  proof cost_is_not_negative(@links, hosts, costs)
   var remaining: Cost = cost
   while pending.pop() is some(node) {
+    invariant is_placed(@links, hosts) and has_same_leaves(old @links, @links)
+    invariant every waiting in pending { waiting < size }
+    invariant remaining == total_cost(@links, hosts, costs)
+    invariant remaining < cost or @links == old @links
+    invariant every copies: Shape {
+      if keeps_groups(copies, is_weak, old @links) { keeps_groups(copies, is_weak, @links) }
+    }
+
     decreases (remaining, pending.size)
 
     if not is_weak[node] { continue }
-    swap = best_swap(links, hosts, costs, node) else continue
-    apply(edit links, hosts, swap)
-    remaining -= swap.saving
+    (swap, saving) = @best_swap(hosts, costs, node) else continue
+    spec before = @links
+    proof swap_saves(self, hosts, costs, swap)
+    @apply(hosts, swap)
+    prove every copies: Shape {
+      if keeps_groups(copies, is_weak, before) { keeps_groups(copies, is_weak, @links) }
+    }
+
+    proof cost_is_not_negative(@links, hosts, costs)
+    remaining -= saving
 
     // These have a new child or a new sibling, so they're worth another look.
     pending.extend([swap.outer, swap.moved, swap.uncle, swap.kept])
   }
 
-  if remaining == cost { none } else { links.map(link => link.parent) }
+  remaining < cost
 }
 
-// Returns the better of the two swaps across the branch above `inner`, if it lowers the cost.
-fn best_swap(links: [Link], hosts: Shape, costs: Costs, inner: Node) -> Swap? {
-  claim if result is some(swap) { swap.saving > 0 }
+// Returns the better of the two swaps across the branch above `inner`, and what it saves, if it
+// lowers the cost.
+fn Draft.best_swap(self, hosts: Shape, costs: Costs, inner: Node) -> (Swap, i128)? {
+  proved require is_placed(@links, hosts) and inner < @links.size
+  claim never panics
+  claim if result is some((_, saving)) { saving > 0 }
+  claim if result is some((swap, saving)) {
+    swap.inner == inner
+      and is_swap(@links, swap)
+      and saving == saving_of(@links, hosts, costs, swap)
+  }
 
-  (left, right) = try links[inner].children
-  outer = try links[inner].parent
-  uncle = sibling(links, outer, inner)
+  (left, right) = try @links[inner].children
+  outer = try @links[inner].parent
+  uncle = sibling(@links, outer, inner)
 
-  (a, b, c, top) = (links[left].host, links[right].host, links[uncle].host, links[outer].host)
+  (a, b, c, top) = (@links[left].host, @links[right].host, @links[uncle].host, @links[outer].host)
+  prove covers_three(hosts, top, a, b, c)
   now = triple_cost(hosts, costs, top, a, b, c)
   keeping_left = triple_cost(hosts, costs, top, a, c, b)
   keeping_right = triple_cost(hosts, costs, top, b, c, a)
@@ -66,11 +113,15 @@ fn best_swap(links: [Link], hosts: Shape, costs: Costs, inner: Node) -> Swap? {
   saving = now - min(keeping_left, keeping_right)
   if saving <= 0 { return none }
   (kept, moved) = if keeping_left <= keeping_right { (left, right) } else { (right, left) }
-  Swap { inner, outer, kept, moved, uncle, saving }
+  (Swap { inner, outer, kept, moved, uncle }, saving)
 }
 
 // The cost of the two forks in ((a, b), c), given the hosts of those three and of the whole.
 fn triple_cost(hosts: Shape, costs: Costs, top: Node, a: Node, b: Node, c: Node) -> i128 {
+  proved require covers_three(hosts, top, a, b, c)
+  claim never panics
+  claim result >= 0 and result == cost_of_three(hosts, costs, top, a, b, c)
+
   pair = hosts.common_ancestor(a, b)
   tally_fork(hosts, pair, a, b).cost(costs) + tally_fork(hosts, top, pair, c).cost(costs)
 }
@@ -80,11 +131,18 @@ fn sibling(links: [Link], parent: Node, node: Node) -> Node {
   if left == node { right } else { left }
 }
 
-fn apply(edit links: List<Link>, hosts: Shape, swap: Swap) {
-  Swap { inner, outer, kept, moved, uncle, .. } = swap
-  links[inner].children = (kept, uncle)
-  links[inner].host = hosts.common_ancestor(links[kept].host, links[uncle].host)
-  links[outer].children = (inner, moved)
-  links[uncle].parent = inner
-  links[moved].parent = outer
+fn Draft.apply(edit self, hosts: Shape, swap: Swap) {
+  proved require is_placed(@links, hosts) and is_swap(@links, swap)
+  claim never panics
+  claim @links == swapped(old @links, hosts, swap)
+  claim is_placed(@links, hosts)
+
+  Swap { inner, outer, kept, moved, uncle } = swap
+  proof swap_leaves_a_tree(self, hosts, swap)
+  @links[inner].children = (kept, uncle)
+  @links[inner].host = hosts.common_ancestor(@links[kept].host, @links[uncle].host)
+  @links[outer].children = (inner, moved)
+  @links[uncle].parent = inner
+  @links[moved].parent = outer
+  @sizes = proof_only(@sizes.with_item_at(inner, @sizes[kept] + @sizes[uncle] + 1))
 }

@@ -21,6 +21,7 @@ pub type Shape {
   claim @depths.size == @firsts.size and @jumps.size == @firsts.size
   claim @depths[@firsts.size - 1] == 0
   claim every node in 0..@firsts.size - 1 { @depths[node] == @depths[@parents[node]] + 1 }
+  claim every node, depth in @depths { depth < @firsts.size - node }
   claim every node, jump in @jumps { node <= jump < @firsts.size and @firsts[jump] <= node }
 
 Shape is Equal
@@ -95,6 +96,7 @@ pub fn Shape.contains(self, ancestor: Node, node: Node) -> Bool {
 // Returns the lowest node that contains both, in logarithmic time.
 pub fn Shape.common_ancestor(self, a: Node, b: Node) -> Node {
   require a < @size() and b < @size()
+  claim never panics
   claim @is_common_ancestor(result, a, b)
 
   earlier = min(a, b)
@@ -194,6 +196,7 @@ fn find_depths(parents: [Node]) -> List<Size> {
   proved require every node in 0..parents.size - 1 { node < parents[node] < parents.size }
   claim result.size == parents.size and result[parents.size - 1] == 0
   claim every node in 0..parents.size - 1 { result[node] == result[parents[node]] + 1 }
+  claim every node, depth in result { depth < parents.size - node }
 
   var depths: List<Size> = List.filled(parents.size, 0)
   for node in reverse 0..parents.size - 1 { depths[node] = depths[parents[node]] + 1 }

@@ -106,3 +106,13 @@ proof fn split_losses(
       0
     }
 }
+
+// A fork's count of losses is never negative.
+pub proof fn depths_below_fork(hosts: Shape, host: Node, left: Node, right: Node) {
+  require hosts.is_common_ancestor(host, left, right)
+  claim left == host or hosts.depth(host) < hosts.depth(left)
+  claim right == host or hosts.depth(host) < hosts.depth(right)
+
+  hosts.descendant_is_deeper(host, left)
+  hosts.descendant_is_deeper(host, right)
+}
