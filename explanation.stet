@@ -40,6 +40,7 @@ pub fn tally_fork(hosts: Shape, host: Node, left: Node, right: Node) -> Tally {
 // Returns which nodes have to be duplications, and the totals.
 pub fn explain(copies: Shape, hosts: Shape, host_of: [Node]) -> (List<Bool>, Tally) {
   proved require is_lowest(copies, hosts, host_of)
+  claim never panics except [too_many_losses]
   claim is_explanation(copies, hosts, host_of, result.0)
   claim has_only_forced_duplications(copies, host_of, result.0)
   claim result.1.duplications == result.0.count(it_is => it_is)
@@ -56,11 +57,14 @@ pub fn explain(copies: Shape, hosts: Shape, host_of: [Node]) -> (List<Bool>, Tal
     tally =
       tally_fork(hosts, host_of[node], host_of[copies.left(node)], host_of[copies.right(node)])
     duplications += tally.duplications
-    losses += tally.losses
+    losses = Size.of(losses + tally.losses) else too_many_losses()
   }
 
   (is_duplication, Tally { duplications, losses })
 }
+
+// That takes two trees with hundreds of millions of nodes each.
+pub fn too_many_losses() -> never { panic("there are over 2^56 losses") }
 
 // A fork can't be a shared split if one of its children is still in the same host.
 fn is_forced(copies: Shape, host_of: [Node], node: Node) -> Bool {

@@ -1,4 +1,4 @@
-// Accepts what the search proposes, once it has been checked against the original.
+// Runs the search, and explains the tree that it ends with.
 
 part of reconciliation
 
@@ -14,7 +14,7 @@ pub fn Reconciliation.rearranged(
   min_support: Threshold,
   costs: Costs = Costs {},
 ) -> Reconciliation? {
-  // The search isn't proved. These two hold because its answer is checked.
+  claim never panics except [explanation.too_many_losses]
   claim if result is some(better) { better.cost(costs) < @cost(costs) }
   claim if result is some(better) { keeps_strong_groups(@copies, better.copies, min_support) }
 
@@ -26,10 +26,14 @@ pub fn Reconciliation.rearranged(
   is_weak = List.filled_by(@copies.size(), node => is_weak_branch(@copies, node, min_support))
   var draft = Draft.of(@copies.shape, @host_of)
   proof draft_has_same_cost(self, draft, costs)
+  proof draft_keeps_groups(@copies.shape, @host_of, is_weak, draft)
   if not draft.improve(@hosts.shape, is_weak, costs, @cost(costs)) { return none }
-  better = @with_copies(rebuild(@copies, draft))
-  if better.cost(costs) >= @cost(costs) { panic("the search should have lowered the cost") }
-  check_groups(@copies, better.copies, min_support)
+  prove search.keeps_groups(@copies.shape, is_weak, draft.links)
+  (copies, link_of) = rebuild(@copies, draft)
+  proof names_are_shared(copies, @copies, link_of)
+  better = @with_copies(copies)
+  proof mirror_has_same_cost(better, draft, link_of, costs)
+  proof strong_groups_are_kept(@copies, copies, min_support, is_weak, draft, link_of)
   better
 }
 
@@ -37,25 +41,36 @@ fn is_weak_branch(copies: Tree, node: Node, min_support: F64) -> Bool {
   copies.label(node).support is some(support) and support < min_support
 }
 
-// Makes the tree that a draft describes. A swap changes the group that a node stands for, so each
-// label goes by the group and not by the node's number.
-fn rebuild(original: Tree, draft: Draft) -> Tree {
+// Makes the tree that a draft describes, and returns the link of each of its nodes too. A swap
+// changes the group that a link stands for, so each label goes by the group and not by the link.
+fn rebuild(original: Tree, draft: Draft) -> (Tree, List<Node>) {
+  proved require has_leaf_links(original, draft.links)
+  claim never panics
+  claim mirrors(result.0.shape, draft.links, result.1)
+  claim has_names_from(result.0, original, result.1)
+
   rows = List.filled_by(draft.links.size, node => Row {
     label: original.label(node),
     parent: draft.links[node].parent,
   })
 
-  var copies = Tree.new(rows) catch _ { panic("a swap leaves a binary tree") }
+  proof draft_is_valid_table(original, draft, rows)
+  (built, link_of) = tree.from_rows(rows) catch _ { panic("a swap leaves a binary tree") }
+  proof tree_mirrors_draft(built, draft, rows, link_of)
+  proof names_are_shared(built, original, link_of)
+  var copies = built
   sources = copies.match_groups(original) catch _ { panic("a swap leaves the same leaves") }
   copies.relabel_ancestors(sources.map(source => {
     if source is some(node) { original.label(node) } else { Label { support: 0.0 } }
   }))
 
-  copies
+  (copies, link_of)
 }
 
 // Explains another tree, whose leaves are all in this one.
 fn Reconciliation.with_copies(self, copies: Tree) -> Reconciliation {
+  proved require tree.has_names_of(@copies, copies)
+  claim never panics except [explanation.too_many_losses]
   claim identical(result.copies, copies) and identical(result.hosts, @hosts)
   claim has_leaves_of(self, result)
 
@@ -67,18 +82,6 @@ fn Reconciliation.with_copies(self, copies: Tree) -> Reconciliation {
   }
 
   from_leaves(copies, @hosts, host_of)
-}
-
-fn check_groups(before: Tree, after: Tree, min_support: F64) {
-  claim keeps_strong_groups(before, after, min_support)
-  claim tree.is_same_group(before, before.root(), after, after.root())
-
-  twins = before.match_groups(after) catch _ { panic("a swap leaves the same leaves") }
-  for node, twin in twins {
-    if twin is none and not is_weak_branch(before, node, min_support) {
-      panic("the search should have kept every strong group")
-    }
-  }
 }
 
 // Each group is still there, unless it has a support and that's below the threshold.

@@ -5,8 +5,8 @@ part rearrange, report, proofs/rearrange
 import ./events { Event }
 import ./explanation { Costs, Tally }
 import ./mapping
-import ./search { Draft }
-import ./shape { Node }
+import ./search { Draft, Link }
+import ./shape { Node, Shape }
 import ./tree { Label, Row, Tree }
 
 pub type InvalidHost = missing(leaf: Text) | unknown(leaf: Text, host: Text)

@@ -278,7 +278,7 @@ spec fn has_named_leaves(rows: [Row]) -> Bool {
   }
 }
 
-spec fn has_child(rows: [Row], parent: Int) -> Bool {
+pub spec fn has_child(rows: [Row], parent: Int) -> Bool {
   any row in rows { row.parent == parent }
 }
 

@@ -93,6 +93,10 @@ pub fn Tree.find_leaf(self, name: Str) -> Node? {
 internal fn Tree.relabel_ancestors(edit self, labels: [Label]) {
   require labels.size == @size()
   proved require every label in labels { has_finite_numbers(label) }
+  claim identical(self, Tree { ..old self, labels: @labels })
+  claim every node in 0..@size() {
+    identical(@label(node), if @is_leaf(node) { (old self).label(node) } else { labels[node] })
+  }
 
   @labels = Frozen.of(List.filled_by(@size(), node => if @is_leaf(node) {
     @labels[node]
