@@ -17,6 +17,7 @@ pub fn Reconciliation.rearranged(
   claim never panics except [explanation.too_many_losses]
   claim if result is some(better) { better.cost(costs) < @cost(costs) }
   claim if result is some(better) { keeps_strong_groups(@copies, better.copies, min_support) }
+  claim if result is some(better) { has_labels_by_group(better.copies, @copies) }
 
   // It has the same copies, in the same hosts.
   claim if result is some(better) {
@@ -48,6 +49,7 @@ fn rebuild(original: Tree, draft: Draft) -> (Tree, List<Node>) {
   claim never panics
   claim mirrors(result.0.shape, draft.links, result.1)
   claim has_names_from(result.0, original, result.1)
+  claim has_labels_by_group(result.0, original)
 
   rows = List.filled_by(draft.links.size, node => Row {
     label: original.label(node),
@@ -58,11 +60,27 @@ fn rebuild(original: Tree, draft: Draft) -> (Tree, List<Node>) {
   (built, link_of) = tree.from_rows(rows) catch _ { panic("a swap leaves a binary tree") }
   proof tree_mirrors_draft(built, draft, rows, link_of)
   proof names_are_shared(built, original, link_of)
+  spec unlabeled = built
   var copies = built
   sources = copies.match_groups(original) catch _ { panic("a swap leaves the same leaves") }
   copies.relabel_ancestors(sources.map(source => {
     if source is some(node) { original.label(node) } else { Label { support: 0.0 } }
   }))
+
+  prove every node in 0..copies.size() {
+    every source in 0..original.size() {
+      tree.is_same_group(copies, node, original, source) == (sources[node] == source)
+    }
+  } by {
+    prove tree.is_same_group(copies, node, original, source)
+      == tree.is_same_group(unlabeled, node, original, source)
+  }
+
+  prove every node, link in link_of {
+    if copies.is_leaf(node) { sources[node] == link }
+  } by {
+    prove tree.is_same_group(unlabeled, node, original, link)
+  }
 
   (copies, link_of)
 }
@@ -89,6 +107,19 @@ pub spec fn keeps_strong_groups(before: Tree, after: Tree, min_support: F64) -> 
   every node in 0..before.size() {
     (before.label(node).support is some(support) and support < min_support)
       or any twin in 0..after.size() { tree.is_same_group(before, node, after, twin) }
+  }
+}
+
+// A group that the original has too has the same label there. Any other has only a support of 0.
+pub spec fn has_labels_by_group(copies: Tree, original: Tree) -> Bool {
+  every node in 0..copies.size() {
+    (every source in 0..original.size() {
+      if tree.is_same_group(copies, node, original, source) {
+        identical(copies.label(node), original.label(source))
+      }
+    })
+      and (identical(copies.label(node), Label { support: 0.0 })
+        or any source in 0..original.size() { tree.is_same_group(copies, node, original, source) })
   }
 }
 
