@@ -53,9 +53,12 @@ pub fn Draft.improve(edit self, hosts: Shape, is_weak: [Bool], costs: Costs, cos
     if keeps_groups(copies, is_weak, old @links) { keeps_groups(copies, is_weak, @links) }
   }
 
+  claim every swap: Swap { not is_worth_making(@links, hosts, is_weak, costs, swap) }
+
   // The lowest branches come off the stack first.
   size = @links.size
   var pending = List.filled_by(size, at => Node(size - 1 - at))
+  prove every node in 0..size { pending.has(node) } by { prove pending[size - 1 - node] == node }
   proof cost_is_not_negative(@links, hosts, costs)
   var remaining: Cost = cost
   while pending.pop() is some(node) {
@@ -67,12 +70,25 @@ pub fn Draft.improve(edit self, hosts: Shape, is_weak: [Bool], costs: Costs, cos
       if keeps_groups(copies, is_weak, old @links) { keeps_groups(copies, is_weak, @links) }
     }
 
+    invariant every swap: Swap {
+      if is_worth_making(@links, hosts, is_weak, costs, swap) { pending.has(swap.inner) }
+    }
+
     decreases (remaining, pending.size)
 
     if not is_weak[node] { continue }
     (swap, saving) = @best_swap(hosts, costs, node) else continue
     spec before = @links
     proof swap_saves(self, hosts, costs, swap)
+    prove every next: Swap {
+      if is_worth_making(swapped(before, hosts, swap), hosts, is_weak, costs, next) {
+        is_next_to(swap, next.inner)
+          or (next.inner != node and is_worth_making(before, hosts, is_weak, costs, next))
+      }
+    } by {
+      swap_is_local(self, hosts, costs, swap, next)
+    }
+
     @apply(hosts, swap)
     prove every copies: Shape {
       if keeps_groups(copies, is_weak, before) { keeps_groups(copies, is_weak, @links) }
@@ -100,6 +116,14 @@ fn Draft.best_swap(self, hosts: Shape, costs: Costs, inner: Node) -> (Swap, i128
       and saving == saving_of(@links, hosts, costs, swap)
   }
 
+  claim has_no_better_swap(
+    @links,
+    hosts,
+    costs,
+    inner,
+    if result is some((_, saving)) { saving } else { 0 },
+  )
+
   (left, right) = try @links[inner].children
   outer = try @links[inner].parent
   uncle = sibling(@links, outer, inner)
@@ -110,6 +134,7 @@ fn Draft.best_swap(self, hosts: Shape, costs: Costs, inner: Node) -> (Swap, i128
   keeping_left = triple_cost(hosts, costs, top, a, c, b)
   keeping_right = triple_cost(hosts, costs, top, b, c, a)
 
+  proof cost_ignores_order(hosts, costs, top, a, b, c)
   saving = now - min(keeping_left, keeping_right)
   if saving <= 0 { return none }
   (kept, moved) = if keeping_left <= keeping_right { (left, right) } else { (right, left) }

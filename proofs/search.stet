@@ -157,6 +157,19 @@ pub proof fn swap_leaves_a_tree(draft: Draft, hosts: Shape, swap: Swap) {
   claim is_placed(swapped(draft.links, hosts, swap), hosts)
 }
 
+proof fn swap_changes_two_forks(draft: Draft, hosts: Shape, swap: Swap) {
+  require is_placed(draft.links, hosts) and is_swap(draft.links, swap)
+
+  spec after = swapped(draft.links, hosts, swap)
+  claim after.size == draft.links.size and every node, link in after {
+    (node == swap.inner or link.host == draft.links[node].host)
+      and (node == swap.inner or node == swap.outer or link.children == draft.links[node].children)
+  }
+
+  claim after[swap.inner].children == (swap.kept, swap.uncle)
+  claim after[swap.outer].children == (swap.inner, swap.moved)
+}
+
 // Only the costs of the two forks change.
 pub proof fn swap_saves(draft: Draft, hosts: Shape, costs: Costs, swap: Swap) {
   require is_placed(draft.links, hosts) and is_swap(draft.links, swap)
@@ -167,11 +180,7 @@ pub proof fn swap_saves(draft: Draft, hosts: Shape, costs: Costs, swap: Swap) {
   (links, after) = (draft.links, swapped(draft.links, hosts, swap))
   pair = hosts.common_ancestor(links[kept].host, links[moved].host)
   prove links[inner].host == pair
-  prove after.size == links.size and every node, link in after {
-    (node == inner or link.host == links[node].host)
-      and (node == inner or node == outer or link.children == links[node].children)
-  }
-
+  swap_changes_two_forks(draft, hosts, swap)
   prove link_cost(links, hosts, costs, inner)
     == fork_cost(hosts, costs, pair, links[kept].host, links[moved].host)
   prove link_cost(links, hosts, costs, outer)
@@ -215,5 +224,88 @@ proof fn two_costs_differ(
 
   if size > 0 {
     two_costs_differ(links, after, hosts, costs, one, other, size - 1)
+  }
+}
+
+pub spec fn is_worth_making(
+  links: [Link],
+  hosts: Shape,
+  is_weak: [Bool],
+  costs: Costs,
+  swap: Swap,
+) -> Bool {
+  is_swap(links, swap)
+    and is_weak.get(swap.inner) == true
+    and saving_of(links, hosts, costs, swap) > 0
+}
+
+spec fn has_no_better_swap(
+  links: [Link],
+  hosts: Shape,
+  costs: Costs,
+  inner: Node,
+  saving: Int,
+) -> Bool {
+  every swap: Swap {
+    if swap.inner == inner and is_swap(links, swap) {
+      saving_of(links, hosts, costs, swap) <= saving
+    }
+  }
+}
+
+spec fn is_next_to(swap: Swap, node: Node) -> Bool {
+  node == swap.outer or node == swap.moved or node == swap.uncle or node == swap.kept
+}
+
+proof fn cost_ignores_order(hosts: Shape, costs: Costs, top: Node, a: Node, b: Node, c: Node) {
+  claim cost_of_three(hosts, costs, top, a, b, c) == cost_of_three(hosts, costs, top, b, a, c)
+
+  if a < hosts.size() and b < hosts.size() {
+    prove hosts.common_ancestor(a, b) == hosts.common_ancestor(b, a)
+  }
+}
+
+// After the best swap across one branch, nothing more can be saved there, and the only other
+// savings that have changed are on the four branches next to it.
+proof fn swap_is_local(draft: Draft, hosts: Shape, costs: Costs, swap: Swap, next: Swap) {
+  require is_placed(draft.links, hosts) and is_swap(draft.links, swap)
+  require saving_of(draft.links, hosts, costs, swap) > 0
+  require has_no_better_swap(
+    draft.links,
+    hosts,
+    costs,
+    swap.inner,
+    saving_of(draft.links, hosts, costs, swap),
+  )
+  claim if is_swap(swapped(draft.links, hosts, swap), next) and not is_next_to(swap, next.inner) {
+    if next.inner == swap.inner {
+      saving_of(swapped(draft.links, hosts, swap), hosts, costs, next) <= 0
+    } else {
+      is_swap(draft.links, next)
+        and saving_of(swapped(draft.links, hosts, swap), hosts, costs, next)
+          == saving_of(draft.links, hosts, costs, next)
+    }
+  }
+
+  Swap { inner, outer, kept, moved, uncle } = swap
+  (links, after) = (draft.links, swapped(draft.links, hosts, swap))
+  swap_changes_two_forks(draft, hosts, swap)
+  if not is_swap(after, next) or is_next_to(swap, next.inner) { return }
+  if next.inner == inner {
+    prove next.outer == outer and next.uncle == moved
+    (a, b, c, top) = (links[kept].host, links[moved].host, links[uncle].host, links[outer].host)
+    prove is_swap(links, Swap { ..swap, kept: moved, moved: kept })
+    prove cost_of_three(hosts, costs, top, a, c, b)
+        <= cost_of_three(hosts, costs, top, b, c, a) by {
+      cost_ignores_order(hosts, costs, top, a, b, c)
+      prove saving_of(links, hosts, costs, Swap { ..swap, kept: moved, moved: kept })
+        <= saving_of(links, hosts, costs, swap)
+    }
+
+    cost_ignores_order(hosts, costs, top, a, c, b)
+    cost_ignores_order(hosts, costs, top, b, c, a)
+  } else {
+    prove next.outer != inner and next.outer != outer
+    prove next.kept != inner and next.moved != inner and next.uncle != inner
   }
 }
