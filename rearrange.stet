@@ -19,6 +19,10 @@ pub fn Reconciliation.rearranged(
   claim if result is some(better) { keeps_strong_groups(@copies, better.copies, min_support) }
   claim if result is some(better) { has_labels_by_group(better.copies, @copies) }
 
+  // It gives up only if no swap is cheaper, and doesn't stop while one still is.
+  claim if result is none { has_no_cheaper_neighbor(self, min_support, costs) }
+  claim if result is some(better) { has_no_cheaper_neighbor(better, min_support, costs) }
+
   // It has the same copies, in the same hosts.
   claim if result is some(better) {
     identical(better.hosts, @hosts) and has_leaves_of(better, self) and has_leaves_of(self, better)
@@ -28,13 +32,19 @@ pub fn Reconciliation.rearranged(
   var draft = Draft.of(@copies.shape, @host_of)
   proof draft_has_same_cost(self, draft, costs)
   proof draft_keeps_groups(@copies.shape, @host_of, is_weak, draft)
-  if not draft.improve(@hosts.shape, is_weak, costs, @cost(costs)) { return none }
+  if not draft.improve(@hosts.shape, is_weak, costs, @cost(costs)) {
+    proof original_is_settled(self, min_support, costs, is_weak, draft)
+    return none
+  }
+
   prove search.keeps_groups(@copies.shape, is_weak, draft.links)
   (copies, link_of) = rebuild(@copies, draft)
   proof names_are_shared(copies, @copies, link_of)
   better = @with_copies(copies)
   proof mirror_has_same_cost(better, draft, link_of, costs)
   proof strong_groups_are_kept(@copies, copies, min_support, is_weak, draft, link_of)
+  proof strong_links_stay_strong(@copies, copies, min_support, is_weak, draft, link_of)
+  proof mirror_is_settled(better, min_support, costs, is_weak, draft, link_of)
   better
 }
 
@@ -108,6 +118,51 @@ pub spec fn keeps_strong_groups(before: Tree, after: Tree, min_support: F64) -> 
     (before.label(node).support is some(support) and support < min_support)
       or any twin in 0..after.size() { tree.is_same_group(before, node, after, twin) }
   }
+}
+
+// No tree is cheaper that's one swap away, across a branch whose support is below the threshold.
+pub spec fn has_no_cheaper_neighbor(found: Reconciliation, min_support: F64, costs: Costs) -> Bool {
+  every other: Reconciliation {
+    every swap: Swap {
+      every source_of: List<Node> {
+        if is_one_swap_away(found, other, swap, source_of)
+            and found.copies.label(swap.inner).support is some(support)
+            and support < min_support {
+          found.cost(costs) <= other.cost(costs)
+        }
+      }
+    }
+  }
+}
+
+// `found` has ((kept, moved), uncle), and `other` differs only in that `moved` and `uncle` have
+// changed places. `source_of` takes each node of `other` to its number in `found`.
+pub spec fn is_one_swap_away(
+  found: Reconciliation,
+  other: Reconciliation,
+  swap: Swap,
+  source_of: [Node],
+) -> Bool {
+  Swap { inner, outer, kept, moved, uncle } = swap
+  (before, after) = (found.copies, other.copies)
+  identical(other.hosts, found.hosts)
+    and after.size() == before.size()
+    and tree.is_numbering(source_of, before.size())
+    and are_children(before, inner, kept, moved)
+    and are_children(before, outer, inner, uncle)
+    and every node, source in source_of {
+      place = if source == moved { uncle } else if source == uncle { moved } else { source }
+      (if after.parent(node) is some(parent) {
+        before.parent(place) == source_of[parent]
+      } else {
+        before.parent(place) is none
+      }) and (not after.is_leaf(node) or other.host_of[node] == found.host_of[source])
+    }
+}
+
+spec fn are_children(copies: Tree, parent: Node, one: Node, other: Node) -> Bool {
+  parent < copies.size()
+    and (copies.children(parent) == (one, other) or copies.children(parent) == (other, one))
 }
 
 // A group that the original has too has the same label there. Any other has only a support of 0.

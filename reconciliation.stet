@@ -1,11 +1,11 @@
 // The cheapest explanation of a tree of copies within a tree of hosts.
 
-part rearrange, report, proofs/rearrange
+part rearrange, report, proofs/neighbors, proofs/rearrange
 
 import ./events { Event }
 import ./explanation { Costs, Tally }
 import ./mapping
-import ./search { Draft, Link }
+import ./search { Draft, Link, Swap }
 import ./shape { Node, Shape }
 import ./tree { Label, Row, Tree }
 

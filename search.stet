@@ -53,7 +53,7 @@ pub fn Draft.improve(edit self, hosts: Shape, is_weak: [Bool], costs: Costs, cos
     if keeps_groups(copies, is_weak, old @links) { keeps_groups(copies, is_weak, @links) }
   }
 
-  claim every swap: Swap { not is_worth_making(@links, hosts, is_weak, costs, swap) }
+  claim is_settled(@links, hosts, is_weak, costs)
 
   // The lowest branches come off the stack first.
   size = @links.size

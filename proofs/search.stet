@@ -157,13 +157,34 @@ pub proof fn swap_leaves_a_tree(draft: Draft, hosts: Shape, swap: Swap) {
   claim is_placed(swapped(draft.links, hosts, swap), hosts)
 }
 
-proof fn swap_changes_two_forks(draft: Draft, hosts: Shape, swap: Swap) {
+pub spec fn Draft.after(self, hosts: Shape, swap: Swap) -> Draft {
+  opaque
+
+  require is_placed(@links, hosts) and is_swap(@links, swap)
+  claim result.links == swapped(@links, hosts, swap)
+
+  proof swap_leaves_a_tree(self, hosts, swap)
+
+  Draft {
+    links: swapped(@links, hosts, swap),
+    sizes: proof_only(@sizes.with_item_at(swap.inner, @sizes[swap.kept] + @sizes[swap.uncle] + 1)),
+  }
+}
+
+pub proof fn swap_changes_two_forks(draft: Draft, hosts: Shape, swap: Swap) {
   require is_placed(draft.links, hosts) and is_swap(draft.links, swap)
 
   spec after = swapped(draft.links, hosts, swap)
   claim after.size == draft.links.size and every node, link in after {
     (node == swap.inner or link.host == draft.links[node].host)
       and (node == swap.inner or node == swap.outer or link.children == draft.links[node].children)
+  }
+
+  claim every node, link in after {
+    link.parent
+      == draft.links[
+        if node == swap.moved { swap.uncle } else if node == swap.uncle { swap.moved } else { node }
+      ].parent
   }
 
   claim after[swap.inner].children == (swap.kept, swap.uncle)
@@ -227,7 +248,11 @@ proof fn two_costs_differ(
   }
 }
 
-pub spec fn is_worth_making(
+pub spec fn is_settled(links: [Link], hosts: Shape, is_weak: [Bool], costs: Costs) -> Bool {
+  every swap: Swap { not is_worth_making(links, hosts, is_weak, costs, swap) }
+}
+
+spec fn is_worth_making(
   links: [Link],
   hosts: Shape,
   is_weak: [Bool],

@@ -1,0 +1,183 @@
+// The search prices a swap by looking at two forks. This shows that it's the price of explaining
+// the swapped tree from scratch.
+
+part of reconciliation
+
+spec fn swap_of_links(swap: Swap, link_of: [Node]) -> Swap {
+  Swap { inner, outer, kept, moved, uncle } = swap
+  Swap {
+    inner: link_of.get(inner) else 0,
+    outer: link_of.get(outer) else 0,
+    kept: link_of.get(kept) else 0,
+    moved: link_of.get(moved) else 0,
+    uncle: link_of.get(uncle) else 0,
+  }
+}
+
+spec fn composed(first: [Node], second: [Node]) -> [Node] {
+  opaque
+
+  require tree.is_numbering(first, second.size) and tree.is_numbering(second, second.size)
+  claim result.size == first.size and every at, number in result { number == second[first[at]] }
+
+  first.map(number => second.get(number) else 0)
+}
+
+proof fn composed_is_numbering(first: [Node], second: [Node]) {
+  require tree.is_numbering(first, second.size) and tree.is_numbering(second, second.size)
+  claim tree.is_numbering(composed(first, second), second.size)
+
+  prove every number in 0..second.size { composed(first, second).has(number) } by {
+    prove composed(first, second)[node_of(first, node_of(second, number))] == number
+  }
+}
+
+proof fn neighbor_mirrors_swap(
+  found: Reconciliation,
+  draft: Draft,
+  link_of: [Node],
+  other: Reconciliation,
+  swap: Swap,
+  source_of: [Node],
+) {
+  require has_hosts_from(found, draft.links, link_of)
+    and is_one_swap_away(found, other, swap, source_of)
+  claim search.is_swap(draft.links, swap_of_links(swap, link_of))
+  claim has_hosts_from(
+    other,
+    search.swapped(draft.links, found.hosts.shape, swap_of_links(swap, link_of)),
+    composed(source_of, link_of),
+  )
+
+  (hosts, made, other_links) =
+    (found.hosts.shape.value, swap_of_links(swap, link_of), composed(source_of, link_of))
+  mirror_has_same_children(found.copies.shape, draft, link_of, swap.inner)
+  mirror_has_same_children(found.copies.shape, draft, link_of, swap.outer)
+  prove search.is_swap(draft.links, made)
+  search.swap_leaves_a_tree(draft, hosts, made)
+  search.swap_changes_two_forks(draft, hosts, made)
+  composed_is_numbering(source_of, link_of)
+  after = draft.after(hosts, made)
+  prove every node, source in source_of {
+    after.links[other_links[node]].parent
+      == draft.links[
+        link_of[
+          if source == swap.moved {
+            swap.uncle
+          } else if source == swap.uncle {
+            swap.moved
+          } else {
+            source
+          }
+        ]
+      ].parent
+  }
+
+  prove mirrors(other.copies.shape, after.links, other_links)
+  prove every node, link in other_links {
+    not other.copies.is_leaf(node) or other.host_of[node] == after.links[link].host
+  } by {
+    mirror_has_same_children(other.copies.shape, after, other_links, node)
+    mirror_has_same_host(found, draft, link_of, source_of[node])
+  }
+}
+
+proof fn neighbor_is_no_cheaper(
+  found: Reconciliation,
+  costs: Costs,
+  is_weak: [Bool],
+  draft: Draft,
+  link_of: [Node],
+  other: Reconciliation,
+  swap: Swap,
+  source_of: [Node],
+) {
+  require has_hosts_from(found, draft.links, link_of) and is_weak.size == link_of.size
+  require search.is_settled(draft.links, found.hosts.shape, is_weak, costs)
+  claim if is_one_swap_away(found, other, swap, source_of) and is_weak[link_of[swap.inner]] {
+    found.cost(costs) <= other.cost(costs)
+  }
+
+  if not is_one_swap_away(found, other, swap, source_of) or not is_weak[link_of[swap.inner]] {
+    return
+  }
+
+  (hosts, made) = (found.hosts.shape.value, swap_of_links(swap, link_of))
+  neighbor_mirrors_swap(found, draft, link_of, other, swap, source_of)
+  prove search.saving_of(draft.links, hosts, costs, made) <= 0
+  search.swap_saves(draft, hosts, costs, made)
+  mirror_has_same_cost(found, draft, link_of, costs)
+  mirror_has_same_cost(other, draft.after(hosts, made), composed(source_of, link_of), costs)
+}
+
+proof fn mirror_is_settled(
+  found: Reconciliation,
+  min_support: F64,
+  costs: Costs,
+  is_weak: [Bool],
+  draft: Draft,
+  link_of: [Node],
+) {
+  require has_hosts_from(found, draft.links, link_of) and is_weak.size == link_of.size
+  require search.is_settled(draft.links, found.hosts.shape, is_weak, costs)
+  require every node, link in link_of {
+    is_weak[link] or not is_weak_branch(found.copies, node, min_support)
+  }
+
+  claim has_no_cheaper_neighbor(found, min_support, costs)
+
+  prove every other: Reconciliation {
+    every swap: Swap {
+      every source_of: List<Node> {
+        if is_one_swap_away(found, other, swap, source_of) and is_weak[link_of[swap.inner]] {
+          found.cost(costs) <= other.cost(costs)
+        }
+      }
+    }
+  } by {
+    neighbor_is_no_cheaper(found, costs, is_weak, draft, link_of, other, swap, source_of)
+  }
+}
+
+proof fn original_is_settled(
+  found: Reconciliation,
+  min_support: F64,
+  costs: Costs,
+  is_weak: [Bool],
+  draft: Draft,
+) {
+  require search.is_draft_of(found.copies.shape, found.host_of, draft.links)
+    and is_weak.size == draft.links.size
+  require search.is_settled(draft.links, found.hosts.shape, is_weak, costs)
+  require every node, it_is in is_weak { it_is == is_weak_branch(found.copies, node, min_support) }
+  claim has_no_cheaper_neighbor(found, min_support, costs)
+
+  draft_has_same_cost(found, draft, costs)
+  prove tree.is_numbering(range_list(0, is_weak.size), is_weak.size)
+  mirror_is_settled(found, min_support, costs, is_weak, draft, range_list(0, is_weak.size))
+}
+
+// A strong link keeps its group, and so its label.
+proof fn strong_links_stay_strong(
+  before: Tree,
+  after: Tree,
+  min_support: F64,
+  is_weak: [Bool],
+  draft: Draft,
+  link_of: [Node],
+) {
+  require search.keeps_groups(before.shape, is_weak, draft.links)
+  require mirrors(after.shape, draft.links, link_of) and has_names_from(after, before, link_of)
+  require every node, it_is in is_weak { it_is == is_weak_branch(before, node, min_support) }
+  require has_labels_by_group(after, before)
+  claim every node, link in link_of {
+    is_weak[link] or not is_weak_branch(after, node, min_support)
+  }
+
+  prove every node, link in link_of {
+    is_weak[link] or identical(after.label(node), before.label(link))
+  } by {
+    strong_group_is_kept(before, after, is_weak, draft, link_of, node)
+    prove tree.is_same_group(after, node, before, link)
+  }
+}
