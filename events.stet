@@ -230,11 +230,16 @@ pub fn branch_losses(
 
 // A shared split hands each of its branches to one of the host's children.
 fn branch_start(hosts: Shape, top: Node, follows_duplication: Bool, end: Node) -> Node {
+  proved require top < hosts.size() and (follows_duplication or hosts.is_fork(top))
+  claim never panics
+
   if follows_duplication { top } else { sides(hosts, top, end).0 }
 }
 
 // Returns the child of `fork` that contains `node`, and then its other child.
 fn sides(hosts: Shape, fork: Node, node: Node) -> (Node, Node) {
+  proved require fork < hosts.size() and hosts.is_fork(fork)
+
   (left, right) = (hosts.left(fork), hosts.right(fork))
   if node <= left { (left, right) } else { (right, left) }
 }

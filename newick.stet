@@ -43,9 +43,14 @@ pub fn Tree.to_newick(self) -> Text {
 
 // Returns a row for each node, and where each one starts in the text.
 fn read_rows(edit input: Scanner) -> (List<Row>, List<Size>) {
+  claim if succeeds { result.1.size == result.0.size }
+
   var rows = List<Row>(), offsets = List<Size>()
   var open_fork: Size? = none
   loop {
+    invariant offsets.size == rows.size
+    invariant open_fork is not some(fork) or fork < rows.size
+    invariant every at, row in rows { row.parent is not some(parent) or parent < at }
     decreases input.remaining()
 
     _ = input.skip_to_token()

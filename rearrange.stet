@@ -49,6 +49,8 @@ pub fn Reconciliation.rearranged(
 }
 
 fn is_weak_branch(copies: Tree, node: Node, min_support: F64) -> Bool {
+  require node < copies.size()
+
   copies.label(node).support is some(support) and support < min_support
 }
 

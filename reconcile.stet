@@ -6,6 +6,9 @@ pub module
 // No input keeps a caller waiting forever.
 must terminate
 
+// No tree, however it's made, can put an index or a number out of range.
+must only panic explicitly
+
 import ./events
 import ./explanation
 import ./reconciliation

@@ -49,6 +49,8 @@ pub fn Tree.new(rows: [Row]) -> Tree fails InvalidTree {
     any row_of: List<Size> { is_made_from(result, rows, row_of) }
   }
 
+  claim if fails InvalidTree { row: some(row), .. } { row < rows.size }
+
   // A table is refused only if it isn't a binary tree with named leaves and finite numbers.
   claim every heights: List<Size> {
     if is_valid_table(rows, heights) { succeeds }
@@ -60,6 +62,7 @@ pub fn Tree.new(rows: [Row]) -> Tree fails InvalidTree {
 // Returns the tree, and the row of each of its nodes.
 internal fn from_rows(rows: [Row]) -> (Tree, List<Size>) fails InvalidTree {
   claim never panics
+  claim if fails InvalidTree { row: some(row), .. } { row < rows.size }
   claim if succeeds { is_made_from(result.0, rows, result.1) }
   claim every heights: List<Size> {
     if is_valid_table(rows, heights) { succeeds }
@@ -77,10 +80,7 @@ internal fn from_rows(rows: [Row]) -> (Tree, List<Size>) fails InvalidTree {
   is_fork = order.map(row => children[row] is not none)
   proof walk_is_postorder(root, children, order, is_fork)
   shape = Shape.of(is_fork) else panic("a walk from one root makes one tree")
-  prove every node in 0..shape.size() { has_children_of_row(shape, children, order, node) } by {
-    subtree_follows_walk(root, children, order, shape, node)
-  }
-
+  proof shape_follows_rows(rows, root, children, order, shape)
   labels = order.map(row => rows[row].label)
   leaves = index_leaves(shape, labels, order)
   tree = Tree { shape: Frozen.of(shape), labels: Frozen.of(labels), leaves: Frozen.of(leaves) }
@@ -92,6 +92,7 @@ fn is_finite(number: F64?) -> Bool { number is not some(value) or value.is_finit
 fn find_root(rows: [Row]) -> Size {
   claim if succeeds { is_only_root(rows, result) }
   claim if has_one_root(rows) { succeeds }
+  claim if fails InvalidTree { row: some(row), .. } { row < rows.size }
 
   root = rows.find_where(row => row.parent is none)
     else fail InvalidTree { row: none, flaw: :no_root }
@@ -105,6 +106,7 @@ fn find_root(rows: [Row]) -> Size {
 fn find_children(rows: [Row]) -> List<(Size, Size)?> {
   claim if succeeds { are_children(rows, result) }
   claim if is_binary(rows) { succeeds }
+  claim if fails InvalidTree { row: some(row), .. } { row < rows.size }
 
   var lefts: List<Size?> = List.filled(rows.size, none)
   var children: List<(Size, Size)?> = List.filled(rows.size, none)
@@ -143,6 +145,7 @@ fn find_children(rows: [Row]) -> List<(Size, Size)?> {
 // Returns the rows in the order of their nodes.
 fn postorder(rows: [Row], root: Size, children: [(Size, Size)?]) -> List<Size> {
   proved require is_only_root(rows, root) and are_children(rows, children)
+  claim if fails InvalidTree { row: some(row), .. } { row < rows.size }
   claim if succeeds {
     is_numbering(result, rows.size) and is_walk(root, children, result)
   }
@@ -193,6 +196,7 @@ fn postorder(rows: [Row], root: Size, children: [(Size, Size)?]) -> List<Size> {
 
 fn index_leaves(shape: Shape, labels: [Label], rows: [Size]) -> Map<Text, Node> {
   require labels.size == shape.size() and rows.size == shape.size()
+  claim if fails InvalidTree { row: some(row), .. } { rows.has(row) }
   claim if succeeds { is_leaf_index(shape, labels, result) }
   claim succeeds == every node, label in labels {
     shape.is_fork(node)

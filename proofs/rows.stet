@@ -118,3 +118,24 @@ proof fn reached_from_root(rows: [Row], heights: [Size], is_reached: [Bool], sta
 
   if rows[start].parent is some(parent) { reached_from_root(rows, heights, is_reached, parent) }
 }
+
+proof fn shape_follows_rows(
+  rows: [Row],
+  root: Size,
+  children: [(Size, Size)?],
+  order: [Size],
+  shape: Shape,
+) {
+  require is_only_root(rows, root) and are_children(rows, children)
+  require is_walk(root, children, order) and shape.size() == order.size
+  require every node, row in order { shape.is_fork(node) == (children[row] is not none) }
+  claim rows[order[shape.root()]].parent is none
+  claim every node in 0..shape.root() { rows[order[node]].parent == order[shape.parent(node)] }
+  claim every node in 0..shape.size() {
+    not shape.is_fork(node) or order[shape.left(node)] < order[shape.right(node)]
+  }
+
+  prove every node in 0..shape.size() { has_children_of_row(shape, children, order, node) } by {
+    subtree_follows_walk(root, children, order, shape, node)
+  }
+}
