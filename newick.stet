@@ -2,7 +2,9 @@
 
 part of tree
 
-const delimiters = ascii_set("()[]':;, \t\r\n")
+// The spaces here have to be all those that the scanner skips, or a name could lose one.
+const spaces = ascii_set_where(c => c.is_space())
+const delimiters = ascii_set_where(c => c.is_space() or "()[]':;,".has(c))
 
 // Reads one tree. An ancestor's label is its support if it's a number without quotes, and otherwise
 // its name. Comments in brackets are skipped, apart from NHX's support, as in `[&&NHX:B=95]`.
@@ -121,7 +123,7 @@ fn read_comments(edit input: Scanner, edit label: Label) {
   claim input.remaining() <= (old input).remaining()
 
   loop {
-    input.skip_while(ascii_set(" \t\r\n"))
+    input.skip_while(spaces)
     start = input.offset()
     if not input.eat("[") { return }
     comment = input.eat_until(']')

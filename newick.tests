@@ -20,6 +20,7 @@ test rewritten {
   "('it''s','a (b)');"                  => "('it''s','a (b)');"
   "((a,b):1[&&NHX:S=x:B=87:D=N],c);"    => "((a,b)87:1,c);"
   "((a,b)apes[&&NHX:B=87],c);"          => "((a,b)apes[&&NHX:B=87],c);"
+  "((a,b)\u{c}95\u{c},c);"              => "((a,b)95,c);"
   "((a,b)95.3/100,c);"                  => "((a,b)95.3/100,c);"
 
   ""                                    => "1:1: this leaf has no name"
@@ -69,4 +70,17 @@ test "a very deep tree needs no stack" {
   for leaf in 0..100_000 { text.add(",{leaf})") }
   text.push(';')
   expect rewritten(text) == text
+}
+
+test "a name reads back whatever ASCII character it starts or ends with" {
+  is_first = each(true, false)
+  for code in 0..128 {
+    name = if is_first { "{Char(u8(code))}a" } else { "a{Char(u8(code))}" }
+    rows = [
+      Row { label: Label { name } },
+      Row { label: Label { name }, parent: 0 },
+      Row { label: Label { name: "b" }, parent: 0 },
+    ]
+    expect Tree.from_newick(Tree.new(rows).to_newick()) == Tree.new(rows)
+  }
 }
