@@ -4,6 +4,7 @@
 - **Is a branch with no support value weak?** The spec doesn't say. It's kept, as a strong one is, since breaking a group is the greater harm. Give it a support of 0 to let it move.
 - **Was the first copy already there in the root host?** The spec doesn't say. It's taken to arise in the lowest host that covers all its descendants, so the hosts outside that one have no copies and no losses.
 - **What does each event cost?** The spec doesn't say. A shared split is free, and a duplication and a loss cost 1 each unless the caller says otherwise.
+- **Which support counts if Newick gives a node two, as in `95[&&NHX:B=10]`?** The spec doesn't say. The higher one does, so that a group is kept if either calls it strong.
 
 ## Rules that must always hold
 1. Each of my leaf copies stays in the host that I gave it.

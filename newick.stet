@@ -86,7 +86,7 @@ fn read_label(edit input: Scanner, is_leaf: Bool) -> Label {
   } else {
     word = input.eat_until_one_of(delimiters)
     if not is_leaf and word.to_float() is some(support) {
-      label.support = support
+      add_support(edit label, support)
     } else {
       label.name = word
     }
@@ -134,9 +134,15 @@ fn read_comments(edit input: Scanner, edit label: Label) {
     tags = comment.strip_prefix("&&NHX:") else continue
     for tag in tags.split(':') {
       value = tag.strip_prefix("B=") else continue
-      label.support = value.to_float() else fail input.error_at(start, "expected a number after B=")
+      support = value.to_float() else fail input.error_at(start, "expected a number after B=")
+      add_support(edit label, support)
     }
   }
+}
+
+// If a node is given two supports, the lower one mustn't let a strong group be broken.
+fn add_support(edit label: Label, support: F64) {
+  if label.support is not some(known) or known < support { label.support = support }
 }
 
 fn write_label(edit text: Text, label: Label, is_leaf: Bool) {

@@ -81,3 +81,9 @@ test "strong groups stay, and each label stays with its group" (seed: u64) {
     }
   }
 }
+
+test "a group that's given two supports is kept if either one is strong" {
+  label = each("95[&&NHX:B=10]", "[&&NHX:B=95]10", "10[&&NHX:B=95]", "[&&NHX:B=95:B=10]")
+  expect rearranged("((a1,c1){label},b1)") == "unchanged"
+  expect rearranged("((a1,c1)20[&&NHX:B=10],b1)") == "(c1,(a1,b1)0);"
+}
