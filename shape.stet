@@ -101,15 +101,18 @@ pub fn Shape.common_ancestor(self, a: Node, b: Node) -> Node {
 
   earlier = min(a, b)
   var node = max(a, b)
-  for passed in max(a, b)..@root() {
+  while @firsts[node] > earlier {
     // The answer is the first node from the later one on that reaches back to the earlier one, and
     // no jump passes over it.
     invariant every other in max(a, b)..node { @firsts[other] > earlier }
-    invariant passed <= node
+    decreases @size() - node
 
-    if @firsts[node] <= earlier { break }
     jump = @jumps[node]
-    node = if jump > node and @firsts[jump] > earlier { jump } else { @parents[node] }
+    next = if jump > node and @firsts[jump] > earlier { jump } else { @parents[node] }
+
+    // This can't happen, but it shows that the loop ends to `stet add`, which doesn't use claims.
+    if next <= node { panic("a parent comes after its children") }
+    node = next
   }
 
   node
