@@ -9,6 +9,8 @@ const delimiters = ascii_set_where(c => c.is_space() or "()[]':;,".has(c))
 // Reads one tree. An ancestor's label is its support if it's a number without quotes, and otherwise
 // its name. Comments in brackets are skipped, apart from NHX's support, as in `[&&NHX:B=95]`.
 pub fn Tree.from_newick(text: Str) -> Tree fails scan.ParseError {
+  claim never panics
+
   var input = scan.new(text, scan.Comments { open: "[", close: "]" })
   _ = input.eat("\u{feff}")  // Some editors begin a file with a byte order mark.
   (rows, offsets) = read_rows(edit input)

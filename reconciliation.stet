@@ -46,6 +46,8 @@ Reconciliation is Equal
 // one map can serve many trees.
 pub fn Reconciliation.new(copies: Tree, hosts: Tree, host_names: Map<Text, Text>) -> Reconciliation
     fails InvalidHost {
+  claim never panics except [explanation.too_many_losses]
+
   // It's refused only if some leaf copy has no leaf host.
   claim succeeds == every node in 0..copies.size() {
     if copies.is_leaf(node) {

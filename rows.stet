@@ -45,6 +45,7 @@ InvalidTree is Shown {
 // Makes a tree from rows in any order. Of two children, the earlier row is the left one. The nodes
 // are numbered afresh, so a node's number needn't be its row's.
 pub fn Tree.new(rows: [Row]) -> Tree fails InvalidTree {
+  claim never panics
   claim if succeeds {
     any row_of: List<Size> { is_made_from(result, rows, row_of) }
   }
@@ -228,12 +229,19 @@ pub spec fn is_made_from(tree: Tree, rows: [Row], row_of: [Size]) -> Bool {
   tree.size() == rows.size
     and is_numbering(row_of, rows.size)
     and (every node, row in row_of { identical(tree.label(node), rows[row].label) })
-    and rows[row_of[tree.root()]].parent is none
-    and (every node in 0..tree.root() {
-      rows[row_of[node]].parent == row_of[tree.shape.parent(node)]
+    and (every node, row in row_of {
+      if tree.parent(node) is some(parent) {
+        rows[row].parent == row_of[parent]
+      } else {
+        rows[row].parent is none
+      }
     })
     and every node in 0..tree.size() {
-      tree.is_leaf(node) or row_of[tree.shape.left(node)] < row_of[tree.shape.right(node)]
+      if tree.children(node) is some((left, right)) {
+        tree.parent(left) == node and tree.parent(right) == node and row_of[left] < row_of[right]
+      } else {
+        not has_child(rows, row_of[node])
+      }
     }
 }
 

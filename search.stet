@@ -7,7 +7,6 @@
 part proofs/search
 
 import ./explanation { Costs, depths_below_fork, fork_cost, tally_fork }
-import ./mapping { is_lowest }
 import ./shape { Node, Shape }
 
 type Cost = i128 where it >= 0

@@ -87,3 +87,11 @@ test "a group that's given two supports is kept if either one is strong" {
   expect rearranged("((a1,c1){label},b1)") == "unchanged"
   expect rearranged("((a1,c1)20[&&NHX:B=10],b1)") == "(c1,(a1,b1)0);"
 }
+
+test "supports can be negative, and the threshold infinite" {
+  found = explain("(((d1,c1)-3,b1)-7,a1)", "(((a,b),c),d)")
+  expect found.rearranged(-F64.infinity()) is none and found.rearranged(-7.0) is none
+  expect found.rearranged(-5.0)?.copies.to_newick() == "((d1,c1)-3,(b1,a1)0);"
+  expect found.rearranged(F64.infinity())?.cost() == 0
+  expect explain("((a1,c1),b1)", "((a,b),c)").rearranged(F64.infinity()) is none
+}
