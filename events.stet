@@ -194,7 +194,6 @@ pub fn branch_losses(
   }
 
   start = branch_start(hosts, top, follows_duplication, end)
-  proof hosts.descendant_is_deeper(start, end)
   var losses = List<Event>(), host = start
   for depth in hosts.depth(start)..hosts.depth(end) {
     invariant host < hosts.size() and hosts.contains(host, end) and hosts.depth(host) == depth

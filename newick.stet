@@ -52,7 +52,6 @@ fn read_rows(edit input: Scanner) -> (List<Row>, List<Size>) {
   var rows = List<Row>(), offsets = List<Size>()
   var open_fork: Size? = none
   loop {
-    invariant offsets.size == rows.size
     invariant open_fork is not some(fork) or fork < rows.size
     invariant every at, row in rows { row.parent is not some(parent) or parent < at }
     decreases input.remaining()

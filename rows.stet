@@ -112,11 +112,11 @@ fn find_children(rows: [Row]) -> List<(Size, Size)?> {
   var lefts: List<Size?> = List.filled(rows.size, none)
   var children: List<(Size, Size)?> = List.filled(rows.size, none)
   for row in 0..rows.size {
-    invariant lefts.size == rows.size and children.size == rows.size
     invariant every fork, first in lefts {
       if first is some(left) { left < row and rows[left].parent == fork }
     }
 
+    // A pair is the first two rows that named this parent.
     invariant every fork, pair in children {
       if pair is some((left, right)) {
         lefts[fork] == left and left < right < row and rows[right].parent == fork

@@ -32,8 +32,6 @@ proof fn twin_is_smallest_cover(tree: Tree, node: Node, other: Tree, twin: Node,
   require is_same_group(tree, node, other, twin) and is_smallest_cover(tree, node, other, cover)
   claim cover == twin
 
-  prove other.contains(twin, cover)
-
   leaf_is_covered(tree, node, other, twin, cover, other.shape.first_leaf(twin))
   if not other.is_leaf(twin) {
     leaf_is_covered(tree, node, other, twin, cover, other.shape.first_leaf(other.shape.right(twin)))
@@ -44,8 +42,4 @@ proof fn leaf_is_covered(tree: Tree, node: Node, other: Tree, twin: Node, cover:
   require is_subgroup(other, twin, tree, node) and is_subgroup(tree, node, other, cover)
   require leaf < other.size() and other.is_leaf(leaf) and other.contains(twin, leaf)
   claim other.contains(cover, leaf)
-
-  if tree.find_leaf(other.label(leaf).name) is some(namesake) {
-    prove tree.is_leaf(namesake) and other.find_leaf(tree.label(namesake).name) == leaf
-  }
 }

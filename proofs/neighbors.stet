@@ -27,9 +27,7 @@ proof fn composed_is_numbering(first: [Node], second: [Node]) {
   require tree.is_numbering(first, second.size) and tree.is_numbering(second, second.size)
   claim tree.is_numbering(composed(first, second), second.size)
 
-  prove every number in 0..second.size { composed(first, second).has(number) } by {
-    prove composed(first, second)[node_of(first, node_of(second, number))] == number
-  }
+  prove every number in 0..second.size { composed(first, second).has(number) }
 }
 
 proof fn neighbor_mirrors_swap(
@@ -106,6 +104,8 @@ proof fn neighbor_is_no_cheaper(
   neighbor_mirrors_swap(found, draft, link_of, other, swap, source_of)
   prove search.saving_of(draft.links, hosts, costs, made) <= 0
   search.swap_saves(draft, hosts, costs, made)
+
+  // Each of the two trees costs what its draft does.
   mirror_has_same_cost(found, draft, link_of, costs)
   mirror_has_same_cost(other, draft.after(hosts, made), composed(source_of, link_of), costs)
 }
@@ -153,7 +153,6 @@ proof fn original_is_settled(
   claim has_no_cheaper_neighbor(found, min_support, costs)
 
   draft_has_same_cost(found, draft, costs)
-  prove tree.is_numbering(range_list(0, is_weak.size), is_weak.size)
   mirror_is_settled(found, min_support, costs, is_weak, draft, range_list(0, is_weak.size))
 }
 
@@ -178,6 +177,5 @@ proof fn strong_links_stay_strong(
     is_weak[link] or identical(after.label(node), before.label(link))
   } by {
     strong_group_is_kept(before, after, is_weak, draft, link_of, node)
-    prove tree.is_same_group(after, node, before, link)
   }
 }

@@ -175,7 +175,6 @@ proof fn numbering_is_permutation(numbers: [Node], size: Int) {
   require tree.is_numbering(numbers, size)
   claim is_permutation(numbers, range_list(0, size))
 
-  prove every number in 0..size { numbers.count_of(number) == 1 }
   prove every number in 0..size { range_list(0, size).count_of(number) == 1 }
 }
 

@@ -47,7 +47,6 @@ proof fn walk_is_postorder(root: Size, children: [(Size, Size)?], order: [Size],
   stack_counts_subtrees(root, children, order, is_fork, order.size)
   prove every size in 1..=is_fork.size { subtrees_in(is_fork, size) >= 1 } by {
     stack_counts_subtrees(root, children, order, is_fork, size)
-    prove pending_after(root, children, order.size - size).last() == order[size - 1]
   }
 }
 
@@ -65,7 +64,6 @@ proof fn stack_counts_subtrees(
 
   if size > 0 {
     stack_counts_subtrees(root, children, order, is_fork, size - 1)
-    prove pending_after(root, children, order.size - size).last() == order[size - 1]
   }
 }
 
@@ -97,8 +95,6 @@ proof fn subtree_follows_walk(
   claim pending_after(root, children, order.size - 1 - top)
     == pending_after(root, children, order.size - shape.first_leaf(top)) + [order[top]]
   claim has_children_of_row(shape, children, order, top)
-
-  prove pending_after(root, children, order.size - 1 - top).last() == order[top]
 
   if shape.is_fork(top) {
     subtree_follows_walk(root, children, order, shape, shape.left(top))

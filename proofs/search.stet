@@ -284,10 +284,6 @@ spec fn is_next_to(swap: Swap, node: Node) -> Bool {
 
 proof fn cost_ignores_order(hosts: Shape, costs: Costs, top: Node, a: Node, b: Node, c: Node) {
   claim cost_of_three(hosts, costs, top, a, b, c) == cost_of_three(hosts, costs, top, b, a, c)
-
-  if a < hosts.size() and b < hosts.size() {
-    prove hosts.common_ancestor(a, b) == hosts.common_ancestor(b, a)
-  }
 }
 
 // After the best swap across one branch, nothing more can be saved there, and the only other
