@@ -66,12 +66,33 @@ A rearrangement swaps neighboring subtrees across a branch whose support is belo
 Trees can be of any depth. A random tree of a million copies in 10,000 hosts takes about a second to read and explain, and a second or two to rearrange. Two deep trees that disagree can have a quadratic number of losses and swaps: turning over a ladder of 10,000 leaves takes three seconds. `tally` and `cost` don't list the losses, but `events`, `report` and `copy_counts` hold them all in memory.
 
 ## What's proved
+**Trees**
+- A tree from `Tree.new` has one node for each row, with that row's parent, name, support and length. A table is refused only if it isn't a binary tree with finite numbers and a name of its own on each leaf.
+- `match_groups` finds every twin and no false one, and fails only if the two trees have different leaves.
+
+**Explanations**
 - Each leaf copy stays in the host that you gave it, and two trees are refused only if a leaf copy has no leaf host.
 - A copy is never mapped below the host of one of its descendants.
-- The explanation is a possible history, and no other placing of the ancestors, duplications and shared splits is cheaper, at any costs. The events have as many duplications and losses as the cost counts.
-- Replaying the events yields exactly the observed number of copies in each leaf host.
+- The explanation is a possible history, and no other placing of the ancestors, duplications and shared splits is cheaper, at any costs.
+- `events` lists each event of that history once, with the right copy and host, and never after an event that it led to. It has as many duplications and losses as the cost counts.
+- `losses_above` lists exactly the hosts that lost a copy on that branch, from the top down. None of them has a descendant of the copy that the branch leads to.
+- Replaying the events yields exactly the observed number of copies in each leaf host, and in each ancestor host, the number of lineages that it held when it split. No host ends with a negative count, and none outside the origin has a copy.
+
+**Rearrangements**
+- A rearrangement lowers the cost, keeps every strongly supported group, and has the same copies in the same hosts.
+- A group that the original has too keeps its label, and a new group has only a support of 0.
+- `rearranged` returns none only if no single swap across a weak branch is cheaper, and no such swap makes the tree that it returns cheaper.
+
+**Crashes and hangs**
 - Every loop ends.
+- No text, table or map of hosts makes `from_newick`, `Tree.new`, `match_groups`, `Reconciliation.new` or `rearranged` panic, unless an explanation has over 2^56 losses. That takes two trees with hundreds of millions of nodes each.
+- In the other calls, no index or number in the package's own code goes out of range.
 
-**Checked on every call:** a rearrangement lowers the cost, keeps every strongly supported group, and has the same copies in the same hosts. It's proved that only such an answer is returned. The search itself isn't proved, and the call would panic if it proposed anything else.
+`stet add` counts the package's calls of `panic`. All but the one for too many losses are proved unreachable.
 
-**Only tested:** that a tree has the shape and labels of its text or rows, writing Newick, the order of the events and the copy that each one names, `losses_above`, the report, that `match_groups` misses no twin, that labels follow their groups, and that the search stops only when no swap is cheaper. The tests also compare the cost with a search of every history, on small trees. Node numbers are checked at run time, and one that's out of range panics.
+### Where the proofs stop
+The proofs start from rows. That Newick text becomes the right rows is only tested, against text that the tests write for themselves. They don't limit time or memory, or say that a rearranged tree is the cheapest of all.
+
+**Checked at run time:** the node numbers, costs and threshold that you pass. A node that's out of range, a negative cost or a threshold that's NaN panics.
+
+**Only tested:** reading and writing Newick, the flaw and the row or leaf that a refusal names, `describe` and the report, and which swap is made when several are cheaper. The tests also compare the cost with a search of every history, on small trees, and run trees of 200,000 leaves.
