@@ -1,8 +1,10 @@
 // Two deep trees can have a quadratic number of losses. Only the calls that list them should have
 // to hold them.
 
+import random
 import reconcile { Reconciliation, Tree }
 import sim
+import ./cases { random_newick }
 
 // Each leaf branches off above the one before it, and every branch is weak.
 fn ladder(names: [Text]) -> Text {
@@ -21,4 +23,38 @@ test "counting the copies doesn't hold two million losses" {
 
   expect found.tally.losses > 2_000_000
   expect sim.bytes_allocated(() => { _ = found.copy_counts() }) < 1_000_000
+}
+
+type Layout = ladder | turned_ladder | shuffled_ladder | bushy
+
+fn newick(layout: Layout, take names: List<Text>) -> Text {
+  var rng = random.new(1)
+  match layout {
+    :ladder => {}
+    :turned_ladder => names.reverse()
+    :shuffled_ladder => rng.shuffle(edit names)
+    :bushy => return random_newick(edit rng, names)
+  }
+
+  ladder(names)
+}
+
+// The memory that it takes to make every call whose answer is no larger than the trees.
+fn bytes_used(copies_layout: Layout, hosts_layout: Layout, leaves: Int) -> Int {
+  names = List.filled_by(leaves, at => "{at}")
+  (copies_text, hosts_text) = (newick(copies_layout, names), newick(hosts_layout, names))
+  host_names = Map<Text, Text>.of(names, name => (name, name))
+  sim.bytes_allocated(() => {
+    (copies, hosts) = (Tree.from_newick(copies_text), Tree.from_newick(hosts_text))
+    _ = (copies.to_newick(), copies.describe(copies.root()), copies.match_groups(hosts))
+    found = Reconciliation.new(copies, hosts, host_names)
+    _ = (found.cost(), found.copy_counts(), found.losses_above(0), found.rearranged(70.0))
+  })
+}
+
+test "memory grows in step with the trees, however they're laid out" {
+  (copies, hosts) = (each(Layout.all), each(Layout.all))
+
+  // Eight times the leaves would take 64 times the memory if it were quadratic.
+  expect bytes_used(copies, hosts, 800) < 12 * bytes_used(copies, hosts, 100)
 }
