@@ -57,13 +57,13 @@ A tree is rooted and binary, and each leaf has a name of its own. Its nodes are 
 | `is_duplication[node]` | Whether a copy was duplicated. Any other ancestor split along with its host. |
 | `losses_above(node)` | The hosts that lost a copy on the branch above this one. |
 | `events()`, `report()` | The whole history, as data or as text. |
-| `copy_counts()` | The number of copies in each host, ancestors included, from replaying the events. |
+| `copy_counts()` | The number of copies in each host, ancestors included, that a replay of the events leaves. |
 | `tally`, `cost(costs)` | The numbers of duplications and losses, and their cost. Each costs 1 unless you pass, say, `Costs { duplication: 3, loss: 2 }`. |
 | `rearranged(min_support, costs)` | The explanation of a cheaper tree, or none if no swap is cheaper. |
 
 A rearrangement swaps neighboring subtrees across a branch whose support is below `min_support`, and repeats that until no single swap lowers the cost. It's a local search, so a still cheaper tree may exist. A branch with no support value is never changed, and a new group gets a support of 0.
 
-Trees can be of any depth. A random tree of a million copies in 10,000 hosts takes about a second to read and explain, and a second or two to rearrange. Two deep trees that disagree can have a quadratic number of losses and swaps: turning over a ladder of 10,000 leaves takes three seconds. `tally` and `cost` don't list the losses, but `events`, `report` and `copy_counts` hold them all in memory.
+Trees can be of any depth. A random tree of a million copies in 10,000 hosts takes about a second to read and explain, and a second or two to rearrange. Two deep trees that disagree can have a quadratic number of losses and swaps: turning over a ladder of 10,000 leaves takes three seconds. Only `events` and `report` hold all the losses in memory, so with such trees look at `tally` first, or use `losses_above`.
 
 ## What's proved
 **Trees**
@@ -76,7 +76,7 @@ Trees can be of any depth. A random tree of a million copies in 10,000 hosts tak
 - The explanation is a possible history, and no other placing of the ancestors, duplications and shared splits is cheaper, at any costs.
 - `events` lists each event of that history once, with the right copy and host, and never after an event that it led to. It has as many duplications and losses as the cost counts.
 - `losses_above` lists exactly the hosts that lost a copy on that branch, from the top down. None of them has a descendant of the copy that the branch leads to.
-- Replaying the events yields exactly the observed number of copies in each leaf host, and in each ancestor host, the number of lineages that it held when it split. No host ends with a negative count, and none outside the origin has a copy.
+- Replaying the events yields exactly the observed number of copies in each leaf host, and in each ancestor host, the number of lineages that it held when it split. No host ends with a negative count, and none outside the origin has a copy. `copy_counts` gives those same numbers.
 
 **Rearrangements**
 - A rearrangement lowers the cost, keeps every strongly supported group, and has the same copies in the same hosts.
@@ -95,4 +95,4 @@ The proofs start from rows. That Newick text becomes the right rows is only test
 
 **Checked at run time:** the node numbers, costs and threshold that you pass. A node that's out of range, a negative cost or a threshold that's NaN panics.
 
-**Only tested:** reading and writing Newick, the flaw and the row or leaf that a refusal names, `describe` and the report, and which swap is made when several are cheaper. The tests also compare the cost with a search of every history, on small trees, and run trees of 200,000 leaves.
+**Only tested:** reading and writing Newick, the flaw and the row or leaf that a refusal names, `describe` and the report, and which swap is made when several are cheaper. The tests also compare the cost with a search of every history, on small trees, check that memory grows in step with the trees, and run trees of 200,000 leaves.

@@ -1,4 +1,4 @@
-// Lists what happened in an explanation one event at a time, and replays such a list.
+// Lists what happened in an explanation one event at a time, and counts the copies that it leaves.
 
 part proofs/replay
 
@@ -81,30 +81,73 @@ pub fn list(copies: Shape, hosts: Shape, host_of: [Node], is_duplication: [Bool]
   events
 }
 
-// Returns the number of copies in each host, once its own events have happened. A host starts with
-// as many as its parent ended with.
-pub fn replay(hosts: Shape, events: [Event]) -> List<Int> {
-  proved require every event in events { event.host < hosts.size() }
+// Returns the number of copies that a replay of the events would leave in each host. It doesn't
+// visit the losses, since there can be a quadratic number of them.
+pub fn count_copies(
+  copies: Shape,
+  hosts: Shape,
+  host_of: [Node],
+  is_duplication: [Bool],
+) -> List<Int> {
+  proved require is_explanation(copies, hosts, host_of, is_duplication)
   claim result.size == hosts.size()
-  claim every host, count in result { count == copies_in(hosts, events, host) }
-
-  var counts = List.filled(hosts.size(), 0)
-  for at, event in events {
-    invariant every host, count in counts { count == change_in(events[..at], host) }
-
-    counts[event.host] += event.kind.change
+  claim every host, count in result {
+    count
+      == if hosts.contains(host_of[copies.root()], host) {
+        lineages_in(copies, hosts, host_of, is_duplication, host)
+      } else {
+        0
+      }
   }
 
-  for host in reverse 0..hosts.root() {
-    invariant every other, count in counts {
-      count == if other < host { change_in(events, other) } else { copies_in(hosts, events, other) }
+  // Going back in time, each leaf starts a lineage and each fork joins two. So the lineages that
+  // arrived in a host are the leaves in it and below it, less the forks.
+  var arrivals = List.filled(hosts.size(), 0), duplications = List.filled(hosts.size(), 0)
+  for node, host in host_of {
+    invariant arrivals.size == hosts.size() and duplications.size == hosts.size()
+    invariant every other, count in arrivals {
+      count == starts_in(copies, host_of, node, other, other)
     }
 
-    proof child_inherits(hosts, events, host)
-    counts[host] += counts[hosts.parent(host)]
+    invariant every other, count in duplications {
+      count == duplications_in(host_of, is_duplication, node, other)
+    }
+
+    arrivals[host] += if copies.is_fork(node) { -1 } else { 1 }
+    if is_duplication[node] { duplications[host] += 1 }
   }
 
-  counts
+  for host in 0..hosts.size() {
+    invariant arrivals.size == hosts.size()
+    invariant every other, count in arrivals {
+      count == starts_in(
+        copies,
+        host_of,
+        copies.size(),
+        if other < host { hosts.first_leaf(other) } else { other },
+        other,
+      )
+    }
+
+    if hosts.is_fork(host) {
+      proof starts_add_up(copies, hosts, host_of, host)
+      arrivals[host] += arrivals[hosts.left(host)] + arrivals[hosts.right(host)]
+    }
+  }
+
+  origin = host_of[copies.root()]
+  prove every host in 0..hosts.size() {
+    if hosts.contains(origin, host) {
+      arrivals[host] + duplications[host]
+        == lineages_in(copies, hosts, host_of, is_duplication, host)
+    }
+  } by {
+    starts_are_lineages(copies, hosts, host_of, is_duplication, host)
+  }
+
+  List.filled_by(hosts.size(), host => {
+    if hosts.contains(origin, host) { arrivals[host] + duplications[host] } else { 0 }
+  })
 }
 
 // The event at a fork, and then the losses on its two branches.

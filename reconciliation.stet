@@ -158,10 +158,11 @@ pub fn Reconciliation.losses_above(self, node: Node) -> List<Node> {
   ).map(loss => loss.host)
 }
 
-// Replays the events, and returns the number of copies in each node of `hosts`. For an ancestor,
+// The number of copies that a replay of the events leaves in each node of `hosts`. For an ancestor,
 // that's the number that it had when it split.
 pub fn Reconciliation.copy_counts(self) -> List<Int> {
   claim result.size == @hosts.size()
+  claim every host, count in result { count == events.copies_in(@hosts.shape, @events(), host) }
   claim every host, count in result {
     if @hosts.is_leaf(host) { count == events.observed_in(@copies.shape, @host_of, host) }
   }
@@ -174,7 +175,7 @@ pub fn Reconciliation.copy_counts(self) -> List<Int> {
   claim every count in result { count >= 0 }
   claim every host, count in result { @hosts.contains(@origin(), host) or count == 0 }
 
-  events.replay(@hosts.shape, @events())
+  events.count_copies(@copies.shape, @hosts.shape, @host_of, @is_duplication)
 }
 
 // No other explanation of the same two trees and leaf hosts is cheaper, at any costs.

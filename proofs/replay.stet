@@ -55,15 +55,85 @@ proof fn gains_add_up(
   }
 }
 
-// The change from a host's own events.
-spec fn change_in(events: [Event], host: Int) -> Int {
-  events.sum(event => if event.host == host { event.kind.change } else { 0 })
+// 1 for a leaf and -1 for a fork, if its host is one of those from `first` to `last`.
+spec fn start_at(copies: Shape, host_of: [Node], node: Int, first: Int, last: Int) -> Int {
+  if not 0 <= node < min(copies.size(), host_of.size) or not first <= host_of[node] <= last {
+    return 0
+  }
+
+  if copies.is_fork(node) { -1 } else { 1 }
 }
 
-proof fn child_inherits(hosts: Shape, events: [Event], host: Node) {
-  require host < hosts.root()
-  claim copies_in(hosts, events, host)
-    == copies_in(hosts, events, hosts.parent(host)) + change_in(events, host)
+spec fn starts_in(copies: Shape, host_of: [Node], size: Int, first: Int, last: Int) -> Int {
+  claim result.abs() <= max(size, 0)
+
+  range_list(0, size).sum(node => start_at(copies, host_of, node, first, last))
+}
+
+spec fn is_duplicated_in(host_of: [Node], is_duplication: [Bool], node: Int, host: Int) -> Bool {
+  host_of.get(node) == host and is_duplication.get(node) == true
+}
+
+spec fn duplications_in(host_of: [Node], is_duplication: [Bool], size: Int, host: Int) -> Int {
+  range_list(0, size).count(node => is_duplicated_in(host_of, is_duplication, node, host))
+}
+
+proof fn starts_add_up(copies: Shape, hosts: Shape, host_of: [Node], host: Node) {
+  require host < hosts.size() and hosts.is_fork(host)
+
+  spec (size, left, right) = (copies.size(), hosts.left(host), hosts.right(host))
+  claim starts_in(copies, host_of, size, hosts.first_leaf(host), host)
+    == starts_in(copies, host_of, size, hosts.first_leaf(left), left)
+      + starts_in(copies, host_of, size, hosts.first_leaf(right), right)
+      + starts_in(copies, host_of, size, host, host)
+}
+
+proof fn starts_are_lineages(
+  copies: Shape,
+  hosts: Shape,
+  host_of: [Node],
+  is_duplication: [Bool],
+  host: Node,
+) {
+  require is_explanation(copies, hosts, host_of, is_duplication) and host < hosts.size()
+  claim if hosts.contains(host_of[copies.root()], host) {
+    lineages_in(copies, hosts, host_of, is_duplication, host)
+      == starts_in(copies, host_of, copies.size(), hosts.first_leaf(host), host)
+        + duplications_in(host_of, is_duplication, copies.size(), host)
+  }
+
+  starts_in_subtree(copies, hosts, host_of, is_duplication, copies.root(), host)
+  prove copies.first_leaf(copies.root()) == 0
+  prove not is_carried(copies, hosts, host_of, is_duplication, copies.root(), host)
+}
+
+// That's true of each subtree too, apart from the branch above it.
+proof fn starts_in_subtree(
+  copies: Shape,
+  hosts: Shape,
+  host_of: [Node],
+  is_duplication: [Bool],
+  top: Node,
+  host: Node,
+) {
+  require is_explanation(copies, hosts, host_of, is_duplication)
+  require top < copies.size() and host < hosts.size()
+  decreases top
+
+  spec nodes = range_list(copies.first_leaf(top), top + 1)
+  claim nodes.sum(node => start_at(copies, host_of, node, hosts.first_leaf(host), host))
+      + nodes.count(node => is_duplicated_in(host_of, is_duplication, node, host))
+      + one_if(is_carried(copies, hosts, host_of, is_duplication, top, host))
+    == one_if(hosts.contains(host, host_of[top]) and host != host_of[top]) + nodes.count(node => {
+      ends_in(host_of, is_duplication, node, host)
+        or is_carried(copies, hosts, host_of, is_duplication, node, host)
+    })
+
+  if copies.is_fork(top) {
+    prove copies.parent(copies.left(top)) == top and copies.parent(copies.right(top)) == top
+    starts_in_subtree(copies, hosts, host_of, is_duplication, copies.left(top), host)
+    starts_in_subtree(copies, hosts, host_of, is_duplication, copies.right(top), host)
+  }
 }
 
 // The fork that an event is listed with. The origin comes before them all.

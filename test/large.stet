@@ -36,9 +36,13 @@ fn check_deep_trees() {
   // Every fork but the lowest is a duplication in the root, so each leaf loses a copy at each level
   // above its host. The lowest fork is a shared split, which saves two.
   size = 200_000
-  tally = opposite_ladders(size).tally
+  found = opposite_ladders(size)
+  tally = found.tally
   check(tally.duplications == size - 2, "a deep tree's duplications")
   check(tally.losses == size * (size + 1) / 2 - 3, "a deep tree's losses")
+
+  // The root host split with a copy for each leaf, apart from the two that share that split.
+  check(found.copy_counts()[found.hosts.root()] == size - 1, "a deep tree's counts")
 
   // This is the search's slowest case, since each leaf has to pass all the others.
   check(opposite_ladders(2000).rearranged(50.0)?.cost() == 0, "turning a ladder over")

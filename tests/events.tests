@@ -98,6 +98,16 @@ test "a replay leaves each host with the copies that were observed" (seed: u64) 
   }
 }
 
+test "the counts are those of replaying each event" (seed: u64) {
+  var rng = random.new(seed)
+  found = random_case(edit rng, 30, 12)
+  events = found.events()
+  for host, count in found.copy_counts() {
+    inherited = events.filter(event => found.hosts.contains(event.host, host))
+    expect count == inherited.sum(event => event.kind.change)
+  }
+}
+
 test "an ancestor's count is the number of copies that split with it" (seed: u64) {
   var rng = random.new(seed)
   found = random_case(edit rng, 30, 12)
