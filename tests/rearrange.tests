@@ -95,3 +95,9 @@ test "supports can be negative, and the threshold infinite" {
   expect found.rearranged(F64.infinity())?.cost() == 0
   expect explain("((a1,c1),b1)", "((a,b),c)").rearranged(F64.infinity()) is none
 }
+
+test "a group that the search made up isn't strong when supports are negative" {
+  better = explain("((a1,c1)-7,b1)", "((a,b),c)").rearranged(-5.0) else panic("a swap is cheaper")
+  made_up = groups_of(better.copies).find(["a1", "b1"]) else panic("the swap pairs these two")
+  expect better.copies.label(made_up).support is some(support) and support < -5.0
+}
