@@ -19,6 +19,9 @@ pub fn Reconciliation.rearranged(
   claim if result is some(better) { keeps_strong_groups(@copies, better.copies, min_support) }
   claim if result is some(better) { has_labels_by_group(better.copies, @copies) }
 
+  // It never passes off a group that it made up as a strong one.
+  claim if result is some(better) { keeps_strong_groups(better.copies, @copies, min_support) }
+
   // It gives up only if no swap is cheaper, and doesn't stop while one still is.
   claim if result is none { has_no_cheaper_neighbor(self, min_support, costs) }
   claim if result is some(better) { has_no_cheaper_neighbor(better, min_support, costs) }
