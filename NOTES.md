@@ -12,7 +12,7 @@
 3. No other explanation of my two trees is cheaper than the one that I get.
 4. Replaying the reported events yields exactly the observed number of copies in each host.
 5. A rearrangement is accepted only if it lowers the cost.
-6. A rearrangement keeps every strongly supported group, and neither adds nor drops a copy.
+6. A rearrangement keeps every strongly supported group and invents none, and neither adds nor drops a copy.
 7. A tree has the parents, names and supports that I gave it.
 8. The branches that are listed as having lost a copy are exactly those that did, and no host has a negative number of copies.
 9. Rearranging doesn't give up while a swap across a weak branch would lower the cost.

@@ -61,7 +61,7 @@ A tree is rooted and binary, and each leaf has a name of its own. Its nodes are 
 | `tally`, `cost(costs)` | The numbers of duplications and losses, and their cost. Each costs 1 unless you pass, say, `Costs { duplication: 3, loss: 2 }`. |
 | `rearranged(min_support, costs)` | The explanation of a cheaper tree, or none if no swap is cheaper. |
 
-A rearrangement swaps neighboring subtrees across a branch whose support is below `min_support`, and repeats that until no single swap lowers the cost. It's a local search, so a still cheaper tree may exist. A branch with no support value is never changed, and a new group gets a support of 0.
+A rearrangement swaps neighboring subtrees across a branch whose support is below `min_support`, and repeats that until no single swap lowers the cost. It's a local search, so a still cheaper tree may exist. A branch with no support value is never changed, and a new group gets a support of 0, or the original's lowest if that's negative.
 
 Trees can be of any depth. A random tree of a million copies in 10,000 hosts takes about a second to read and explain, and a second or two to rearrange. Two deep trees that disagree can have a quadratic number of losses and swaps: turning over a ladder of 10,000 leaves takes three seconds. Only `events` and `report` hold all the losses in memory, so with such trees look at `tally` first, or use `losses_above`.
 
@@ -80,7 +80,7 @@ Trees can be of any depth. A random tree of a million copies in 10,000 hosts tak
 
 **Rearrangements**
 - A rearrangement lowers the cost, keeps every strongly supported group, and has the same copies in the same hosts.
-- A group that the original has too keeps its label, and a new group has only a support of 0.
+- A group that the original has too keeps its label. A new group has only a support, and that's below `min_support`.
 - `rearranged` returns none only if no single swap across a weak branch is cheaper, and no such swap makes the tree that it returns cheaper.
 
 **Crashes and hangs**

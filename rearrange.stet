@@ -8,7 +8,7 @@ pub type Threshold = F64 where not it.is_nan()
 // lowers the cost. Returns the explanation of the new tree, or none if no swap lowers it.
 //
 // A branch with no support value is never changed. A group that the original has too keeps its
-// label, and a new group has a support of 0.
+// label. A new group has a support of 0, or the original's lowest if that's negative.
 pub fn Reconciliation.rearranged(
   self,
   min_support: Threshold,
@@ -47,6 +47,7 @@ pub fn Reconciliation.rearranged(
   proof mirror_has_same_cost(better, draft, link_of, costs)
   proof strong_groups_are_kept(@copies, copies, min_support, is_weak, draft, link_of)
   proof strong_links_stay_strong(@copies, copies, min_support, is_weak, draft, link_of)
+  proof new_groups_are_weak(@copies, copies, min_support, is_weak, draft, link_of)
   proof mirror_is_settled(better, min_support, costs, is_weak, draft, link_of)
   better
 }
@@ -55,6 +56,32 @@ fn is_weak_branch(copies: Tree, node: Node, min_support: F64) -> Bool {
   require node < copies.size()
 
   copies.label(node).support is some(support) and support < min_support
+}
+
+// There's no evidence for a new group, so it mustn't look stronger than any of the original's.
+fn new_group_support(original: Tree) -> F64 {
+  claim never panics
+  claim result.is_finite() and result <= 0.0
+  claim every node in 0..original.root() {
+    if not original.is_leaf(node) and original.label(node).support is some(support) {
+      result <= support
+    }
+  }
+
+  claim result == 0.0 or any node in 0..original.root() {
+    not original.is_leaf(node) and original.label(node).support == result
+  }
+
+  var lowest = 0.0
+  for node in 0..original.root() {
+    if not original.is_leaf(node)
+        and original.label(node).support is some(support)
+        and support < lowest {
+      lowest = support
+    }
+  }
+
+  lowest
 }
 
 // Makes the tree that a draft describes, and returns the link of each of its nodes too. A swap
@@ -78,8 +105,9 @@ fn rebuild(original: Tree, draft: Draft) -> (Tree, List<Node>) {
   spec unlabeled = built
   var copies = built
   sources = copies.match_groups(original) catch _ { panic("a swap leaves the same leaves") }
+  support = new_group_support(original)
   copies.relabel_ancestors(sources.map(source => {
-    if source is some(node) { original.label(node) } else { Label { support: 0.0 } }
+    if source is some(node) { original.label(node) } else { Label { support } }
   }))
 
   prove every node in 0..copies.size() {
@@ -170,7 +198,7 @@ spec fn are_children(copies: Tree, parent: Node, one: Node, other: Node) -> Bool
     and (copies.children(parent) == (one, other) or copies.children(parent) == (other, one))
 }
 
-// A group that the original has too has the same label there. Any other has only a support of 0.
+// A group that the original has too has the same label there. Any other has only a support.
 pub spec fn has_labels_by_group(copies: Tree, original: Tree) -> Bool {
   every node in 0..copies.size() {
     (every source in 0..original.size() {
@@ -178,7 +206,7 @@ pub spec fn has_labels_by_group(copies: Tree, original: Tree) -> Bool {
         identical(copies.label(node), original.label(source))
       }
     })
-      and (identical(copies.label(node), Label { support: 0.0 })
+      and (identical(copies.label(node), Label { support: new_group_support(original) })
         or any source in 0..original.size() { tree.is_same_group(copies, node, original, source) })
   }
 }

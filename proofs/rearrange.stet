@@ -245,3 +245,30 @@ proof fn strong_groups_are_kept(
     strong_group_is_kept(before, after, is_weak, draft, link_of, node_of(link_of, node))
   }
 }
+
+// A new group took the place of a weak one, and has no more support than that had.
+proof fn new_groups_are_weak(
+  before: Tree,
+  after: Tree,
+  min_support: F64,
+  is_weak: [Bool],
+  draft: Draft,
+  link_of: [Node],
+) {
+  require search.keeps_groups(before.shape, is_weak, draft.links)
+  require mirrors(after.shape, draft.links, link_of) and has_names_from(after, before, link_of)
+  require every node, it_is in is_weak { it_is == is_weak_branch(before, node, min_support) }
+  require has_labels_by_group(after, before)
+  claim keeps_strong_groups(after, before, min_support)
+
+  names_are_shared(after, before, link_of)
+  prove every node, link in link_of {
+    tree.is_same_group(after, node, before, link) or new_group_support(before) < min_support
+  } by {
+    strong_group_is_kept(before, after, is_weak, draft, link_of, node)
+    prove if after.is_leaf(node) { tree.is_same_group(after, node, before, link) }
+    prove if link == before.root() {
+      node == after.root() and tree.is_same_group(after, node, before, link)
+    }
+  }
+}

@@ -17,6 +17,7 @@ test rearranged {
   "((a1,a2)10,a3)"                       => "unchanged"
   "(((d1,c1)10,b1)10,a1)"                => "(d1,(c1,(b1,a1)0)0);"
   "(((d1,c1)90,b1)10,a1)"                => "((d1,c1)90,(b1,a1)0);"
+  "((a1[&&NHX:B=-1],c1)10,b1)-2"         => "(c1,(a1[&&NHX:B=-1],b1)0)-2;"
   "(((a1:1,c1:2)10:3,b1:4)20:5,d1:6)top" => "((c1:2,(a1:1,b1:4)0)20:5,d1:6)top;"
 }
 
@@ -91,7 +92,7 @@ test "a group that's given two supports is kept if either one is strong" {
 test "supports can be negative, and the threshold infinite" {
   found = explain("(((d1,c1)-3,b1)-7,a1)", "(((a,b),c),d)")
   expect found.rearranged(-F64.infinity()) is none and found.rearranged(-7.0) is none
-  expect found.rearranged(-5.0)?.copies.to_newick() == "((d1,c1)-3,(b1,a1)0);"
+  expect found.rearranged(-5.0)?.copies.to_newick() == "((d1,c1)-3,(b1,a1)-7);"
   expect found.rearranged(F64.infinity())?.cost() == 0
   expect explain("((a1,c1),b1)", "((a,b),c)").rearranged(F64.infinity()) is none
 }
