@@ -1,8 +1,48 @@
-import ./cases { explain }
+import random
+import reconcile { Row, Tree }
+import ./cases { explain, random_case }
 
 test "a report tells a host from an ancestor that had the same name" {
   // A project keeps its name when another forks from it.
   lines = explain("((a1,a2)late,(a3,b1))early", "(a,b)a").report().lines()
   expect lines.has("late was duplicated in a")
   expect not lines.has("early was duplicated in a")
+}
+
+// The same tree, with its ancestors' names drawn from a few that leaves have too.
+fn with_random_names(edit rng: random.Rng, tree: Tree) -> Tree {
+  var rows = List<Row>()
+  for node in 0..tree.size() {
+    var label = copy tree.label(node)
+    if not tree.is_leaf(node) {
+      label.name = ["", "x", "y", "z", "a", "a0", "b1"][rng.below(7)]
+    }
+
+    rows.push(Row { label, parent: tree.parent(node) })
+  }
+
+  Tree.new(rows)
+}
+
+fn check_descriptions(tree: Tree) {
+  nodes = List.filled_by(tree.size(), node => node)
+  expect Set.of(nodes.map(node => tree.describe(node))).size == tree.size()
+  for node in nodes {
+    name = tree.label(node).name
+    is_unique = nodes.count(other => tree.label(other).name == name) == 1
+    if tree.is_leaf(node) or (is_unique and name != "") { expect tree.describe(node) == name }
+  }
+}
+
+test "no two nodes are described alike, and a name is used wherever it's clear" (seed: u64) {
+  var rng = random.new(seed)
+  case = random_case(edit rng, 10, 6)
+  (copies, hosts) =
+    (with_random_names(edit rng, case.copies), with_random_names(edit rng, case.hosts))
+  found = explain(copies.to_newick(), hosts.to_newick())
+  check_descriptions(found.copies)
+  check_descriptions(found.hosts)
+
+  // A rearrangement can drop a name, and so leave it to one node.
+  if found.rearranged(70.0) is some(better) { check_descriptions(better.copies) }
 }
