@@ -84,7 +84,14 @@ internal fn from_rows(rows: [Row]) -> (Tree, List<Size>) fails InvalidTree {
   proof shape_follows_rows(rows, root, children, order, shape)
   labels = order.map(row => rows[row].label)
   leaves = index_leaves(shape, labels, order)
-  tree = Tree { shape: Frozen.of(shape), labels: Frozen.of(labels), leaves: Frozen.of(leaves) }
+  shared_names = find_shared_names(shape, labels, leaves)
+  tree = Tree {
+    shape: Frozen.of(shape),
+    labels: Frozen.of(labels),
+    leaves: Frozen.of(leaves),
+    shared_names: Frozen.of(shared_names),
+  }
+
   (tree, order)
 }
 

@@ -20,6 +20,8 @@ pub type Tree {
   pub readonly shape: Frozen<Shape>,
   labels: Frozen<List<Label>>,
   leaves: Frozen<Map<Text, Node>>,
+  // The names that an ancestor shares with another node.
+  shared_names: Frozen<Set<Text>>,
 }
   claim @labels.size == @shape.size()
   claim is_leaf_index(@shape.value, @labels.value, @leaves.value)
@@ -69,13 +71,14 @@ pub fn Tree.label(self, node: Node) -> read Label {
   @labels[node]
 }
 
-// A node's name. An ancestor that has none goes by a leaf from each side, as in "ancestor(a, b)".
+// A node's name. An ancestor that has none of its own goes by a leaf from each side, as in
+// "ancestor(a, b)".
 pub fn Tree.describe(self, node: Node) -> Text {
   require node < @size()
 
   name = @labels[node].name
   (left, right) = @children(node) else return name
-  if not name.is_empty() { return name }
+  if not name.is_empty() and not @shared_names.has(name) { return name }
   "ancestor({@labels[@shape.first_leaf(left)].name}, {@labels[@shape.first_leaf(right)].name})"
 }
 
@@ -93,7 +96,7 @@ pub fn Tree.find_leaf(self, name: Str) -> Node? {
 internal fn Tree.relabel_ancestors(edit self, labels: [Label]) {
   require labels.size == @size()
   proved require every label in labels { has_finite_numbers(label) }
-  claim identical(self, Tree { ..old self, labels: @labels })
+  claim identical(self, Tree { ..old self, labels: @labels, shared_names: @shared_names })
   claim every node in 0..@size() {
     identical(@label(node), if @is_leaf(node) { (old self).label(node) } else { labels[node] })
   }
@@ -103,6 +106,20 @@ internal fn Tree.relabel_ancestors(edit self, labels: [Label]) {
   } else {
     labels[node]
   }))
+
+  @shared_names = Frozen.of(find_shared_names(@shape, @labels, @leaves))
+}
+
+fn find_shared_names(shape: Shape, labels: [Label], leaves: Map<Text, Node>) -> Set<Text> {
+  require labels.size == shape.size()
+
+  var seen = Set<Text>(), repeated = Set<Text>()
+  for node, Label { name, .. } in labels {
+    if name.is_empty() or not shape.is_fork(node) { continue }
+    if leaves.has(name) or seen.has(name) { repeated.add(name) } else { seen.add(name) }
+  }
+
+  repeated
 }
 
 pub spec fn has_finite_numbers(label: Label) -> Bool {
