@@ -46,3 +46,11 @@ test "no two nodes are described alike, and a name is used wherever it's clear" 
   // A rearrangement can drop a name, and so leave it to one node.
   if found.rearranged(70.0) is some(better) { check_descriptions(better.copies) }
 }
+
+test "no name can add a line to a report, or reach the terminal as a command" {
+  name = "a1{each("\n", "\r\n", "\u{2028}", "\u{1b}[2K")}a copy was lost in c"
+  found = explain("(('{name}',b1)'{name}!',c1)", "((a,b)'{name}',c)")
+  lines = found.report().lines()
+  expect lines.size == 1 + found.events().size
+  expect not lines.any(line => line.char_list().any(c => c.is_unsafe_to_print()))
+}
