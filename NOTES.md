@@ -26,6 +26,7 @@
 - A loss is reported once, on the highest host branch that lacks the copy, and not again for each host below it.
 - Names are compared exactly. An underscore in Newick stays an underscore, and ancestors' names needn't be unique.
 - In `describe` and the report, an ancestor goes by two of its leaves if it has no name, or if another node has its name too.
+- The report shows a line break or another control character in a name as U+FFFD.
 - Newick text holds one tree, and its last semicolon is optional. A root with three children, as in an unrooted tree, is refused.
 - In Newick, an ancestor's name that looks like a number needs quotes. A label such as `95.3/100` is a name and not a support, so its branch is never changed.
 - Newick comments are dropped, apart from the support in `[&&NHX:B=95]`, which is also how a node with both a name and a support is written.

@@ -2,6 +2,7 @@
 
 part rearrange, report, proofs/neighbors, proofs/rearrange
 
+import printf
 import ./events { Event }
 import ./explanation { Costs, Tally }
 import ./mapping

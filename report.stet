@@ -8,12 +8,15 @@ pub fn Reconciliation.report(self) -> Text {
   var text = "{duplications.with_noun("duplication", "duplications")}, {losses.with_noun("loss", "losses")}\n"
   for event in @events() {
     (node, host) = (@copies.describe(event.node), @hosts.describe(event.host))
-    text.add(match event.kind {
-      :origin => "{node} arose in {host}\n"
-      :shared_split => "{node} split along with {host}\n"
-      :duplication => "{node} was duplicated in {host}\n"
-      :loss => "a copy was lost in {host}, on the way to {node}\n"
-    })
+    line = match event.kind {
+      :origin => "{node} arose in {host}"
+      :shared_split => "{node} split along with {host}"
+      :duplication => "{node} was duplicated in {host}"
+      :loss => "a copy was lost in {host}, on the way to {node}"
+    }
+
+    // A name with a line break in it could otherwise pass for another event.
+    text.add("{printf.replace_control_chars(line)}\n")
   }
 
   text
