@@ -68,11 +68,13 @@ Trees can be of any depth. A random tree of a million copies in 10,000 hosts tak
 ## What's proved
 **Trees**
 - A tree from `Tree.new` has one node for each row, with that row's parent, name, support and length. A table is refused only if it isn't a binary tree with finite numbers and a name of its own on each leaf.
+- `common_ancestor` gives the lowest node that contains both.
 - `match_groups` finds every twin and no false one, and fails only if the two trees have different leaves.
 
 **Explanations**
 - Each leaf copy stays in the host that you gave it, and two trees are refused only if a leaf copy has no leaf host.
 - A copy is never mapped below the host of one of its descendants.
+- `origin` is the lowest host that has all of the leaf copies.
 - The explanation is a possible history, and no other placing of the ancestors, duplications and shared splits is cheaper, at any costs.
 - `events` lists each event of that history once, with the right copy and host, and never after an event that it led to. It has as many duplications and losses as the cost counts.
 - `losses_above` lists exactly the hosts that lost a copy on that branch, from the top down. None of them has a descendant of the copy that the branch leads to.

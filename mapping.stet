@@ -47,6 +47,13 @@ pub spec fn respects_descent(copies: Shape, hosts: Shape, host_of: [Node]) -> Bo
   }
 }
 
+// Every leaf copy is in `cover` or one of its descendants.
+pub spec fn covers_leaves(copies: Shape, hosts: Shape, host_of: [Node], cover: Node) -> Bool {
+  is_mapping(copies, hosts, host_of)
+    and cover < hosts.size()
+    and every node, host in host_of { copies.is_fork(node) or hosts.contains(cover, host) }
+}
+
 pub spec fn is_lowest(copies: Shape, hosts: Shape, host_of: [Node]) -> Bool {
   is_mapping(copies, hosts, host_of)
     and every node in 0..copies.size() { is_lowest_at(copies, hosts, host_of, node) }
@@ -69,5 +76,22 @@ proof fn contains_descendants(copies: Shape, hosts: Shape, host_of: [Node], node
   if copies.is_fork(node) {
     contains_descendants(copies, hosts, host_of, copies.left(node))
     contains_descendants(copies, hosts, host_of, copies.right(node))
+  }
+}
+
+pub proof fn cover_contains_forks(
+  copies: Shape,
+  hosts: Shape,
+  host_of: [Node],
+  cover: Node,
+  node: Node,
+) {
+  require is_lowest(copies, hosts, host_of) and node < copies.size()
+  decreases node
+  claim if covers_leaves(copies, hosts, host_of, cover) { hosts.contains(cover, host_of[node]) }
+
+  if copies.is_fork(node) {
+    cover_contains_forks(copies, hosts, host_of, cover, copies.left(node))
+    cover_contains_forks(copies, hosts, host_of, cover, copies.right(node))
   }
 }

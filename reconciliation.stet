@@ -90,7 +90,19 @@ fn from_leaves(copies: Tree, hosts: Tree, take host_of: List<Node>) -> Reconcili
 }
 
 // The host in which the first copy arose.
-pub fn Reconciliation.origin(self) -> Node { @host_of[@copies.root()] }
+pub fn Reconciliation.origin(self) -> Node {
+  // It's the lowest host that has all of the leaf copies.
+  claim result < @hosts.size() and every host in @host_of { @hosts.contains(result, host) }
+  claim every cover in 0..@hosts.size() {
+    if mapping.covers_leaves(@copies.shape, @hosts.shape, @host_of, cover) {
+      @hosts.contains(cover, result)
+    }
+  } by {
+    mapping.cover_contains_forks(@copies.shape, @hosts.shape, @host_of, cover, @copies.root())
+  }
+
+  @host_of[@copies.root()]
+}
 
 pub fn Reconciliation.cost(self, costs: Costs = Costs {}) -> i128 {
   claim result == @tally.duplications * costs.duplication + @tally.losses * costs.loss

@@ -61,6 +61,9 @@ pub fn Tree.contains(self, ancestor: Node, node: Node) -> Bool {
 
 pub fn Tree.common_ancestor(self, a: Node, b: Node) -> Node {
   require a < @size() and b < @size()
+  claim result < @size() and every node in 0..@size() {
+    @contains(node, result) == (@contains(node, a) and @contains(node, b))
+  }
 
   @shape.common_ancestor(a, b)
 }
