@@ -179,3 +179,44 @@ proof fn strong_links_stay_strong(
     strong_group_is_kept(before, after, is_weak, draft, link_of, node)
   }
 }
+
+// "No neighbor is cheaper" would say too little if some swap's tree didn't count as a neighbor. It
+// does, if it's made from the original's rows with those two parents exchanged.
+pub proof fn every_swap_is_a_neighbor(
+  found: Reconciliation,
+  swap: Swap,
+  rows: [Row],
+  other: Reconciliation,
+  source_of: [Node],
+) {
+  require are_children(found.copies, swap.inner, swap.kept, swap.moved)
+  require are_children(found.copies, swap.outer, swap.inner, swap.uncle)
+  require rows.size == found.copies.size()
+    and rows[swap.moved].parent == swap.outer
+    and rows[swap.uncle].parent == swap.inner
+  require every node, row in rows {
+    identical(row.label, found.copies.label(node))
+      and (node == swap.moved or node == swap.uncle or row.parent == found.copies.parent(node))
+  }
+
+  require tree.is_made_from(other.copies, rows, source_of)
+  require identical(other.hosts, found.hosts) and has_leaves_of(found, other)
+  claim is_one_swap_away(found, other, swap, source_of)
+
+  prove found.copies.parent(swap.moved) == swap.inner
+    and found.copies.parent(swap.uncle) == swap.outer
+  prove every node in 0..rows.size { found.copies.is_leaf(node) or tree.has_child(rows, node) } by {
+    if found.copies.children(node) is some((left, _)) {
+      prove found.copies.parent(left) == node
+      prove rows[
+        if left == swap.moved { swap.uncle } else if left == swap.uncle { swap.moved } else { left }
+      ].parent == node
+    }
+  }
+
+  prove every node, source in source_of {
+    if other.copies.is_leaf(node) {
+      found.copies.find_leaf(other.copies.label(node).name) == source
+    }
+  }
+}
