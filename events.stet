@@ -104,7 +104,6 @@ pub fn count_copies(
   // arrived in a host are the leaves in it and below it, less the forks.
   var arrivals = List.filled(hosts.size(), 0), duplications = List.filled(hosts.size(), 0)
   for node, host in host_of {
-    invariant arrivals.size == hosts.size() and duplications.size == hosts.size()
     invariant every other, count in arrivals {
       count == starts_in(copies, host_of, node, other, other)
     }
@@ -118,7 +117,6 @@ pub fn count_copies(
   }
 
   for host in 0..hosts.size() {
-    invariant arrivals.size == hosts.size()
     invariant every other, count in arrivals {
       count == starts_in(
         copies,
@@ -242,6 +240,8 @@ pub fn branch_losses(
     invariant host < hosts.size() and hosts.contains(host, end) and hosts.depth(host) == depth
     invariant hosts.contains(start, host)
     invariant losses.size == hosts.depth(host) - hosts.depth(start)
+
+    // Each loss so far is a real one, and none has been missed above this host.
     invariant every at, event in losses {
       is_lost_between(hosts, top, follows_duplication, end, event.host)
         and hosts.depth(event.host) == hosts.depth(start) + at + 1

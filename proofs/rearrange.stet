@@ -266,9 +266,5 @@ proof fn new_groups_are_weak(
     tree.is_same_group(after, node, before, link) or new_group_support(before) < min_support
   } by {
     strong_group_is_kept(before, after, is_weak, draft, link_of, node)
-    prove if after.is_leaf(node) { tree.is_same_group(after, node, before, link) }
-    prove if link == before.root() {
-      node == after.root() and tree.is_same_group(after, node, before, link)
-    }
   }
 }

@@ -88,6 +88,7 @@ proof fn starts_add_up(copies: Shape, hosts: Shape, host_of: [Node], host: Node)
       + starts_in(copies, host_of, size, host, host)
 }
 
+// When a host split, it held the lineages that arrived in it, and one more for each duplication.
 proof fn starts_are_lineages(
   copies: Shape,
   hosts: Shape,
@@ -103,8 +104,6 @@ proof fn starts_are_lineages(
   }
 
   starts_in_subtree(copies, hosts, host_of, is_duplication, copies.root(), host)
-  prove copies.first_leaf(copies.root()) == 0
-  prove not is_carried(copies, hosts, host_of, is_duplication, copies.root(), host)
 }
 
 // That's true of each subtree too, apart from the branch above it.
