@@ -63,7 +63,7 @@ A tree is rooted and binary, and each leaf has a name of its own. Its nodes are 
 
 A rearrangement swaps neighboring subtrees across a branch whose support is below `min_support`, and repeats that until no single swap lowers the cost. It's a local search, so a still cheaper tree may exist. A branch with no support value is never changed, and a new group gets a support of 0, or the original's lowest if that's negative.
 
-Trees can be of any depth. A random tree of a million copies in 10,000 hosts takes about a second to read and explain, and a second or two to rearrange. Two deep trees that disagree can have a quadratic number of losses and swaps: turning over a ladder of 10,000 leaves takes three seconds. Only `events` and `report` hold all the losses in memory, so with such trees look at `tally` first, or use `losses_above`.
+Trees can be of any depth. A random tree of a million copies in 10,000 hosts takes about a second to read and explain, and a second or two to rearrange. If the hosts' tree is deep, there can be a quadratic number of losses and swaps: turning over a ladder of 10,000 leaves takes three seconds, and sorting 100,000 random copies into one takes two minutes. Only `events` and `report` hold all the losses in memory, so with such trees look at `tally` first, or use `losses_above`.
 
 ## What's proved
 **Trees**
