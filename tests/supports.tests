@@ -1,5 +1,6 @@
 // The ways in which tree builders write a support.
 
+import random
 import reconcile { Tree }
 import ./cases { explain }
 
@@ -31,4 +32,100 @@ test "a posterior or a prob in a comment is a support" {
   strong = `((a1,c1)[&prob=9.7e-01,prob_stddev=2,prob(percent)="97"],b1);`
   expect first_support(strong) == 0.97 and rearranged_cost(strong, 0.95) is none
   expect rewritten("((a1,c1)[&posterior=high],b1);") == "1:9: expected a number after posterior="
+}
+
+// What follows a node: its label, and its comments. Those come before the label, after it, after
+// the colon and after the branch length.
+data Ending { label: Text = "", comments: List<Text> = ["", "", "", ""] }
+
+fn Ending.text(self) -> Text {
+  "{@comments[0]}{@label}{@comments[1]}:{@comments[2]}0.5{@comments[3]}"
+}
+
+type Form = plain | nhx | after_length | posterior | prob
+
+// Each of these has a number that would make a group strong, if it were taken for a support.
+const other_pairs: List<Text> = [
+  `prob_stddev=999`,
+  `Posterior=999`,
+  `logprob=999`,
+  `prob(percent)="999"`,
+  `B=999`,
+  `range={0,prob=999,1}`,
+  `nested={{0,1},prob=999,{2}}`,
+  `note="x,posterior=999,y"`,
+  `open="{"`,
+  `mixed={"}",prob=999,1}`,
+  `é=ü`,
+]
+
+const other_comments: List<Text> = ["", "", "[999 trees]", "[prob=999]", "[&999]", "[999,999]"]
+
+fn pick(edit rng: random.Rng, choices: [Text]) -> Text { choices[rng.below(choices.size)] }
+
+fn annotation(edit rng: random.Rng, pair: Str) -> Text {
+  var pairs: List<Text> = [pair]
+  for _ in 0..rng.below(4) { pairs.push(pick(edit rng, other_pairs)) }
+  rng.shuffle(edit pairs)
+  "[&{pairs.join(",")}]"
+}
+
+fn Ending.add(edit self, edit rng: random.Rng, form: Form, support: Int) {
+  number = pick(edit rng, ["{support}", "{support}.0", "{support * 10}e-01"])
+  place = rng.below(4)
+  match form {
+    :plain => @label = number
+    :nhx => @comments[place].add("[&&NHX:B={number}]")
+    :after_length => @comments[3].add("[{number}]")
+    :posterior | :prob => @comments[place].add(annotation(edit rng, "{form.name}={number}"))
+  }
+}
+
+// Gives the support in one form, and perhaps lower ones in others.
+fn ancestor_ending(edit rng: random.Rng, support: Int?) -> Text {
+  var ending = Ending {}
+  for edit comments in ending.comments { comments.add(pick(edit rng, other_comments)) }
+  ending.comments[rng.below(3)].add(pick(edit rng, ["", "[999]"]))
+  highest = support else return ending.text()
+
+  var supports = List.filled_by(rng.below(3), _ => highest - rng.below(50)) + [highest]
+  var forms = copy Form.all[..]
+  rng.shuffle(edit supports)
+  rng.shuffle(edit forms)
+  for at, number in supports { ending.add(edit rng, forms[at], number) }
+  ending.text()
+}
+
+// One random tree, written with plain supports and then in a mix of forms.
+fn plain_and_mixed(edit rng: random.Rng, leaves: Int) -> (Text, Text) {
+  var subtrees = List.filled_by(leaves, at => {
+    name = "{pick(edit rng, ["a", "b", "c", "d"])}{at}"
+    dropped = pick(edit rng, ["", "[7]", "[&prob=1.0]", "[&posterior=high]"])
+    ("{name}:1", "{name}{dropped}:1{dropped}")
+  })
+
+  while subtrees.size > 1 {
+    left = subtrees.swap_remove(rng.below(subtrees.size))
+    right = subtrees.swap_remove(rng.below(subtrees.size))
+    support: Int? = if rng.below(6) == 0 { none } else { rng.below(121) - 20 }
+    subtrees.push(
+      (
+        "({left.0},{right.0}){support.map(number => "{number}") else ""}:0.5",
+        "({left.1},{right.1}){ancestor_ending(edit rng, support)}",
+      )
+    )
+  }
+
+  subtrees[0]
+}
+
+test "a support in any form has the same effect as that number written plainly" (seed: u64) {
+  var rng = random.new(seed)
+  leaves = 2 + rng.below(15)
+  (plain_text, mixed_text) = plain_and_mixed(edit rng, leaves)
+  (plain, mixed) = (explain(plain_text, "(((a,b),c),d)"), explain(mixed_text, "(((a,b),c),d)"))
+  expect mixed.copies.to_newick() == plain.copies.to_newick()
+
+  min_support = F64(rng.below(121) - 20)
+  expect mixed.rearranged(min_support) == plain.rearranged(min_support)
 }
