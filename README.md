@@ -42,12 +42,26 @@ A tree is rooted and binary, and each leaf has a name of its own. Its nodes are 
 
 | Call | What it does |
 |-|-|
-| `Tree.from_newick(text)`, `to_newick()` | Read and write Newick. A number on an ancestor is its support, and any other label is its name. |
+| `Tree.from_newick(text)`, `to_newick()` | Read and write Newick. |
 | `Tree.new(rows)` | Makes a tree from a `Row` for each node, which has its label and its parent's row. |
 | `size()`, `root()`, `is_leaf(node)`, `children(node)`, `parent(node)` | Walk the tree. |
 | `contains(ancestor, node)`, `common_ancestor(a, b)` | Relate two nodes. |
 | `find_leaf(name)`, `label(node)`, `describe(node)` | Go between nodes and their names, supports and branch lengths. |
 | `match_groups(other)` | Finds each node's twin, with the same leaves, in another tree. Use it to see what a rearrangement changed. |
+
+### Supports in Newick
+`from_newick` reads each of these on an ancestor as its support.
+
+| Form | Example |
+|-|-|
+| An unquoted label that's a number | `(a,b)95` |
+| A comment after the branch length that holds just one number | `(a,b):0.1[95]` |
+| The key `posterior` or `prob`, spelled exactly so. Other keys are skipped, and their values may hold commas within braces or double quotes | `(a,b)[&range={0.1,0.9},posterior=0.95]` |
+| NHX's `B`, which is the only form that's read on a leaf too | `(a,b)[&&NHX:B=95]` |
+
+Any other label is a name. The text is refused if the value of `posterior`, `prob` or `B` isn't a number. `to_newick` writes a support from a comment as it does any other.
+
+If a node has several supports, the highest counts. No scale is converted, so a node's numbers should share one scale.
 
 ## Explanations
 | Call or field | What it gives |

@@ -6,8 +6,12 @@ part of tree
 const spaces = ascii_set_where(c => c.is_space())
 const delimiters = ascii_set_where(c => c.is_space() or "()[]':;,".has(c))
 
+// Where a comment stands, which decides the forms of support that it can hold.
+type Place = on_leaf | before_length | after_length
+
 // Reads one tree. An ancestor's label is its support if it's a number without quotes, and otherwise
-// its name. Comments in brackets are skipped, apart from NHX's support, as in `[&&NHX:B=95]`.
+// its name. Comments in brackets are skipped, apart from the supports in `[&&NHX:B=95]` and, on an
+// ancestor, in `:0.1[95]`, `[&posterior=0.9]` and `[&prob=0.9]`. The highest support counts.
 pub fn Tree.from_newick(text: Str) -> Tree fails scan.ParseError {
   claim never panics
 
@@ -80,8 +84,9 @@ fn read_rows(edit input: Scanner) -> (List<Row>, List<Size>) {
 fn read_label(edit input: Scanner, is_leaf: Bool) -> Label {
   claim input.remaining() <= (old input).remaining()
 
+  place: Place = if is_leaf { :on_leaf } else { :before_length }
   var label = Label {}
-  read_comments(edit input, edit label)
+  read_comments(edit input, edit label, place)
   if input.eat("'") {
     label.name = read_quoted(edit input)
   } else {
@@ -93,13 +98,13 @@ fn read_label(edit input: Scanner, is_leaf: Bool) -> Label {
     }
   }
 
-  read_comments(edit input, edit label)
+  read_comments(edit input, edit label, place)
   if input.eat(":") {
-    read_comments(edit input, edit label)
+    read_comments(edit input, edit label, place)
     start = input.offset()
     label.length = input.eat_until_one_of(delimiters).to_float()
       else fail input.error_at(start, "expected a branch length")
-    read_comments(edit input, edit label)
+    read_comments(edit input, edit label, if is_leaf { :on_leaf } else { :after_length })
   }
 
   label
@@ -120,7 +125,7 @@ fn read_quoted(edit input: Scanner) -> Text {
 }
 
 // Skips whitespace and comments, and notes any support that they give.
-fn read_comments(edit input: Scanner, edit label: Label) {
+fn read_comments(edit input: Scanner, edit label: Label, place: Place) {
   claim input.remaining() <= (old input).remaining()
 
   loop {
@@ -132,13 +137,51 @@ fn read_comments(edit input: Scanner, edit label: Label) {
       fail input.error_at(start, "this comment has no closing bracket")
     }
 
-    tags = comment.strip_prefix("&&NHX:") else continue
-    for tag in tags.split(':') {
-      value = tag.strip_prefix("B=") else continue
-      support = value.to_float() else fail input.error_at(start, "expected a number after B=")
-      add_support(edit label, support)
+    add_comment(edit label, comment, place) catch e {
+      fail input.error_at(start, "expected a number after {e.key}=")
     }
   }
+}
+
+data NotANumber { key: Text }
+
+fn add_comment(edit label: Label, comment: Str, place: Place) {
+  if comment.strip_prefix("&&NHX:") is some(tags) {
+    for tag in tags.split(':') {
+      value = tag.strip_prefix("B=") else continue
+      add_support(edit label, value.to_float() else fail NotANumber { key: "B" })
+    }
+  } else if place is not :on_leaf and comment.strip_prefix("&") is some(pairs) {
+    for pair in split_pairs(pairs) {
+      (spaced_key, some(value)) = pair.cut('=') else continue
+      key = spaced_key.trim()
+      if key != "posterior" and key != "prob" { continue }
+      add_support(edit label, value.trim().to_float() else fail NotANumber { key })
+    }
+  } else if place is :after_length and comment.trim().to_float() is some(support) {
+    add_support(edit label, support)
+  }
+}
+
+// Splits `key=value,key=value` at the commas that aren't within braces or double quotes.
+fn split_pairs(text: Str) -> List<Str> {
+  var pairs = List<Str>(), start = 0, depth = 0, is_quoted = false
+  for at, byte in text.bytes {
+    if byte == '"' { is_quoted = not is_quoted }
+    if is_quoted { continue }
+    match byte {
+      '{' => depth += 1
+      '}' if depth > 0 => depth -= 1
+      ',' if depth == 0 => {
+        pairs.push(text[start..at])
+        start = at + 1
+      }
+      else => {}
+    }
+  }
+
+  pairs.push(text[start..])
+  pairs
 }
 
 // If a node is given two supports, the lower one mustn't let a strong group be broken.

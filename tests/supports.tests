@@ -34,6 +34,23 @@ test "a posterior or a prob in a comment is a support" {
   expect rewritten("((a1,c1)[&posterior=high],b1);") == "1:9: expected a number after posterior="
 }
 
+test rewritten {
+  "((a,b):1 [x] [ 40 ],c);"                => "((a,b)40:1,c);"
+  "((a,b)apes:1[40],c);"                   => "((a,b)apes:1[&&NHX:B=40],c);"
+  "((a,b)[40],c);"                         => "((a,b),c);"
+  "((a,b):1[][&][&prob],c);"               => "((a,b):1,c);"
+  "((a,b)[&rate=1, prob = 0.4 ],c);"       => "((a,b)0.4,c);"
+  "((a,b)[&prob=0.4,posterior=0.3],c);"    => "((a,b)0.4,c);"
+  "((a,b)[&&NHX:S=x,prob=0.4],c);"         => "((a,b),c);"
+  `((a,b)[&x=},prob=0.4,y={,prob=0.9],c);` => "((a,b)0.4,c);"
+  `((a,b)[&prob=0.4,y=",prob=0.9],c);`     => "((a,b)0.4,c);"
+
+  "((a,b)[&prob=],c);"                     => "1:7: expected a number after prob="
+  `((a,b)[&prob="0.4"],c);`                => "1:7: expected a number after prob="
+  `((a,b)[&prob={0.4,0.6}],c);`            => "1:7: expected a number after prob="
+  "((a,b)90:1[&posterior=NaN],c);"         => "1:11: expected a number after posterior="
+}
+
 // What follows a node: its label, and its comments. Those come before the label, after it, after
 // the colon and after the branch length.
 data Ending { label: Text = "", comments: List<Text> = ["", "", "", ""] }
