@@ -34,6 +34,36 @@ test "a posterior or a prob in a comment is a support" {
   expect rewritten("((a1,c1)[&posterior=high],b1);") == "1:9: expected a number after posterior="
 }
 
+test "the highest of the numbers that slashes join is the support" {
+  text = "(((a1,c1)40/55,b1)98.5/100,d1);"
+  found = explain(text, "(((a,b),c),d);")
+  expect first_support(text) == 55.0 and found.copies.describe(2) == "ancestor(a1, c1)"
+  expect rewritten(text) == text
+  expect found.cost() == 4 and found.rearranged(55.0) is none
+
+  better = found.rearranged(70.0) else panic("a swap is cheaper")
+  expect better.cost() == 0 and better.copies.to_newick() == "((c1,(a1,b1)0)98.5/100,d1);"
+}
+
+test "slashes can join more than two numbers" {
+  text = "((a1,c1)88/0.7/31,b1);"
+  expect first_support(text) == 88.0 and rewritten(text) == text
+  expect rearranged_cost(text, 70.0) is none and rearranged_cost(text, 90.0) == 0
+}
+
+test "any other label with a slash is a name" {
+  label = each("'40/55'", "Node7/55", "40/x", "40/", "/55", "40//55", "/", "40/1e999", "40/nan")
+  text = "((a1,c1){label},b1);"
+  expect Tree.from_newick(text).describe(2) == label.trim_chars("'")
+  expect first_support(text) is none and rearranged_cost(text, 70.0) is none
+  expect rewritten(text) == text
+}
+
+test "a leaf's label is a name, even if it looks like supports" {
+  expect Tree.from_newick("(40/55,b1);").find_leaf("40/55") == 0
+  expect rewritten("(40/55,b1);") == "(40/55,b1);"
+}
+
 test rewritten {
   "((a,b):1 [x] [ 40 ],c);"                => "((a,b)40:1,c);"
   "((a,b)apes:1[40],c);"                   => "((a,b)apes:1[&&NHX:B=40],c);"
