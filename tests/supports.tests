@@ -1,7 +1,7 @@
 // The ways in which tree builders write a support.
 
 import random
-import reconcile { Tree }
+import reconcile { Label, Row, Tree }
 import ./cases { explain }
 
 fn rewritten(text: Str) -> Text {
@@ -89,7 +89,7 @@ fn Ending.text(self) -> Text {
   "{@comments[0]}{@label}{@comments[1]}:{@comments[2]}0.5{@comments[3]}"
 }
 
-type Form = plain | nhx | after_length | posterior | prob
+type Form = plain | joined | nhx | after_length | posterior | prob
 
 // Each of these has a number that would make a group strong, if it were taken for a support.
 const other_pairs: List<Text> = [
@@ -121,7 +121,13 @@ fn Ending.add(edit self, edit rng: random.Rng, form: Form, support: Int) {
   number = pick(edit rng, ["{support}", "{support}.0", "{support * 10}e-01"])
   place = rng.below(4)
   match form {
+    :plain | :joined if not @label.is_empty() => @add(edit rng, :nhx, support)
     :plain => @label = number
+    :joined => {
+      var numbers = List.filled_by(1 + rng.below(3), _ => "{support - rng.below(50)}") + [number]
+      rng.shuffle(edit numbers)
+      @label = numbers.join("/")
+    }
     :nhx => @comments[place].add("[&&NHX:B={number}]")
     :after_length => @comments[3].add("[{number}]")
     :posterior | :prob => @comments[place].add(annotation(edit rng, "{form.name}={number}"))
@@ -166,13 +172,27 @@ fn plain_and_mixed(edit rng: random.Rng, leaves: Int) -> (Text, Text) {
   subtrees[0]
 }
 
+// The same tree, with only the support that counts on each node.
+fn plainly(tree: Tree) -> Tree {
+  Tree.new(List.filled_by(tree.size(), node => {
+    Label { name, support, length, .. } = tree.label(node)
+    Row { label: Label { name, support, length }, parent: tree.parent(node) }
+  }))
+}
+
 test "a support in any form has the same effect as that number written plainly" (seed: u64) {
   var rng = random.new(seed)
   leaves = 2 + rng.below(15)
   (plain_text, mixed_text) = plain_and_mixed(edit rng, leaves)
   (plain, mixed) = (explain(plain_text, "(((a,b),c),d)"), explain(mixed_text, "(((a,b),c),d)"))
-  expect mixed.copies.to_newick() == plain.copies.to_newick()
+  expect plainly(mixed.copies).to_newick() == plain.copies.to_newick()
+  expect Tree.from_newick(mixed.copies.to_newick()) == mixed.copies
 
   min_support = F64(rng.below(121) - 20)
-  expect mixed.rearranged(min_support) == plain.rearranged(min_support)
+  (better, expected) = (mixed.rearranged(min_support), plain.rearranged(min_support))
+  expect better.map(found => explain(plainly(found.copies).to_newick(), "(((a,b),c),d)"))
+    == expected
+  if better is some(found) {
+    expect Tree.from_newick(found.copies.to_newick()) == found.copies
+  }
 }
