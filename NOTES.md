@@ -5,7 +5,6 @@
 - **Was the first copy already there in the root host?** The spec doesn't say. It's taken to arise in the lowest host that covers all its descendants, so the hosts outside that one have no copies and no losses.
 - **What does each event cost?** The spec doesn't say. A shared split is free, and a duplication and a loss cost 1 each unless the caller says otherwise.
 - **Which support counts if Newick gives a node two, as in `95[&&NHX:B=10]`?** The spec doesn't say. The higher one does, so that a group is kept if either calls it strong. So an ancestor's numeric id, as in `9606[&&NHX:B=10]`, hides its real support unless it's quoted.
-- **Should other ways of writing a support be read?** The spec names no format. `95.3/100` is read as a name. That branch has no support, so `rearranged` leaves it alone and doesn't say why. The alternatives are to let the caller choose a spelling, or to refuse such text.
 - **What support does a new group get?** The spec doesn't say. It gets 0, or the original's lowest if that's negative, so that it's always weak. With no support at all, it couldn't be moved again.
 - **Should a huge answer or a long search be refused?** The spec gives no sizes, and nothing is. A deep tree of hosts can mean billions of losses, which `events` and `report` run out of memory to list, and which take `rearranged` minutes to undo. The alternative is a limit that the caller passes.
 
@@ -21,6 +20,7 @@
 9. Rearranging doesn't give up while a swap across a weak branch would lower the cost.
 10. No tree crashes or hangs my program, unless I ask for a list of more losses than fit in memory.
 11. A support in any of the forms that are read has the same effect on a rearrangement as that number written plainly.
+12. A tree that's written reads back as the same tree.
 
 ## Other rules
 - A support that equals the threshold is strong. Supports can be on any scale, and a leaf's or the root's has no effect.
@@ -32,7 +32,8 @@
 - In `describe` and the report, an ancestor goes by two of its leaves if it has no name, or if another node has its name too.
 - The report shows a line break or another control character in a name as U+FFFD.
 - Newick text holds one tree, and its last semicolon is optional. A root with three children, as in an unrooted tree, is refused.
-- In Newick, an ancestor's name that looks like a number needs quotes.
+- In Newick, an ancestor's name that looks like a number, or like numbers joined by `/`, needs quotes.
+- Joined supports are written back as numbers, so `55.0/4e1` becomes `55/40`. A higher support from a comment follows them, as in `40/55[&&NHX:B=90]`.
 - Newick comments are dropped, apart from the supports in them. A node with both a name and a support is written with `[&&NHX:B=95]`.
 - A comment ends at its first `]`, even within double quotes.
 - Spaces are ignored around a comment's one number, and around a key or a value in `[&key=value]`. There, a key with no `=` is skipped, and so is whatever follows a brace or a double quote that's never closed.

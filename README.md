@@ -55,13 +55,16 @@ A tree is rooted and binary, and each leaf has a name of its own. Its nodes are 
 | Form | Example |
 |-|-|
 | An unquoted label that's a number | `(a,b)95` |
+| An unquoted label of two or more numbers joined by `/` | `(a,b)98.5/100` |
 | A comment after the branch length that holds just one number | `(a,b):0.1[95]` |
 | The key `posterior` or `prob`, spelled exactly so. Other keys are skipped, and their values may hold commas within braces or double quotes | `(a,b)[&range={0.1,0.9},posterior=0.95]` |
 | NHX's `B`, which is the only form that's read on a leaf too | `(a,b)[&&NHX:B=95]` |
 
-Any other label is a name. The text is refused if the value of `posterior`, `prob` or `B` isn't a number. `to_newick` writes a support from a comment as it does any other.
+A quoted label, a leaf's label and any other label are names. The text is refused if the value of `posterior`, `prob` or `B` isn't a number. `to_newick` writes a support from a comment as it does any other.
 
 If a node has several supports, the highest counts. No scale is converted, so a node's numbers should share one scale.
+
+A label keeps all the numbers of `98.5/100` in `joined_supports`, and `to_newick` writes them back in order, also for a group that a rearrangement keeps. They take the place of a name. So if you give such a label a name or a lower support, empty that list, or `Tree.new` refuses it.
 
 ## Explanations
 | Call or field | What it gives |
@@ -81,7 +84,8 @@ Trees can be of any depth. A random tree of a million copies in 10,000 hosts tak
 
 ## What's proved
 **Trees**
-- A tree from `Tree.new` has one node for each row, with that row's parent, name, support and length. A table is refused only if it isn't a binary tree with finite numbers and a name of its own on each leaf.
+- A tree from `Tree.new` has one node for each row, with that row's parent and label. A table is refused only if it isn't a binary tree with finite numbers and a name of its own on each leaf, or if a row has joined supports that don't fit.
+- Joined supports come in twos or more, on a node with no name, and none is above the support that counts.
 - `common_ancestor` gives the lowest node that contains both.
 - `match_groups` finds every twin and no false one, and fails only if the two trees have different leaves.
 

@@ -9,9 +9,10 @@ const delimiters = ascii_set_where(c => c.is_space() or "()[]':;,".has(c))
 // Where a comment stands, which decides the forms of support that it can hold.
 type Place = on_leaf | before_length | after_length
 
-// Reads one tree. An ancestor's label is its support if it's a number without quotes, and otherwise
-// its name. Comments in brackets are skipped, apart from the supports in `[&&NHX:B=95]` and, on an
-// ancestor, in `:0.1[95]`, `[&posterior=0.9]` and `[&prob=0.9]`. The highest support counts.
+// Reads one tree. An ancestor's unquoted label is its support if it's a number, or several as in
+// `40/55`, and any other label is a name. Comments in brackets are skipped, apart from the supports
+// in `[&&NHX:B=95]` and, on an ancestor, in `:0.1[95]`, `[&posterior=0.9]` and `[&prob=0.9]`. The
+// highest of a node's supports counts.
 pub fn Tree.from_newick(text: Str) -> Tree fails scan.ParseError {
   claim never panics
 
@@ -93,6 +94,9 @@ fn read_label(edit input: Scanner, is_leaf: Bool) -> Label {
     word = input.eat_until_one_of(delimiters)
     if not is_leaf and word.to_float() is some(support) {
       add_support(edit label, support)
+    } else if not is_leaf and parse_joined(word) is some(supports) {
+      for support in supports { add_support(edit label, support) }
+      label.joined_supports = supports
     } else {
       label.name = word
     }
@@ -108,6 +112,14 @@ fn read_label(edit input: Scanner, is_leaf: Bool) -> Label {
   }
 
   label
+}
+
+// Returns the numbers of a word such as 40/55, if it's two or more that are joined by slashes.
+fn parse_joined(word: Str) -> List<F64>? {
+  if not word.has('/') { return none }
+  var numbers = List<F64>()
+  for part in word.split('/') { numbers.push(try part.to_float()) }
+  numbers
 }
 
 // Reads the rest of a name that began with a quote. Two quotes in a row stand for one.
@@ -190,16 +202,21 @@ fn add_support(edit label: Label, support: F64) {
 }
 
 fn write_label(edit text: Text, label: Label, is_leaf: Bool) {
-  Label { name, support, length } = label
-  looks_like_support = not is_leaf and name.to_float() is not none
+  Label { name, support, length, joined_supports } = label
+  looks_like_support =
+    not is_leaf and (name.to_float() is not none or parse_joined(name) is not none)
   if looks_like_support or name.find_in(delimiters) is not none or name.starts_with("\u{feff}") {
     text.add("'{name.replace("'", "''")}'")
   } else {
     text.add(name)
   }
 
-  // Plain Newick has room for a name or a support, but not for both.
-  if name.is_empty() and support is some(value) { text.add("{value}") }
+  // Plain Newick has room for just one of a name, joined supports and a single support.
+  is_plain = name.is_empty() and joined_supports.is_empty()
+  if is_plain and support is some(value) { text.add("{value}") }
+  text.add(joined_supports.map(value => "{value}").join("/"))
   if length is some(value) { text.add(":{value}") }
-  if not name.is_empty() and support is some(value) { text.add("[&&NHX:B={value}]") }
+  if not is_plain and support is some(value) and not joined_supports.has(value) {
+    text.add("[&&NHX:B={value}]")
+  }
 }

@@ -43,15 +43,30 @@ test "an unrooted tree is refused, and so is anything after the tree" {
 
 test "a tree that's written reads back the same" (labels: [Label; 7]) {
   parents: List<Size?> = [none, 0, 0, 1, 1, 4, 4]
-  tree = Tree.new(List.filled_by(7, at => Row { label: labels[at], parent: parents[at] })) catch _ {
-    return
-  }
 
+  // Seven labels with random joined supports would hardly ever be accepted. The next test has
+  // those.
+  rows = List.filled_by(7, at => Row {
+    label: Label { ..labels[at], joined_supports: [] },
+    parent: parents[at],
+  })
+
+  tree = Tree.new(rows) catch _ { return }
+  expect Tree.from_newick(tree.to_newick()) == tree
+}
+
+test "joined supports are refused, or read back the same" (label: Label) {
+  name = each("", label.name)
+  support =
+    each(label.support, label.joined_supports.max_by(number => number).map(number => number))
+  top = Row { label: Label { ..label, name, support } }
+  leaves = ["x", "y"].map(leaf => Row { label: Label { name: leaf }, parent: 0 })
+  tree = Tree.new(if each(true, false) { [top] } else { [top] + leaves }) catch _ { return }
   expect Tree.from_newick(tree.to_newick()) == tree
 }
 
 test "an awkward name reads back, on a leaf or an ancestor" {
-  name = each("1e3", "'", "''a", "[x]", "a:b", " ", "a\nb", "\u{feff}a", "a;")
+  name = each("1e3", "40/55", "'", "''a", "[x]", "a:b", " ", "a\nb", "\u{feff}a", "a;")
   label = Label { name, support: each(none, -0.5, 1e300), length: each(none, 1e-300) }
   leaves = ["x", "y"].map(leaf => Row { label: Label { name: leaf }, parent: 0 })
   tree = Tree.new(if each(true, false) { [Row { label }] } else { [Row { label }] + leaves })
@@ -59,7 +74,10 @@ test "an awkward name reads back, on a leaf or an ancestor" {
 }
 
 test "damaged text is refused, or reads as a tree that can be written" (at: u8, byte: u8) {
-  var bytes = copy "((a:1,'b c')90[&&NHX:B=9],(d,e)f);".bytes
+  var bytes = copy each(
+    "((a:1,'b c')90[&&NHX:B=9],(d,e)f);",
+    `((a,b)4/5:1[6],c)[&r={1,2},n="é,",prob=1];`,
+  ).bytes
   bytes[Int(at) % bytes.size] = byte % 128
   tree = Tree.from_newick(bytes.utf8_lossy()) catch _ { return }
   expect Tree.from_newick(tree.to_newick()) == tree

@@ -15,6 +15,7 @@ pub type Flaw =
   | unnamed_leaf
   | repeated_leaf(Text)
   | not_finite
+  | unfit_joined_supports
 
 Flaw is Shown {
   fn text(self) -> Text {
@@ -29,6 +30,7 @@ Flaw is Shown {
       :unnamed_leaf => "this leaf has no name"
       :repeated_leaf(name) => "two leaves are named {name}"
       :not_finite => "this node's support or length isn't a finite number"
+      :unfit_joined_supports => "joined supports have to be two or more, on a node with no name and a support as high as each"
     }
   }
 }
@@ -52,7 +54,7 @@ pub fn Tree.new(rows: [Row]) -> Tree fails InvalidTree {
 
   claim if fails InvalidTree { row: some(row), .. } { row < rows.size }
 
-  // A table is refused only if it isn't a binary tree with named leaves and finite numbers.
+  // A table is refused only if it isn't a binary tree with named leaves and valid labels.
   claim every heights: List<Size> {
     if is_valid_table(rows, heights) { succeeds }
   }
@@ -70,9 +72,7 @@ internal fn from_rows(rows: [Row]) -> (Tree, List<Size>) fails InvalidTree {
   }
 
   for row, Row { label, .. } in rows {
-    if not is_finite(label.support) or not is_finite(label.length) {
-      fail InvalidTree { row, flaw: :not_finite }
-    }
+    if label_flaw(label) is some(flaw) { fail InvalidTree { row, flaw } }
   }
 
   root = find_root(rows)
@@ -93,6 +93,27 @@ internal fn from_rows(rows: [Row]) -> (Tree, List<Size>) fails InvalidTree {
   }
 
   (tree, order)
+}
+
+fn label_flaw(label: Label) -> Flaw? {
+  claim (result is none) == is_valid_label(label)
+
+  Label { name, support, length, joined_supports: joined } = label
+  if not is_finite(support)
+      or not is_finite(length)
+      or joined.any(number => not number.is_finite()) {
+    return :not_finite
+  }
+
+  if joined.is_empty() { return none }
+
+  // Anything else would be written as text that reads back as another label.
+  highest = support else return :unfit_joined_supports
+  if joined.size >= 2 and name.is_empty() and joined.all(number => number <= highest) {
+    none
+  } else {
+    :unfit_joined_supports
+  }
 }
 
 fn is_finite(number: F64?) -> Bool { number is not some(value) or value.is_finite() }
@@ -258,7 +279,7 @@ pub spec fn is_valid_table(rows: [Row], heights: [Size]) -> Bool {
     and is_binary(rows)
     and rises_to_parents(rows, heights)
     and has_named_leaves(rows)
-    and every row in rows { has_finite_numbers(row.label) }
+    and every row in rows { is_valid_label(row.label) }
 }
 
 spec fn has_one_root(rows: [Row]) -> Bool {

@@ -13,6 +13,9 @@ pub data Label {
   support: F64? = none,
   // The length of the branch above this node. It's carried along, and affects no cost.
   length: F64? = none,
+  // The numbers of a Newick label such as 40/55, which are kept to be written back. They take the
+  // place of a name, and none is above `support`, which is the one that counts.
+  joined_supports: List<F64> = [],
 }
 
 // The parts are frozen, so that many reconciliations can share one large tree of hosts.
@@ -25,7 +28,7 @@ pub type Tree {
 }
   claim @labels.size == @shape.size()
   claim is_leaf_index(@shape.value, @labels.value, @leaves.value)
-  claim every label in @labels.value { has_finite_numbers(label) }
+  claim every label in @labels.value { is_valid_label(label) }
 
 Tree is Equal
 
@@ -98,7 +101,7 @@ pub fn Tree.find_leaf(self, name: Str) -> Node? {
 // Leaves keep their own labels, since they're looked up by name.
 internal fn Tree.relabel_ancestors(edit self, labels: [Label]) {
   require labels.size == @size()
-  proved require every label in labels { has_finite_numbers(label) }
+  proved require every label in labels { is_valid_label(label) }
   claim identical(self, Tree { ..old self, labels: @labels, shared_names: @shared_names })
   claim every node in 0..@size() {
     identical(@label(node), if @is_leaf(node) { (old self).label(node) } else { labels[node] })
@@ -125,9 +128,15 @@ fn find_shared_names(shape: Shape, labels: [Label], leaves: Map<Text, Node>) -> 
   repeated
 }
 
-pub spec fn has_finite_numbers(label: Label) -> Bool {
+// Newick can hold this label, and its support isn't below any that it was given.
+pub spec fn is_valid_label(label: Label) -> Bool {
   (label.support is not some(support) or support.is_finite())
     and (label.length is not some(length) or length.is_finite())
+    and (label.joined_supports.is_empty()
+      or (label.joined_supports.size >= 2 and label.name.is_empty()))
+    and every number in label.joined_supports {
+      number.is_finite() and label.support is some(highest) and number <= highest
+    }
 }
 
 // The index finds every leaf by its name and nothing else, so no two leaves share a name.

@@ -45,6 +45,27 @@ test "each leaf needs its own name, and numbers have to be finite" {
   expect refusal([Row { label }]) == "row 0: this node's support or length isn't a finite number"
 }
 
+test "joined supports have to fit the rest of their label" {
+  fit = Label { support: 55.0, joined_supports: [40.0, 55.0] }
+  leaves = [row("a", 0), row("b", 0)]
+  expect refusal([Row { label: fit }] + leaves) == "accepted"
+  expect refusal(
+    [Row { label: Label { ..fit, joined_supports: [-F64.infinity(), 55.0] } }] + leaves
+  ) == "row 0: this node's support or length isn't a finite number"
+
+  label = each(
+    Label { ..fit, name: "apes" },
+    Label { ..fit, support: 40.0 },
+    Label { ..fit, support: none },
+    Label { ..fit, joined_supports: [55.0] },
+  )
+
+  expect Tree.new([Row { label }] + leaves) fails InvalidTree {
+    row: 0,
+    flaw: :unfit_joined_supports,
+  }
+}
+
 test "every small table is refused, or keeps each row's parent" {
   var accepted = 0
   for code in 0..6.pow(5) {

@@ -65,6 +65,10 @@ test "a leaf's label is a name, even if it looks like supports" {
 }
 
 test rewritten {
+  "((a,b)55.0/-4e1/55,c);"                 => "((a,b)55/-40/55,c);"
+  "((a,b)40/55:1[50],c);"                  => "((a,b)40/55:1,c);"
+  "((a,b)40/55:1[90],c);"                  => "((a,b)40/55:1[&&NHX:B=90],c);"
+  "((a,b)'40/55':1[90],c);"                => "((a,b)'40/55':1[&&NHX:B=90],c);"
   "((a,b):1 [x] [ 40 ],c);"                => "((a,b)40:1,c);"
   "((a,b)apes:1[40],c);"                   => "((a,b)apes:1[&&NHX:B=40],c);"
   "((a,b)[40],c);"                         => "((a,b),c);"
