@@ -36,3 +36,10 @@ pub fn random_newick(edit rng: random.Rng, take subtrees: List<Text>) -> Text {
 
   subtrees[0]
 }
+
+// Each leaf branches off above the one before it, and every branch is weak.
+pub fn ladder(names: [Text]) -> Text {
+  var text = "(".repeat(names.size - 1) + names[0]
+  for name in names[1..] { text.add(",{name})0") }
+  text
+}

@@ -4,14 +4,7 @@
 import random
 import reconcile { Reconciliation, Tree }
 import sim
-import ./cases { random_newick }
-
-// Each leaf branches off above the one before it, and every branch is weak.
-fn ladder(names: [Text]) -> Text {
-  var text = "(".repeat(names.size - 1) + names[0]
-  for name in names[1..] { text.add(",{name})0") }
-  text
-}
+import ./cases { ladder, random_newick }
 
 test "counting the copies doesn't hold two million losses" {
   names = List.filled_by(2000, at => "{at}")
