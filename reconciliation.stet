@@ -110,9 +110,15 @@ pub fn Reconciliation.cost(self, costs: Costs = Costs {}) -> i128 {
   @tally.cost(costs)
 }
 
+// Two deep trees can have a quadratic number of losses, which is more than memory can hold.
+const default_max_losses = 10_000_000
+
 // The origin, and every shared split, duplication and loss. Each lineage's events come in the order
 // that they happened.
-pub fn Reconciliation.events(self) -> List<Event> {
+pub fn Reconciliation.events(self, max_losses: Int = default_max_losses) -> List<Event> {
+  // Whatever the trees, the list is no longer than the caller has allowed for.
+  claim if succeeds { result.size <= max_losses + @copies.size() }
+
   claim every event in result { event.node < @copies.size() and event.host < @hosts.size() }
   claim every event: Event {
     result.has(event)

@@ -3,10 +3,10 @@
 part of reconciliation
 
 // A line with the totals, and then one for each event.
-pub fn Reconciliation.report(self) -> Text {
+pub fn Reconciliation.report(self, max_losses: Int = default_max_losses) -> Text {
   Tally { duplications, losses } = @tally
   var text = "{duplications.with_noun("duplication", "duplications")}, {losses.with_noun("loss", "losses")}\n"
-  for event in @events() {
+  for event in @events(max_losses) {
     (node, host) = (@copies.describe(event.node), @hosts.describe(event.host))
     line = match event.kind {
       :origin => "{node} arose in {host}"

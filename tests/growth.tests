@@ -1,5 +1,5 @@
-// Two deep trees can have a quadratic number of losses. Only the calls that list them should have
-// to hold them.
+// Two deep trees can have a quadratic number of losses. No call should hold more of them than its
+// caller has allowed for.
 
 import random
 import reconcile { Reconciliation, Tree }
@@ -43,6 +43,27 @@ fn bytes_used(copies_layout: Layout, hosts_layout: Layout, leaves: Int) -> Int {
     found = Reconciliation.new(copies, hosts, host_names)
     _ = (found.cost(), found.copy_counts(), found.losses_above(0), found.rearranged(70.0))
   })
+}
+
+// The memory that it takes to ask for the whole history, with a limit of a few losses for each
+// leaf.
+fn bytes_to_list(copies_layout: Layout, hosts_layout: Layout, leaves: Int) -> Int {
+  names = List.filled_by(leaves, at => "{at}")
+  found = Reconciliation.new(
+    Tree.from_newick(newick(copies_layout, names)),
+    Tree.from_newick(newick(hosts_layout, names)),
+    Map<Text, Text>.of(names, name => (name, name)),
+  )
+
+  sim.bytes_allocated(() => {
+    _ = found.events(4 * leaves) catch _ {}
+    _ = found.report(4 * leaves) catch _ {}
+  })
+}
+
+test "a history takes memory in step with its limit, however the trees are laid out" {
+  // That's 1 kB for each event that the limit allows.
+  expect bytes_to_list(each(Layout.all), each(Layout.all), 800) < 1000 * 5 * 800
 }
 
 test "memory grows in step with the trees, however they're laid out" {
