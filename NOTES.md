@@ -6,7 +6,6 @@
 - **What does each event cost?** The spec doesn't say. A shared split is free, and a duplication and a loss cost 1 each unless the caller says otherwise.
 - **Which support counts if Newick gives a node two, as in `95[&&NHX:B=10]`?** The spec doesn't say. The higher one does, so that a group is kept if either calls it strong. So an ancestor's numeric id, as in `9606[&&NHX:B=10]`, hides its real support unless it's quoted.
 - **What support does a new group get?** The spec doesn't say. It gets 0, or the original's lowest if that's negative, so that it's always weak. With no support at all, it couldn't be moved again.
-- **Should a huge answer or a long search be refused?** The spec gives no sizes, and nothing is. A deep tree of hosts can mean billions of losses, which `events` and `report` run out of memory to list, and which take `rearranged` minutes to undo. The alternative is a limit that the caller passes.
 
 ## Rules that must always hold
 1. Each of my leaf copies stays in the host that I gave it.
@@ -18,12 +17,13 @@
 7. A tree has the parents, names and supports that I gave it.
 8. The branches that are listed as having lost a copy are exactly those that did, and no host has a negative number of copies.
 9. Rearranging doesn't give up while a swap across a weak branch would lower the cost.
-10. No tree crashes or hangs my program, unless I ask for a list of more losses than fit in memory.
+10. No tree crashes or hangs my program.
 11. A support in any of the forms that are read has the same effect on a rearrangement as that number written plainly.
 12. A tree that's written reads back as the same tree.
 
 ## Other rules
 - A support that equals the threshold is strong. Supports can be on any scale, and a leaf's or the root's has no effect.
+- A negative limit on the losses refuses every history.
 - A swap that only ties the cost isn't made.
 - A rearrangement keeps the label, with its branch length, of each group that the original has too. A new group has no name and no length, and two children may change sides.
 - The map of hosts may name copies that aren't in the tree, so that one map can serve many trees.

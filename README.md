@@ -73,14 +73,16 @@ A label keeps all the numbers of `98.5/100` in `joined_supports`, and `to_newick
 | `host_of[node]`, `origin()` | The host of a copy, and that of the first copy. |
 | `is_duplication[node]` | Whether a copy was duplicated. Any other ancestor split along with its host. |
 | `losses_above(node)` | The hosts that lost a copy on the branch above this one. |
-| `events()`, `report()` | The whole history, as data or as text. |
+| `events(max_losses)`, `report(max_losses)` | The whole history, as data or as text. They fail if it has more losses than the limit, which is 10,000,000 unless you pass another. |
 | `copy_counts()` | The number of copies in each host, ancestors included, that a replay of the events leaves. |
 | `tally`, `cost(costs)` | The numbers of duplications and losses, and their cost. Each costs 1 unless you pass, say, `Costs { duplication: 3, loss: 2 }`. |
 | `rearranged(min_support, costs)` | The explanation of a cheaper tree, or none if no swap is cheaper. |
 
 A rearrangement swaps neighboring subtrees across a branch whose support is below `min_support`, and repeats that until no single swap lowers the cost. It's a local search, so a still cheaper tree may exist. A branch with no support value is never changed, and a new group gets a support of 0, or the original's lowest if that's negative.
 
-Trees can be of any depth. A random tree of a million copies in 10,000 hosts takes about a second to read and explain, and a second or two to rearrange. If the hosts' tree is deep, there can be a quadratic number of losses and swaps: turning over a ladder of 10,000 leaves takes three seconds, and sorting 100,000 random copies into one takes two minutes. Only `events` and `report` hold all the losses in memory, so with such trees look at `tally` first, or use `losses_above`.
+Trees can be of any depth. A random tree of a million copies in 10,000 hosts takes about a second to read and explain, and a second or two to rearrange. If the hosts' tree is deep, there can be a quadratic number of losses and swaps: turning over a ladder of 10,000 leaves takes three seconds, and sorting 100,000 random copies into one takes two minutes.
+
+Only `events` and `report` hold all the losses in memory, so only they have a limit. Above it they fail at once with `TooManyLosses`, whose fields are `losses` and `limit`. If you raise the limit, you have to find the memory. Ten million losses take about 170 MB as events, and 600 MB as a report with short names. A report repeats the names on each line, so long ones take more. `tally`, `copy_counts` and `losses_above` answer however many losses there are, and a long search isn't refused.
 
 ## What's proved
 **Trees**
@@ -94,7 +96,8 @@ Trees can be of any depth. A random tree of a million copies in 10,000 hosts tak
 - A copy is never mapped below the host of one of its descendants.
 - `origin` is the lowest host that has all of the leaf copies.
 - The explanation is a possible history, and no other placing of the ancestors, duplications and shared splits is cheaper, at any costs.
-- `events` lists each event of that history once, with the right copy and host, and never after an event that it led to. It has as many duplications and losses as the cost counts.
+- `events` and `report` fail exactly when there are more losses than the limit, and the error gives both numbers. A list of events is no longer than the limit plus the number of nodes in the copies' tree.
+- Within the limit, `events` lists each event of that history once, with the right copy and host, and never after an event that it led to. It has as many duplications and losses as the cost counts.
 - `losses_above` lists exactly the hosts that lost a copy on that branch, from the top down. None of them has a descendant of the copy that the branch leads to.
 - Replaying the events yields exactly the observed number of copies in each leaf host, and in each ancestor host, the number of lineages that it held when it split. No host ends with a negative count, and none outside the origin has a copy. `copy_counts` gives those same numbers.
 
@@ -115,4 +118,4 @@ The proofs start from rows. That Newick text becomes the right rows is only test
 
 **Checked at run time:** the node numbers, costs and threshold that you pass. A node that's out of range, a negative cost or a threshold that's NaN panics.
 
-**Only tested:** reading and writing Newick, the flaw and the row or leaf that a refusal names, `describe` and the report, and which swap is made when several are cheaper. The tests also compare the cost with a search of every history, on small trees, check that memory grows in step with the trees, and run trees of 200,000 leaves.
+**Only tested:** reading and writing Newick, including that each form of support acts as the plain number does and that a written tree reads back the same, the flaw and the row or leaf that a refusal names, `describe` and the report's text, and which swap is made when several are cheaper. The tests also compare the cost with a search of every history, on small trees, check that memory grows in step with the trees and the limit, and run trees of 200,000 leaves.

@@ -28,6 +28,7 @@ pub fn list(copies: Shape, hosts: Shape, host_of: [Node], is_duplication: [Bool]
   }
 
   claim is_in_order(copies, hosts, result)
+  claim result.size <= losses_in(copies, hosts, host_of, is_duplication) + copies.size()
   claim result.count(event => event.kind is :duplication) == is_duplication.count(it_is => it_is)
   claim result.count(event => event.kind is :loss)
     == losses_in(copies, hosts, host_of, is_duplication)
@@ -57,6 +58,10 @@ pub fn list(copies: Shape, hosts: Shape, host_of: [Node], is_duplication: [Bool]
     }
 
     invariant is_in_order(copies, hosts, events)
+
+    // Besides the losses, there's the origin and an event for each fork. Node 0 is a leaf.
+    invariant events.size
+      <= events.count(event => event.kind is :loss) + 1 + copies.size() - max(fork, 1)
     invariant events.count(event => event.kind is :duplication)
       == is_duplication[fork..].count(it_is => it_is)
     invariant events.count(event => event.kind is :loss) == range_list(fork, copies.size())
@@ -171,6 +176,7 @@ fn fork_events(
   }
 
   claim is_in_order(copies, hosts, result)
+  claim result.size == 1 + losses_at(copies, hosts, host_of, is_duplication, fork)
   claim result.count(event => event.kind is :duplication)
     == if is_duplication[fork] { 1 } else { 0 }
   claim result.count(event => event.kind is :loss)

@@ -33,4 +33,5 @@ pub type Costs = explanation.Costs
 pub type Tally = explanation.Tally
 pub type Kind = events.Kind
 pub type Event = events.Event
+pub type TooManyLosses = reconciliation.TooManyLosses
 pub type Threshold = reconciliation.Threshold

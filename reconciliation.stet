@@ -113,33 +113,62 @@ pub fn Reconciliation.cost(self, costs: Costs = Costs {}) -> i128 {
 // Two deep trees can have a quadratic number of losses, which is more than memory can hold.
 const default_max_losses = 10_000_000
 
+pub data TooManyLosses { losses: Size, limit: Int }
+
+TooManyLosses is Shown {
+  fn text(self) -> Text {
+    "can't list {@losses.with_noun("loss", "losses")}, since max_losses is {@limit.with_commas()}"
+  }
+}
+
 // The origin, and every shared split, duplication and loss. Each lineage's events come in the order
-// that they happened.
-pub fn Reconciliation.events(self, max_losses: Int = default_max_losses) -> List<Event> {
+// that they happened. It fails at once if there are more than `max_losses` losses, and a caller who
+// raises that has to find the memory.
+pub fn Reconciliation.events(self, max_losses: Int = default_max_losses) -> List<Event>
+    fails TooManyLosses {
+  claim fails == (@tally.losses > max_losses)
+  claim if fails TooManyLosses { losses, limit } { losses == @tally.losses and limit == max_losses }
+
   // Whatever the trees, the list is no longer than the caller has allowed for.
   claim if succeeds { result.size <= max_losses + @copies.size() }
 
-  claim every event in result { event.node < @copies.size() and event.host < @hosts.size() }
-  claim every event: Event {
-    result.has(event)
-      == events.has_happened(@copies.shape, @hosts.shape, @host_of, @is_duplication, event)
+  claim if succeeds {
+    every event in result { event.node < @copies.size() and event.host < @hosts.size() }
   }
 
-  claim events.is_in_order(@copies.shape, @hosts.shape, result)
-  claim result.count(event => event.kind is :duplication) == @tally.duplications
-  claim result.count(event => event.kind is :loss) == @tally.losses
+  claim if succeeds {
+    every event: Event {
+      result.has(event)
+        == events.has_happened(@copies.shape, @hosts.shape, @host_of, @is_duplication, event)
+    }
+  }
 
-  claim every host in 0..@hosts.size() {
-    events.copies_in(@hosts.shape, result, host)
-      == events.lineages_in(@copies.shape, @hosts.shape, @host_of, @is_duplication, host)
+  claim if succeeds { events.is_in_order(@copies.shape, @hosts.shape, result) }
+  claim if succeeds {
+    result.count(event => event.kind is :duplication) == @tally.duplications
+  }
+
+  claim if succeeds { result.count(event => event.kind is :loss) == @tally.losses }
+
+  claim if succeeds {
+    every host in 0..@hosts.size() {
+      events.copies_in(@hosts.shape, result, host)
+        == events.lineages_in(@copies.shape, @hosts.shape, @host_of, @is_duplication, host)
+    }
   }
 
   // Replaying them yields exactly the observed number of copies in each host.
-  claim every host in 0..@hosts.size() {
-    if @hosts.is_leaf(host) {
-      events.copies_in(@hosts.shape, result, host)
-        == events.observed_in(@copies.shape, @host_of, host)
+  claim if succeeds {
+    every host in 0..@hosts.size() {
+      if @hosts.is_leaf(host) {
+        events.copies_in(@hosts.shape, result, host)
+          == events.observed_in(@copies.shape, @host_of, host)
+      }
     }
+  }
+
+  if @tally.losses > max_losses {
+    fail TooManyLosses { losses: @tally.losses, limit: max_losses }
   }
 
   events.list(@copies.shape, @hosts.shape, @host_of, @is_duplication)
@@ -181,7 +210,10 @@ pub fn Reconciliation.losses_above(self, node: Node) -> List<Node> {
 // that's the number that it had when it split.
 pub fn Reconciliation.copy_counts(self) -> List<Int> {
   claim result.size == @hosts.size()
-  claim every host, count in result { count == events.copies_in(@hosts.shape, @events(), host) }
+  claim every host, count in result {
+    count == events.copies_in(@hosts.shape, @events(@tally.losses), host)
+  }
+
   claim every host, count in result {
     if @hosts.is_leaf(host) { count == events.observed_in(@copies.shape, @host_of, host) }
   }

@@ -2,8 +2,12 @@
 
 part of reconciliation
 
-// A line with the totals, and then one for each event.
-pub fn Reconciliation.report(self, max_losses: Int = default_max_losses) -> Text {
+// A line with the totals, and then one for each event. It has the same limit as `events`.
+pub fn Reconciliation.report(self, max_losses: Int = default_max_losses) -> Text
+    fails TooManyLosses {
+  claim fails == (@tally.losses > max_losses)
+  claim if fails TooManyLosses { losses, limit } { losses == @tally.losses and limit == max_losses }
+
   Tally { duplications, losses } = @tally
   var text = "{duplications.with_noun("duplication", "duplications")}, {losses.with_noun("loss", "losses")}\n"
   for event in @events(max_losses) {

@@ -48,6 +48,15 @@ fn check_deep_trees() {
   check(opposite_ladders(2000).rearranged(50.0)?.cost() == 0, "turning a ladder over")
 }
 
+// These are the largest ladders whose losses are within the default limit.
+fn check_the_longest_report() {
+  found = opposite_ladders(4471)
+  check(found.tally.losses == 9_997_153, "a long report's losses")
+
+  // There's a line for the totals and the origin, and one for each fork and each loss.
+  check(found.report().count("\n") == 2 + 4470 + 9_997_153, "a long report's lines")
+}
+
 fn check_a_large_family() {
   var rng = random.new(1)
   hosts = List.filled_by(1000, at => "host{at}")
@@ -66,5 +75,6 @@ fn check_a_large_family() {
 
 fn main() {
   check_deep_trees()
+  check_the_longest_report()
   check_a_large_family()
 }
