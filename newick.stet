@@ -214,7 +214,10 @@ fn write_label(edit text: Text, label: Label, is_leaf: Bool) {
   // Plain Newick has room for just one of a name, joined supports and a single support.
   is_plain = name.is_empty() and joined_supports.is_empty()
   if is_plain and support is some(value) { text.add("{value}") }
-  text.add(joined_supports.map(value => "{value}").join("/"))
+  for at, value in joined_supports {
+    text.add(if at == 0 { "{value}" } else { "/{value}" })
+  }
+
   if length is some(value) { text.add(":{value}") }
   if not is_plain and support is some(value) and not joined_supports.has(value) {
     text.add("[&&NHX:B={value}]")
