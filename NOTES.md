@@ -1,11 +1,7 @@
 # Notes
 
 ## Open questions
-- **Is a branch with no support value weak?** The spec doesn't say. It's kept, as a strong one is, since breaking a group is the greater harm. Give it a support of 0 to let it move.
-- **Was the first copy already there in the root host?** The spec doesn't say. It's taken to arise in the lowest host that covers all its descendants, so the hosts outside that one have no copies and no losses.
-- **What does each event cost?** The spec doesn't say. A shared split is free, and a duplication and a loss cost 1 each unless the caller says otherwise.
-- **Which support counts if Newick gives a node two, as in `95[&&NHX:B=10]`?** The spec doesn't say. The higher one does, so that a group is kept if either calls it strong. So an ancestor's numeric id, as in `9606[&&NHX:B=10]`, hides its real support unless it's quoted.
-- **What support does a new group get?** The spec doesn't say. It gets 0, or the original's lowest if that's negative, so that it's always weak. With no support at all, it couldn't be moved again.
+- **Should a report's size in bytes be limited too?** The limit counts losses, and each line of a report repeats up to four names. So ten million losses with names of 150 bytes need about 4 GB, and can still break rule 10. It isn't limited, since a report at or below the limit has to be given. With such names, pass a lower limit.
 
 ## Rules that must always hold
 1. Each of my leaf copies stays in the host that I gave it.
@@ -22,12 +18,17 @@
 12. A tree that's written reads back as the same tree.
 
 ## Other rules
+- A branch with no support is kept, as a strong one is. Give it a support of 0 to let it move.
+- No losses are counted above the origin, which is the lowest host that has all of the leaf copies.
+- A duplication and a loss each cost 1 by default, and a shared split is free.
+- The higher of two supports counts, so an ancestor's numeric id needs quotes.
+- A new group gets a support of 0, or the original's lowest if that's negative.
 - A support that equals the threshold is strong. Supports can be on any scale, and a leaf's or the root's has no effect.
-- A negative limit on the losses refuses every history.
 - A swap that only ties the cost isn't made.
 - A rearrangement keeps the label, with its branch length, of each group that the original has too. A new group has no name and no length, and two children may change sides.
 - The map of hosts may name copies that aren't in the tree, so that one map can serve many trees.
 - A loss is reported once, on the highest host branch that lacks the copy, and not again for each host below it.
+- A negative limit on the losses refuses every history.
 - Names are compared exactly. An underscore in Newick stays an underscore, and ancestors' names needn't be unique.
 - In `describe` and the report, an ancestor goes by two of its leaves if it has no name, or if another node has its name too.
 - The report shows a line break or another control character in a name as U+FFFD.

@@ -62,7 +62,7 @@ A tree is rooted and binary, and each leaf has a name of its own. Its nodes are 
 
 A quoted label, a leaf's label and any other label are names. The text is refused if the value of `posterior`, `prob` or `B` isn't a number. `to_newick` writes a support from a comment as it does any other.
 
-If a node has several supports, the highest counts. No scale is converted, so a node's numbers should share one scale.
+If a node has several supports, the highest counts. No scale is converted, so a node's numbers should share one scale. An ancestor's numeric id needs quotes, as in `(a,b)'9606'[&&NHX:B=10]`, or it's read as a support and hides the real one.
 
 A label keeps all the numbers of `98.5/100` in `joined_supports`, and `to_newick` writes them back in order, also for a group that a rearrangement keeps. They take the place of a name. So if you give such a label a name or a lower support, empty that list, or `Tree.new` refuses it.
 
