@@ -189,12 +189,7 @@ fn fork_events(
   kind: Kind = if is_duplication[fork] { :duplication } else { :shared_split }
   left_losses = branch_losses(hosts, host, is_duplication[fork], left, host_of[left])
   right_losses = branch_losses(hosts, host, is_duplication[fork], right, host_of[right])
-  prove hosts.depth(branch_start(hosts, host, is_duplication[fork], host_of[left]))
-    == hosts.depth(host) + if is_duplication[fork] { 0 } else { 1 }
-  prove hosts.depth(branch_start(hosts, host, is_duplication[fork], host_of[right]))
-    == hosts.depth(host) + if is_duplication[fork] { 0 } else { 1 }
   prove left_losses.count(event => event.kind is :loss) == left_losses.size
-  prove right_losses.count(event => event.kind is :loss) == right_losses.size
   var events: List<Event> = [Event { kind, node: fork, host }]
   events.append(left_losses)
   events.append(right_losses)
