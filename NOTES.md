@@ -1,7 +1,7 @@
 # Notes
 
 ## Open questions
-- **Should a report's size in bytes be limited too?** The limit counts losses, and each line of a report repeats up to four names. So ten million losses with names of 150 bytes need about 4 GB, and can still break rule 10. It isn't limited, since a report at or below the limit has to be given. With such names, pass a lower limit.
+- **Should a report's size in bytes be limited too?** The limit counts losses, and each line of a report repeats up to four names. So ten million losses with names of 150 bytes take 3.5 GB, and longer ones can still break rule 10. It isn't limited, since a report at or below the limit has to be given. With such names, pass a lower limit.
 
 ## Rules that must always hold
 1. Each of my leaf copies stays in the host that I gave it.
