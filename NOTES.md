@@ -1,7 +1,7 @@
 # Notes
 
 ## Open questions
-- **Should a report's size in bytes be limited too?** The limit counts losses, and each line of a report repeats up to four names. So ten million losses with names of 150 bytes take 3.5 GB, and longer ones can still break rule 10. It isn't limited, since a report at or below the limit has to be given. With such names, pass a lower limit.
+None.
 
 ## Rules that must always hold
 1. Each of my leaf copies stays in the host that I gave it.
@@ -16,6 +16,9 @@
 10. No tree crashes or hangs my program.
 11. A support in any of the forms that are read has the same effect on a rearrangement as that number written plainly.
 12. A tree that's written reads back as the same tree.
+13. No other root gives a cheaper explanation than the one that I get, and each listed cost is that of explaining the tree rooted there.
+14. Rooting keeps every copy, and every branch with its support, and invents none.
+15. The root that's chosen doesn't depend on how my tree was written.
 
 ## Other rules
 - A branch with no support is kept, as a strong one is. Give it a support of 0 to let it move.
@@ -28,13 +31,23 @@
 - A rearrangement keeps the label, with its branch length, of each group that the original has too. A new group has no name and no length, and two children may change sides.
 - The map of hosts may name copies that aren't in the tree, so that one map can serve many trees.
 - A loss is reported once, on the highest host branch that lacks the copy, and not again for each host below it.
+- A report's limit is one of losses, and its bytes aren't limited. With long names, pass a lower limit.
 - A negative limit on the losses refuses every history.
 - Names are compared exactly. An underscore in Newick stays an underscore, and ancestors' names needn't be unique.
 - In `describe` and the report, an ancestor goes by two of its leaves if it has no name, or if another node has its name too.
 - The report shows a line break or another control character in a name as U+FFFD.
-- Newick text holds one tree, and its last semicolon is optional. A root with three children, as in an unrooted tree, is refused.
+- Newick text holds one tree, and its last semicolon is optional. An outermost node with three children is refused, unless the text is read as an unrooted tree.
 - In Newick, an ancestor's name that looks like a number, or like numbers joined by `/`, needs quotes.
 - Joined supports are written back as numbers, so `55.0/4e1` becomes `55/40`. A higher support from a comment follows them, as in `40/55[&&NHX:B=90]`.
 - Newick comments are dropped, apart from the supports in them. A node with both a name and a support is written with `[&&NHX:B=95]`.
 - A comment ends at its first `]`, even within double quotes.
 - Spaces are ignored around a comment's one number, and around a key or a value in `[&key=value]`. There, a key with no `=` is skipped, and so is whatever follows a brace or a double quote that's never closed.
+- A branch's support and length belong to its division of the leaves, whichever way it points after rooting.
+- Under an outermost node with two children, an unrooted tree has one branch. Its length is the sum of those given, and its support is the higher, with that one's joined numbers, or the left one's on a tie.
+- If that sum is too large to be a finite number, the unrooted tree is refused, as any tree with such a length is.
+- A root splits its branch in two, and each half has the support and half of the length. What's missing stays missing.
+- In rooting, an ancestor's name stays with its group, and goes if that's no longer a group. The root takes the outermost node's whole label, and a node with a name takes no joined numbers.
+- An outgroup has to be exactly one side of a branch, and a repeated name counts once. Of several names that aren't leaves, the error gives the first.
+- Rootings are listed cheapest first. Ties go to the fewest duplications and losses together, then to the most even division, and then to the smaller side that has the first name.
+- Of two equal sides, the smaller is the one with the first name. Names go in the order of their bytes.
+- A tree of one leaf has no rootings to list, and is its own cheapest rooting. A bad map is refused even then.
