@@ -25,6 +25,10 @@ pub type Flaw = tree.Flaw
 pub type InvalidTree = tree.InvalidTree
 pub type UnmatchedLeaf = tree.UnmatchedLeaf
 
+// Unrooted trees. Start with `Tree.unrooted`.
+pub type UnrootedTree = tree.UnrootedTree
+pub type InvalidOutgroup = tree.InvalidOutgroup
+
 // Explanations. Start with `Reconciliation.new`.
 pub type Reconciliation = reconciliation.Reconciliation
 pub type InvalidHost = reconciliation.InvalidHost

@@ -79,6 +79,13 @@ pub fn Shape.parent(self, node: Node) -> Node {
   @parents[node]
 }
 
+pub fn Shape.sibling(self, node: Node) -> Node {
+  require node < @root()
+
+  fork = @parent(node)
+  if node == @right(fork) { @left(fork) } else { @right(fork) }
+}
+
 // The number of branches between a node and the root.
 pub fn Shape.depth(self, node: Node) -> Size {
   require node < @size()

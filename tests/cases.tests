@@ -1,7 +1,7 @@
 // Cases that the other tests share.
 
 import random
-import reconcile { Reconciliation, Tree }
+import reconcile { Label, Reconciliation, Tree }
 
 // The first letter of each copy's name is its host's name, so a1 and a2 are in a.
 pub fn explain(copies_newick: Str, hosts_newick: Str) -> Reconciliation {
@@ -18,6 +18,17 @@ pub fn leaf_names(tree: Tree, node: Int) -> List<Text> {
 // Each node's group, as the sorted names of its leaves.
 pub fn groups_of(tree: Tree) -> List<List<Text>> {
   List.filled_by(tree.size(), node => leaf_names(tree, node).sorted())
+}
+
+// Each group's label, which is all of a tree apart from the order of its children.
+pub fn labels_by_group(tree: Tree) -> Map<List<Text>, Label> {
+  var labels = Map<List<Text>, Label>()
+  for node, group in groups_of(tree) { labels[group] = tree.label(node) }
+  labels
+}
+
+pub fn is_tree(tree: Tree, newick: Str) -> Bool {
+  labels_by_group(tree) == labels_by_group(Tree.from_newick(newick))
 }
 
 // Two random trees, with up to this many leaves each.
