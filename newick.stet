@@ -16,15 +16,51 @@ type Place = on_leaf | before_length | after_length
 pub fn Tree.from_newick(text: Str) -> Tree fails scan.ParseError {
   claim never panics
 
+  read_tree(text, is_rooted: true)
+}
+
+// Reads one tree as `Tree.from_newick` does, except that its outermost node may have three
+// children.
+pub fn UnrootedTree.from_newick(text: Str) -> UnrootedTree fails scan.ParseError {
+  claim never panics
+
+  tree = read_tree(text, is_rooted: false)
+  tree.unrooted() catch e { fail scan.new(text).error_at(0, "{e.flaw}") }
+}
+
+fn read_tree(text: Str, is_rooted: Bool) -> Tree fails scan.ParseError {
   var input = scan.new(text, scan.Comments { open: "[", close: "]" })
   _ = input.eat("\u{feff}")  // Some editors begin a file with a byte order mark.
-  (rows, offsets) = read_rows(edit input)
+  var (rows, offsets) = read_rows(edit input)
   _ = input.eat_token(";")
   input.expect_end()
 
-  Tree.new(rows) catch e {
-    fail input.error_at(if e.row is some(row) { offsets[row] } else { 0 }, "{e.flaw}")
+  // A fork with no label joins two of the three, and adds nothing to the other one's branch.
+  if not is_rooted and outermost_children(rows) is [_, second, third] {
+    rows[second].parent = rows.size
+    rows[third].parent = rows.size
+    rows.push(Row { parent: 0 })
+    offsets.push(offsets[0])
   }
+
+  Tree.new(rows) catch e {
+    message = if e.flaw is :too_many_children and not is_rooted {
+      "this node has too many children: the outermost may have three, and any other has two"
+    } else {
+      "{e.flaw}"
+    }
+
+    fail input.error_at(if e.row is some(row) { offsets[row] } else { 0 }, message)
+  }
+}
+
+fn outermost_children(rows: [Row]) -> List<Size> {
+  var children = List<Size>()
+  for at, row in rows {
+    if row.parent == 0 { children.push(at) }
+  }
+
+  children
 }
 
 // Returns text that `from_newick` reads as the same tree.

@@ -1,4 +1,4 @@
-import ./tree { Label, Row, Tree }
+import ./tree { Label, Row, Tree, UnrootedTree }
 
 fn rewritten(text: Str) -> Text {
   tree = Tree.from_newick(text) catch e { return "{e.line}:{e.column}: {e.message}" }
@@ -41,6 +41,29 @@ test "an unrooted tree is refused, and so is anything after the tree" {
   expect rewritten("(a,b));").starts_with("1:6: ")
 }
 
+fn unrooted_leaves(text: Str) -> Text {
+  tree = UnrootedTree.from_newick(text) catch e { return "{e.line}:{e.column}: {e.message}" }
+  tree.leaf_names().join(" ")
+}
+
+test unrooted_leaves {
+  "a"                        => "a"
+  "(b,a);"                   => "b a"
+  "\u{feff}[&U](c,(b,d),a);" => "c b d a"
+
+  ""                         => "1:1: this leaf has no name"
+  "(a,b,);"                  => "1:6: this leaf has no name"
+  "(a,b,a);"                 => "1:6: two leaves are named a"
+  "(a);"                     => "1:1: this node has one child, but the tree has to be binary"
+  "((a,b,c));"               => "1:2: this node has too many children: the outermost may have three, and any other has two"
+  "(a1,b1,c1,d1);"           => "1:1: this node has too many children: the outermost may have three, and any other has two"
+  "((a1,b1,c1),d1);"         => "1:2: this node has too many children: the outermost may have three, and any other has two"
+  "(a,b,(c,d,e));"           => "1:6: this node has too many children: the outermost may have three, and any other has two"
+  "(a,b,c"                   => "1:7: expected a comma or a closing parenthesis"
+  "(a,b,c:1e999);"           => "1:8: expected a branch length"
+  "(a:1e308,b:1e308);"       => "1:1: this node's support or length isn't a finite number"
+}
+
 test "a tree that's written reads back the same" (labels: [Label; 7]) {
   parents: List<Size?> = [none, 0, 0, 1, 1, 4, 4]
 
@@ -81,6 +104,16 @@ test "damaged text is refused, or reads as a tree that can be written" (at: u8, 
   bytes[Int(at) % bytes.size] = byte % 128
   tree = Tree.from_newick(bytes.utf8_lossy()) catch _ { return }
   expect Tree.from_newick(tree.to_newick()) == tree
+}
+
+test "damaged text is refused as an unrooted tree, or can be rooted" (at: u8, byte: u8) {
+  var bytes = copy "((a:1,'b c')4/5:1[6],c[&&NHX:B=9],(d,e)f:2)7;".bytes
+  bytes[Int(at) % bytes.size] = byte % 128
+  tree = UnrootedTree.from_newick(bytes.utf8_lossy()) catch _ { return }
+  for name in tree.leaf_names() {
+    rooted = tree.rooted_by([name])
+    expect Tree.from_newick(rooted.to_newick()) == rooted
+  }
 }
 
 test "a very deep tree needs no stack" {

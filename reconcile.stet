@@ -25,7 +25,7 @@ pub type Flaw = tree.Flaw
 pub type InvalidTree = tree.InvalidTree
 pub type UnmatchedLeaf = tree.UnmatchedLeaf
 
-// Unrooted trees. Start with `Tree.unrooted`.
+// Unrooted trees. Start with `UnrootedTree.from_newick` or `Tree.unrooted`.
 pub type UnrootedTree = tree.UnrootedTree
 pub type InvalidOutgroup = tree.InvalidOutgroup
 

@@ -16,6 +16,9 @@ pub fn Tree.unrooted(self) -> UnrootedTree fails InvalidTree {
   UnrootedTree { written: self }
 }
 
+// The leaves' names, in the order that they were written.
+pub fn UnrootedTree.leaf_names(self) -> List<Text> { @written.leaves.keys() }
+
 pub type InvalidOutgroup = unknown_leaf(name: Text) | no_branch
 
 InvalidOutgroup is Shown {

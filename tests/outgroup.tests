@@ -1,8 +1,24 @@
-import reconcile { InvalidTree, Tree }
+import reconcile { InvalidTree, Tree, UnrootedTree }
 import ./cases { is_tree }
 
 fn rooted(newick: Str, outgroup: [Text]) -> Tree {
-  Tree.from_newick(newick).unrooted().rooted_by(outgroup)
+  tree = Tree.from_newick(newick).unrooted().rooted_by(outgroup)
+  expect UnrootedTree.from_newick(newick).rooted_by(outgroup) == tree
+  tree
+}
+
+test "a tree with three children at the top is rooted on any branch" {
+  tree = UnrootedTree.from_newick("((a1:1,b1:2)40/55:3,c1:4,(d1:5,d2:6)99:7)fam;")
+  expect is_tree(tree.rooted_by(["a1"]), "(a1:0.5,(b1:2,(c1:4,(d1:5,d2:6)99:7)40/55:3):0.5)fam;")
+
+  halved = "((a1:1,b1:2)40/55:1.5,(c1:4,(d1:5,d2:6)99:7)40/55:1.5)fam;"
+  expect is_tree(tree.rooted_by(["a1", "b1"]), halved)
+  expect is_tree(tree.rooted_by(["c1", "d1", "d2"]), halved)
+
+  expect tree.rooted_by(["a1", "c1"]) fails :no_branch
+  expect tree.rooted_by(["a1", "b1", "c1", "d1", "d2"]) fails :no_branch
+  expect tree.rooted_by([]) fails :no_branch
+  expect tree.rooted_by(["x9"]) fails :unknown_leaf("x9")
 }
 
 test "the root's two branches become one" {
