@@ -39,3 +39,4 @@ pub type Kind = events.Kind
 pub type Event = events.Event
 pub type TooManyLosses = reconciliation.TooManyLosses
 pub type Threshold = reconciliation.Threshold
+pub type Rooting = reconciliation.Rooting

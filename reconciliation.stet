@@ -1,6 +1,6 @@
 // The cheapest explanation of a tree of copies within a tree of hosts.
 
-part rearrange, report, proofs/neighbors, proofs/rearrange
+part rearrange, report, rooting, proofs/neighbors, proofs/rearrange
 
 import printf
 import ./events { Event }
@@ -8,7 +8,8 @@ import ./explanation { Costs, Tally }
 import ./mapping
 import ./search { Draft, Link, Swap }
 import ./shape { Node, Shape }
-import ./tree { Label, Row, Tree }
+import ./sides
+import ./tree { Label, Row, Tree, UnrootedTree }
 
 pub type InvalidHost = missing(leaf: Text) | unknown(leaf: Text, host: Text)
 

@@ -1,0 +1,87 @@
+import random
+import reconcile { Costs, Reconciliation, Rooting, Tree, UnrootedTree }
+import ./cases { is_tree, labels_by_group, random_newick }
+import ./divisions { random_unrooted }
+
+const four_hosts = "(((a,b),c),d);"
+
+// The first letter of each copy's name is its host's name.
+fn by_letter(names: [Text]) -> Map<Text, Text> { Map.of(names, name => (name, name[..1])) }
+
+fn list(newick: Str, costs: Costs = Costs {}, hosts: Str = four_hosts) -> List<Rooting> {
+  copies = UnrootedTree.from_newick(newick)
+  Rooting.list(copies, Tree.from_newick(hosts), by_letter(copies.leaf_names()), costs)
+}
+
+// Each entry's smaller side, duplications, losses and cost.
+fn lines(rootings: [Rooting]) -> List<Text> {
+  rootings.map(entry => {
+    tally = entry.tally
+    "{entry.smaller_side().join(" ")}: {tally.duplications}, {tally.losses}, {entry.cost}"
+  })
+}
+
+test "every branch is listed once, cheapest first" {
+  newick = "(a1,b1,(c1,d1)90);"
+  expect Tree.from_newick(newick) fails _
+  expect lines(list(newick))
+    == ["d1: 0, 0, 0", "a1 b1: 1, 3, 4", "c1: 1, 3, 4", "a1: 2, 7, 9", "b1: 2, 7, 9"]
+  expect list(newick, Costs { duplication: 3, loss: 2 }).map(entry => entry.cost)
+    == [0, 9, 9, 20, 20]
+  expect lines(list(newick, Costs { duplication: 0, loss: 0 }))
+    == ["d1: 0, 0, 0", "a1 b1: 1, 3, 0", "c1: 1, 3, 0", "a1: 2, 7, 0", "b1: 2, 7, 0"]
+}
+
+test "ties go to the most even division, and then to the first name" {
+  rootings = lines(list("((a3,b3),(b2,a2),(b1,a1));"))
+  expect rootings == lines(list("(a3,b3,((a1,b1),(a2,b2)));")) and rootings.size == 9
+  expect rootings[..3] == ["a1 b1: 2, 0, 2", "a2 b2: 2, 0, 2", "a3 b3: 2, 0, 2"]
+
+  tied = list("((a1,b1),(a2,b2),((a3,b3),(a4,b4)));").filter(entry => entry.cost == 3)
+  expect tied.size == 5 and tied[0].smaller_side() == ["a1", "a2", "b1", "b2"]
+}
+
+test "names go in the order of their bytes" {
+  expect list("(aé,az,(a9,(a10,aZ)));").map(entry => entry.smaller_side().join(" "))
+    == ["a10 aZ", "az aé", "a10", "a9", "aZ", "az", "aé"]
+}
+
+test "one leaf has no branch, and two have one" {
+  expect list("a1;").is_empty()
+  rootings = list("(a1:1,b1:3);")
+  expect lines(rootings) == ["a1: 0, 0, 0"] and is_tree(rootings[0].tree(), "(a1:2,b1:2);")
+}
+
+test "the largest costs don't overflow" {
+  most = Int.max_value()
+  expect list("(a1,b1,(c1,d1));", Costs { duplication: most, loss: most })[4].cost == 9 * i128(most)
+}
+
+// The copies' names, and the text of their hosts' tree.
+fn random_family(edit rng: random.Rng) -> (List<Text>, Text) {
+  hosts = List.filled_by(1 + rng.below(6), at => "{Char(u8('a' + at))}")
+  copies = List.filled_by(1 + rng.below(14), at => "{hosts[rng.below(hosts.size)]}{at}")
+  (copies, random_newick(edit rng, hosts))
+}
+
+test "the list is what comes of rooting on each branch and explaining that tree" (seed: u64) {
+  var rng = random.new(seed)
+  (names, hosts) = random_family(edit rng)
+  (model, text) = random_unrooted(edit rng, names)
+  costs = Costs { duplication: rng.below(4), loss: rng.below(4) }
+  rootings = list(text, costs, hosts)
+  expect rootings.map(entry => entry.smaller_side()).sorted() == model.branches.keys().sorted()
+  for entry in rootings {
+    expect labels_by_group(entry.tree()) == model.rooted(entry.smaller_side())
+    found = Reconciliation.new(entry.tree(), Tree.from_newick(hosts), by_letter(names))
+    expect entry.tally == found.tally and entry.cost == found.cost(costs)
+  }
+
+  ranks = rootings.map(entry => {
+    side = entry.smaller_side()
+    unevenness = model.rest(side).size - side.size
+    (entry.cost, entry.tally.duplications + entry.tally.losses, unevenness, side[0])
+  })
+
+  for at in 1..ranks.size { expect ranks[at - 1] < ranks[at] }
+}
