@@ -25,6 +25,20 @@ pub fn Rooting.list(
   rootings_of(copies, Reconciliation.new(copies.written, hosts, host_names), costs)
 }
 
+// Explains the tree that's rooted on the first branch in `Rooting.list`. A tree of one leaf has no
+// branch, and is explained as it is.
+pub fn Reconciliation.cheapest_rooting(
+  copies: UnrootedTree,
+  hosts: Tree,
+  host_names: Map<Text, Text>,
+  costs: Costs = Costs {},
+) -> Reconciliation fails InvalidHost {
+  found = Reconciliation.new(copies.written, hosts, host_names)
+  rootings = rootings_of(copies, found, costs)
+  cheapest = rootings.first() else return found
+  found.with_copies(cheapest.tree())
+}
+
 // The tree that's rooted on this branch. It's built on each call.
 pub fn Rooting.tree(self) -> Tree { @copies.rooted_at(@branch) }
 

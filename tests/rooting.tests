@@ -1,6 +1,6 @@
 import random
 import reconcile { Costs, Reconciliation, Rooting, Tree, UnrootedTree }
-import ./cases { is_tree, labels_by_group, random_newick }
+import ./cases { groups_of, is_tree, labels_by_group, random_newick }
 import ./divisions { random_unrooted }
 
 const four_hosts = "(((a,b),c),d);"
@@ -11,6 +11,12 @@ fn by_letter(names: [Text]) -> Map<Text, Text> { Map.of(names, name => (name, na
 fn list(newick: Str, costs: Costs = Costs {}, hosts: Str = four_hosts) -> List<Rooting> {
   copies = UnrootedTree.from_newick(newick)
   Rooting.list(copies, Tree.from_newick(hosts), by_letter(copies.leaf_names()), costs)
+}
+
+fn cheapest(newick: Str, costs: Costs = Costs {}, hosts: Str = four_hosts) -> Reconciliation {
+  copies = UnrootedTree.from_newick(newick)
+  host_names = by_letter(copies.leaf_names())
+  Reconciliation.cheapest_rooting(copies, Tree.from_newick(hosts), host_names, costs)
 }
 
 // Each entry's smaller side, duplications, losses and cost.
@@ -57,6 +63,57 @@ test "the largest costs don't overflow" {
   expect list("(a1,b1,(c1,d1));", Costs { duplication: most, loss: most })[4].cost == 9 * i128(most)
 }
 
+test "the cheapest rooting keeps the supports and lengths" {
+  expect is_tree(cheapest("(a1,b1,(c1,d1)90);").copies, "(((a1,b1)90,c1),d1);")
+  expect is_tree(cheapest("(a1:1,b1:3);").copies, "(a1:2,b1:2);")
+
+  found = cheapest("((a1:1,b1:2)40/55:3,c1:4,(d1:5,d2:6)99:7)fam;")
+  expect is_tree(found.copies, "(((a1:1,b1:2)40/55:3,c1:4)99:3.5,(d1:5,d2:6)99:3.5)fam;")
+  expect found.tally.duplications == 1 and found.tally.losses == 0
+}
+
+test "a tree that was rooted wrongly gets a cheaper root" {
+  newick = "((a1,b1)80:1,(c1,d1)60:3);"
+  (rooted, hosts) = (Tree.from_newick(newick), Tree.from_newick(four_hosts))
+  host_names = by_letter(["a1", "b1", "c1", "d1"])
+  expect Reconciliation.new(rooted, hosts, host_names).cost() == 4
+
+  copies = each(rooted.unrooted(), UnrootedTree.from_newick(newick))
+  expect Rooting.list(copies, hosts, host_names).size == 5
+  found = Reconciliation.cheapest_rooting(copies, hosts, host_names)
+  expect is_tree(found.copies, "(((a1,b1)80:4,c1),d1);")
+  expect is_tree(cheapest("((a1,b1),(c1,d1)40:3);").copies, "(((a1,b1)40:3,c1),d1);")
+}
+
+test "the cheapest rooting is rearranged like any other" {
+  found = cheapest("(a1,c1,(b1,d1)30);")
+  expect is_tree(found.copies, "(((a1,c1)30,b1),d1);") and found.cost() == 4
+  expect found.rearranged(70.0)?.cost() == 0
+  expect cheapest("(a1,c1,(b1,d1)95);").rearranged(70.0) is none
+}
+
+test "a tie is settled the same way, however the tree was written" {
+  newick = each("((a3,b3),(b2,a2),(b1,a1));", "(a3,b3,((a1,b1),(a2,b2)));")
+  expect is_tree(cheapest(newick).copies, "((a1,b1),((a2,b2),(a3,b3)));")
+}
+
+test "one leaf is its own cheapest rooting" {
+  found = cheapest("a1:2;")
+  expect found.copies == Tree.from_newick("a1:2;") and found.cost() == 0
+}
+
+test "a bad map is refused, even if there's no branch" {
+  (copies, hosts) =
+    (UnrootedTree.from_newick(each("(a1,b1,c1);", "c1;")), Tree.from_newick("(a,b)"))
+  lacking = by_letter(["a1", "b1"])
+  expect Rooting.list(copies, hosts, lacking) fails :missing("c1")
+  expect Reconciliation.cheapest_rooting(copies, hosts, lacking) fails :missing("c1")
+
+  stray = by_letter(["a1", "b1", "c1"])
+  expect Rooting.list(copies, hosts, stray) fails :unknown("c1", "c")
+  expect Reconciliation.cheapest_rooting(copies, hosts, stray) fails :unknown("c1", "c")
+}
+
 // The copies' names, and the text of their hosts' tree.
 fn random_family(edit rng: random.Rng) -> (List<Text>, Text) {
   hosts = List.filled_by(1 + rng.below(6), at => "{Char(u8('a' + at))}")
@@ -84,4 +141,30 @@ test "the list is what comes of rooting on each branch and explaining that tree"
   })
 
   for at in 1..ranks.size { expect ranks[at - 1] < ranks[at] }
+}
+
+// Writes the tree with each two children in a random order.
+fn shuffled(edit rng: random.Rng, tree: Tree, node: Int) -> Text {
+  (left, right) = tree.children(node) else return tree.label(node).name
+  var children = [shuffled(edit rng, tree, left), shuffled(edit rng, tree, right)]
+  rng.shuffle(edit children)
+  "({children.join(",")})"
+}
+
+test "the first entry is the one that's chosen, wherever the text starts from" (seed: u64) {
+  var rng = random.new(seed)
+  (names, hosts) = random_family(edit rng)
+  (_, text) = random_unrooted(edit rng, names)
+  costs = Costs { duplication: rng.below(4), loss: rng.below(4) }
+  (rootings, found) = (list(text, costs, hosts), cheapest(text, costs, hosts))
+  first = rootings.first() else return
+  expect found == Reconciliation.new(first.tree(), Tree.from_newick(hosts), by_letter(names))
+
+  for entry in rootings {
+    tree = entry.tree()
+    rewritten = shuffled(edit rng, tree, tree.root())
+    expect lines(list(rewritten, costs, hosts)) == lines(rootings)
+    expect groups_of(cheapest(rewritten, costs, hosts).copies).sorted()
+      == groups_of(found.copies).sorted()
+  }
 }
