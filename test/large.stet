@@ -1,7 +1,7 @@
 // Runs trees that are far larger and deeper than the other tests', as a user of the package would.
 
 import random
-import reconcile { Reconciliation, Tree }
+import reconcile { Reconciliation, Rooting, Tally, Tree, UnrootedTree }
 
 data Wrong { what: Text }
 
@@ -73,8 +73,42 @@ fn check_a_large_family() {
   check(Tree.from_newick(better.copies.to_newick()) == better.copies, "reading a large tree back")
 }
 
+fn check_rooting_a_ladder() {
+  numbers = List.filled_by(200_000, at => at + 1)
+  hosts = ladder(numbers.map(number => "h{number}"))
+  copies =
+    UnrootedTree.from_newick(ladder(numbers.reversed().map(number => "g{number}")).to_newick())
+  host_names = Map<Text, Text>.of(numbers, number => ("g{number}", "h{number}"))
+  rootings = Rooting.list(copies, hosts, host_names)
+  check(rootings.size == 399_997, "a ladder's branches")
+  check(rootings[0].smaller_side() == ["g200000"] and rootings[0].cost == 0, "a ladder's best root")
+
+  last = rootings.last_items(2)
+  worst = Tally { duplications: 199_998, losses: 20_000_099_997 }
+  check(last.flat_map(entry => entry.smaller_side()) == ["g1", "g2"], "a ladder's worst roots")
+  check(last.all(entry => entry.tally == worst), "the events of a ladder's worst roots")
+  check(Reconciliation.cheapest_rooting(copies, hosts, host_names).cost() == 0, "rooting a ladder")
+}
+
+// One tree is as deep as it can be, and in one host, where every root ties. The other is random.
+fn check_rooting_a_million_copies() {
+  var rng = random.new(2)
+  names = List.filled_by(1_000_000, at => "copy{at}")
+  for (tree, host_count) in [(ladder(names), 1), (random_tree(edit rng, names), 10_000)] {
+    hosts = random_tree(edit rng, List.filled_by(host_count, at => "host{at}"))
+    host_names = Map<Text, Text>.of(names, name => (name, "host{rng.below(host_count)}"))
+    copies = tree.unrooted()
+    rootings = Rooting.list(copies, hosts, host_names)
+    found = Reconciliation.cheapest_rooting(copies, hosts, host_names)
+    check(rootings.size == 1_999_997 and rootings[0].tally == found.tally, "a large tree's root")
+    check(copies.rooted_by(rootings[0].smaller_side()).size() == tree.size(), "a large outgroup")
+  }
+}
+
 fn main() {
   check_deep_trees()
   check_the_longest_report()
   check_a_large_family()
+  check_rooting_a_ladder()
+  check_rooting_a_million_copies()
 }
