@@ -1,5 +1,5 @@
 # reconcile
-Explains a tree of copies within the tree of their hosts, such as genes within species, or copied modules within the forks of a project. You give it both binary trees and the host of each leaf copy. It maps every ancestor copy to a host, marks where duplications must have happened, and lists the branches where copies were lost. It can also rearrange weakly supported branches when that gives a cheaper explanation.
+Explains a tree of copies within the tree of their hosts, such as genes within species, or copied modules within the forks of a project. You give it both binary trees and the host of each leaf copy. It maps every ancestor copy to a host, marks where duplications must have happened, and lists the branches where copies were lost. It can also find the root of an unrooted tree, and rearrange weakly supported branches when that gives a cheaper explanation.
 
 Add it to your program with `stet add PATH/TO/THIS/FOLDER trees/reconcile`. This example is also in demo/main.stet.
 
@@ -83,6 +83,63 @@ A rearrangement swaps neighboring subtrees across a branch whose support is belo
 Trees can be of any depth. A random tree of a million copies in 10,000 hosts takes about a second to read and explain, and a second or two to rearrange. If the hosts' tree is deep, there can be a quadratic number of losses and swaps: turning over a ladder of 10,000 leaves takes three seconds, and sorting 100,000 random copies into one takes two minutes.
 
 Only `events` and `report` hold all the losses in memory, so only they have a limit. Above it they fail at once with `TooManyLosses`, whose fields are `losses` and `limit`. If you raise the limit, you have to find the memory. Ten million losses take about 170 MB as events, and 600 MB as a report with short names. A report repeats the names on each line, so long ones take more. `tally`, `copy_counts` and `losses_above` answer however many losses there are, and a long search isn't refused.
+
+## Unrooted trees
+Tree builders write unrooted trees, with three children at the top, and a wrong root invents events. This is the whole job, from their text to the rearranged tree's report. It's also in demo/unrooted.stet.
+
+```stet
+import trees/reconcile { Reconciliation, Rooting, UnrootedTree }
+
+fn main() {
+  species = UnrootedTree.from_newick("((human,mouse)mammals,chicken,frog);").rooted_by(["frog"])
+  genes = UnrootedTree.from_newick("(human_a:0.1,chicken_a:0.3,(mouse_a:0.2,frog_a:0.8)30:0.05);")
+  species_of = Map<Text, Text>.of(genes.leaf_names(), name => (name, name.cut('_').0))
+
+  // The first few branches show how clear the winner is.
+  for entry in Rooting.list(genes, species, species_of).first_items(3) {
+    Console.print("A root beside {entry.smaller_side().join(" and ")} costs {entry.cost}.")
+  }
+
+  rooted = Reconciliation.cheapest_rooting(genes, species, species_of)
+  Console.print(rooted.copies.to_newick())
+
+  best = rooted.rearranged(min_support: 70.0) else copy rooted
+  Console.print(best.copies.to_newick())
+  Console.print(best.report())
+}
+```
+```text
+A root beside frog_a costs 4.
+A root beside chicken_a and human_a costs 5.
+A root beside mouse_a costs 5.
+(frog_a:0.4,(mouse_a:0.2,(human_a:0.1,chicken_a:0.3)30:0.05):0.4);
+(frog_a:0.4,(chicken_a:0.3,(mouse_a:0.2,human_a:0.1)0):0.4);
+0 duplications, 0 losses
+ancestor(frog_a, chicken_a) arose in ancestor(frog, human)
+ancestor(frog_a, chicken_a) split along with ancestor(frog, human)
+ancestor(chicken_a, mouse_a) split along with ancestor(human, chicken)
+ancestor(mouse_a, human_a) split along with mammals
+```
+
+| Call or field | What it gives |
+|-|-|
+| `UnrootedTree.from_newick(text)` | An unrooted tree, from Newick whose outermost node has two or three children. All else is as for `Tree.from_newick`. |
+| `tree.unrooted()` | The same, by taking the root off a `Tree`. |
+| `leaf_names()` | The leaves' names, to make a map of hosts from. |
+| `rooted_by(outgroup)` | The tree that's rooted on the branch that divides exactly those leaves from the rest. It fails with an `InvalidOutgroup`, which is `:unknown_leaf(name)` or `:no_branch`. |
+| `Reconciliation.cheapest_rooting(copies, hosts, host_names, costs)` | The explanation of the cheapest rooting. The costs are optional, and a bad map fails as in `Reconciliation.new`. |
+| `Rooting.list(copies, hosts, host_names, costs)` | An entry for each branch. The first is the root that's chosen, and a tree of one leaf has none. |
+| An entry's `tally`, `cost` | The duplications and losses of the tree that's rooted there, and their cost. |
+| An entry's `tree()`, `smaller_side()` | That tree, and the names on the branch's smaller side, in the order of their bytes. Of two equal sides, that's the one with the first name. Both are built when you ask. |
+
+The list is cheapest first. Ties go to the fewest duplications and losses together, then to the branch that divides the leaves most evenly, and then to the one whose smaller side has the first name. For a million copies, at any depth, the list and the cheapest rooting each take two to four seconds.
+
+A branch's support and length stay with its division of the leaves, whichever way it points after rooting.
+- Under an outermost node with two children, the two branches are one. Its length is the sum of those given, and the tree is refused if that's too large to be finite. Its support is the higher, with that one's joined numbers, or the left one's on a tie.
+- A root splits its branch in two, and each half has the support and half of the length. What's missing stays missing.
+- An ancestor's name stays with its group of leaves, and goes if that's no longer a group. The root takes the outermost node's whole label.
+- A node with a name, as every leaf is, takes only the support that counts, and not the joined numbers.
+- Children may come in any order.
 
 ## What's proved
 **Trees**
