@@ -1,6 +1,6 @@
 // A rooted binary tree with names, which serves for both the copies and their hosts.
 
-part groups, newick, rows, unrooted, proofs/groups, proofs/rows
+part groups, newick, rows, unrooted, proofs/groups, proofs/rows, proofs/unrooted
 
 import scan { Scanner }
 import ./mapping
