@@ -12,6 +12,7 @@ pub type Rooting {
   side_size: Size,
   first_named: Node,
 }
+  claim @branch < @copies.written.root() and @first_named < @copies.written.size()
 
 // Lists every branch once, cheapest first. Ties go to the fewest duplications and losses together,
 // then to the most even division of the leaves, and then to the smaller side with the first name.
@@ -40,7 +41,13 @@ pub fn Reconciliation.cheapest_rooting(
 }
 
 // The tree that's rooted on this branch. It's built on each call.
-pub fn Rooting.tree(self) -> Tree { @copies.rooted_at(@branch) }
+pub fn Rooting.tree(self) -> Tree {
+  claim never panics
+  claim tree.is_rooting(result, @copies.written)
+    and tree.has_root_on(result, @copies.written, @branch)
+
+  @copies.rooted_at(@branch)
+}
 
 // The names on the side with fewer leaves, in the order of their bytes. Of two equal sides, it's
 // the one with the first name.
@@ -70,6 +77,8 @@ fn leaf_names_in(copies: Tree, start: Node, end: Node) -> List<Text> {
 
 // `found` explains the tree as it was written.
 fn rootings_of(copies: UnrootedTree, found: Reconciliation, costs: Costs) -> List<Rooting> {
+  proved require identical(found.copies, copies.written)
+
   written = copies.written
   (below, above) = sides.summarize(written, found.hosts.shape, found.host_of)
 

@@ -3,9 +3,12 @@
 // A side is a leaf, or a fork that joins two smaller sides, and it's the same wherever the root is
 // beyond it. So one pass up the tree and one pass down serve for every root.
 
+part proofs/sides
+
 import ./explanation { Tally, tally_fork, too_many_losses }
+import ./mapping { is_mapping }
 import ./shape { Node, Shape }
-import ./tree { Tree }
+import ./tree { Side, Tree }
 
 pub data Summary {
   // The lowest host that has all of this side's leaves.
@@ -19,11 +22,16 @@ pub data Summary {
 // For the branch above each node but the root, returns the side below it and the side above it.
 // Only the leaves' entries in `host_of` matter.
 pub fn summarize(copies: Tree, hosts: Shape, host_of: [Node]) -> (List<Summary>, List<Summary>) {
-  require host_of.size == copies.size()
+  proved require is_mapping(copies.shape, hosts, host_of)
+  claim never panics except [too_many_losses]
+  claim result.0.size == copies.root() and are_summaries(copies, hosts, host_of, result.0, true, 0)
+  claim result.1.size == copies.root() and are_summaries(copies, hosts, host_of, result.1, false, 0)
 
   root = copies.root()
   var below = List<Summary>()
   for node in 0..root {
+    invariant below.size == node and are_summaries(copies, hosts, host_of, below, true, 0)
+
     below.push(
       if copies.children(node) is some((left, right)) {
         join(copies, hosts, below[left], below[right])
@@ -40,6 +48,8 @@ pub fn summarize(copies: Tree, hosts: Shape, host_of: [Node]) -> (List<Summary>,
 
   var above = copy below
   for node in reverse 0..root {
+    invariant above.size == root and are_summaries(copies, hosts, host_of, above, false, node)
+
     (parent, beside) = (copies.shape.parent(node), below[copies.shape.sibling(node)])
     above[node] = if parent == root { beside } else { join(copies, hosts, above[parent], beside) }
   }
@@ -49,6 +59,13 @@ pub fn summarize(copies: Tree, hosts: Shape, host_of: [Node]) -> (List<Summary>,
 
 // Explains the fork that has these two sides as its children.
 pub fn join(copies: Tree, hosts: Shape, one: Summary, other: Summary) -> Summary {
+  proved require max(one.host, other.host) < hosts.size()
+  proved require max(one.first_named, other.first_named) < copies.size()
+  proved require one.tally.duplications < one.leaves <= copies.size()
+  proved require other.tally.duplications < other.leaves <= copies.size()
+  claim never panics except [too_many_losses]
+  claim is_summary(copies, result, joined(hosts, facts_in(copies, one), facts_in(copies, other)))
+
   host = hosts.common_ancestor(one.host, other.host)
   fork = tally_fork(hosts, host, one.host, other.host)
   losses = Size.of(one.tally.losses + other.tally.losses + fork.losses) else too_many_losses()
@@ -64,6 +81,8 @@ pub fn join(copies: Tree, hosts: Shape, one: Summary, other: Summary) -> Summary
 
 // The side with fewer leaves, or of two equal sides, the one with the first name.
 pub fn smaller(copies: Tree, one: Summary, other: Summary) -> Summary {
+  proved require max(one.first_named, other.first_named) < copies.size()
+
   if one.leaves != other.leaves {
     return if one.leaves < other.leaves { one } else { other }
   }

@@ -218,6 +218,13 @@ pub spec fn has_same_names(tree: Tree, other: Tree) -> Bool {
   }
 }
 
+// The trees differ at most in their roots, their labels and the order of their children.
+pub spec fn is_same_unrooted(tree: Tree, other: Tree) -> Bool {
+  has_same_names(tree, other) and every branch in 0..tree.root() {
+    any twin in 0..other.root() { is_same_division(tree, branch, other, twin) }
+  }
+}
+
 // `rooted` has the leaves and the branches of `written`, and no others, and its root has the same
 // label.
 pub spec fn is_rooting(rooted: Tree, written: Tree) -> Bool {
