@@ -1,6 +1,6 @@
 // The cheapest explanation of a tree of copies within a tree of hosts.
 
-part rearrange, report, rooting, proofs/neighbors, proofs/rearrange
+part rearrange, report, rooting, proofs/neighbors, proofs/rearrange, proofs/rooting
 
 import printf
 import ./events { Event }
@@ -8,8 +8,8 @@ import ./explanation { Costs, Tally }
 import ./mapping
 import ./search { Draft, Link, Swap }
 import ./shape { Node, Shape }
-import ./sides
-import ./tree { Label, Row, Tree, UnrootedTree }
+import ./sides { Facts, Summary }
+import ./tree { Label, Row, Side, Tree, UnrootedTree }
 
 pub type InvalidHost = missing(leaf: Text) | unknown(leaf: Text, host: Text)
 

@@ -23,7 +23,38 @@ pub fn Rooting.list(
   host_names: Map<Text, Text>,
   costs: Costs = Costs {},
 ) -> List<Rooting> fails InvalidHost {
-  rootings_of(copies, Reconciliation.new(copies.written, hosts, host_names), costs)
+  claim never panics except [explanation.too_many_losses]
+  claim succeeds == has_hosts(copies.written, hosts, host_names)
+  claim if succeeds { has_each_branch_once(result, copies) }
+  claim if succeeds { result.sorted((one, other) => one.cost < other.cost) }
+
+  // An entry has the events and the cost of any tree that's rooted there, however that was made.
+  claim if succeeds {
+    every entry in result {
+      every other: Reconciliation {
+        if is_explained_rooting(other, copies, hosts, host_names)
+            and tree.has_root_on(other.copies, copies.written, entry.branch) {
+          entry.tally == other.tally and entry.cost == other.cost(costs)
+        }
+      }
+    }
+  }
+
+  found = Reconciliation.new(copies.written, hosts, host_names)
+  rootings = rootings_of(copies, found, costs)
+  prove every entry in rootings {
+    every other: Reconciliation {
+      if is_explained_rooting(other, copies, hosts, host_names)
+          and tree.has_root_on(other.copies, copies.written, entry.branch) {
+        entry.tally == other.tally and entry.cost == other.cost(costs)
+      }
+    }
+  } by {
+    one_map_makes_rivals(found, other, copies, hosts, host_names)
+    rival_has_rank_of_branch(found, other, costs, entry.branch)
+  }
+
+  rootings
 }
 
 // Explains the tree that's rooted on the first branch in `Rooting.list`. A tree of one leaf has no
@@ -34,10 +65,30 @@ pub fn Reconciliation.cheapest_rooting(
   host_names: Map<Text, Text>,
   costs: Costs = Costs {},
 ) -> Reconciliation fails InvalidHost {
+  claim never panics except [explanation.too_many_losses]
+  claim succeeds == has_hosts(copies.written, hosts, host_names)
+  claim if succeeds { is_explained_rooting(result, copies, hosts, host_names) }
+  claim if succeeds { tree.is_rooting(result.copies, copies.written) }
+
+  // No other root gives a cheaper explanation.
+  claim if succeeds {
+    every other: Reconciliation {
+      if is_explained_rooting(other, copies, hosts, host_names) {
+        result.cost(costs) <= other.cost(costs)
+      }
+    }
+  }
+
+  // Nor does any win a tie with it.
+  claim if succeeds { is_best_rooting(result, copies, hosts, host_names, costs) }
+
   found = Reconciliation.new(copies.written, hosts, host_names)
   rootings = rootings_of(copies, found, costs)
+  proof one_leaf_is_best(found, copies, hosts, host_names, costs)
   cheapest = rootings.first() else return found
-  found.with_copies(cheapest.tree())
+  best = found.with_copies(cheapest.tree())
+  proof first_is_best(found, copies, hosts, host_names, costs, rootings, best)
+  best
 }
 
 // The tree that's rooted on this branch. It's built on each call.
@@ -78,26 +129,42 @@ fn leaf_names_in(copies: Tree, start: Node, end: Node) -> List<Text> {
 // `found` explains the tree as it was written.
 fn rootings_of(copies: UnrootedTree, found: Reconciliation, costs: Costs) -> List<Rooting> {
   proved require identical(found.copies, copies.written)
+  claim never panics except [explanation.too_many_losses]
+  claim has_each_branch_once(result, copies)
+  claim every entry in result { is_priced(entry, found, costs) }
+  claim result.sorted((one, other) => one.is_before(other))
 
   written = copies.written
   (below, above) = sides.summarize(written, found.hosts.shape, found.host_of)
 
   // The root's right child comes just before it, and is on the same branch as its left one.
   var rootings = List.filled_by(max(written.root() - 1, 0), branch => {
-    tally = sides.join(written, found.hosts.shape, below[branch], above[branch]).tally
-    side = sides.smaller(written, below[branch], above[branch])
-    Rooting {
-      tally,
-      cost: tally.cost(costs),
-      copies,
-      branch,
-      side_size: side.leaves,
-      first_named: side.first_named,
-    }
+    Rooting.of(copies, found, costs, branch, below[branch], above[branch])
   })
 
+  prove every at, entry in rootings { entry.branch == at }
   rootings.sort_with((one, other) => one.is_before(other))
   rootings
+}
+
+fn Rooting.of(
+  copies: UnrootedTree,
+  found: Reconciliation,
+  costs: Costs,
+  branch: Node,
+  below: Summary,
+  above: Summary,
+) -> Rooting {
+  proved require identical(found.copies, copies.written) and branch < found.copies.root()
+  proved require sides.is_summary(found.copies, below, facts_at(found, branch, true))
+  proved require sides.is_summary(found.copies, above, facts_at(found, branch, false))
+  claim never panics except [explanation.too_many_losses]
+  claim identical(result.copies, copies) and result.branch == branch
+  claim is_priced(result, found, costs)
+
+  tally = sides.join(found.copies, found.hosts.shape, below, above).tally
+  Summary { leaves, first_named, .. } = sides.smaller(found.copies, below, above)
+  Rooting { tally, cost: tally.cost(costs), copies, branch, side_size: leaves, first_named }
 }
 
 // No two branches tie, since two smaller sides of one size have no leaf in common.
@@ -111,3 +178,39 @@ fn Rooting.is_before(self, other: Rooting) -> Bool {
 fn Rooting.event_count(self) -> Int { @tally.duplications + @tally.losses }
 
 fn Rooting.first_name(self) -> Str { @copies.written.label(@first_named).name }
+
+pub spec fn has_hosts(copies: Tree, hosts: Tree, host_names: Map<Text, Text>) -> Bool {
+  every node in 0..copies.size() {
+    if copies.is_leaf(node) {
+      host_names.get(copies.label(node).name) is some(name) and hosts.find_leaf(name) is not none
+    }
+  }
+}
+
+// The root's right child is left out, since it's on the same branch as the left one.
+pub spec fn has_each_branch_once(rootings: [Rooting], copies: UnrootedTree) -> Bool {
+  rootings.size == max(copies.written.root() - 1, 0)
+    and (every entry in rootings { identical(entry.copies, copies) })
+    and every branch in 0..rootings.size {
+      any entry in rootings { entry.branch == branch }
+    }
+}
+
+// `found` explains `copies` with some root or other, and with each leaf in the host that it was
+// given.
+pub spec fn is_explained_rooting(
+  found: Reconciliation,
+  copies: UnrootedTree,
+  hosts: Tree,
+  host_names: Map<Text, Text>,
+) -> Bool {
+  tree.is_same_unrooted(found.copies, copies.written) and follows_map(found, hosts, host_names)
+}
+
+pub spec fn follows_map(found: Reconciliation, hosts: Tree, host_names: Map<Text, Text>) -> Bool {
+  identical(found.hosts, hosts) and every node, host in found.host_of {
+    if found.copies.is_leaf(node) {
+      host_names.get(found.copies.label(node).name) == hosts.label(host).name
+    }
+  }
+}

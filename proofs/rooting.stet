@@ -1,0 +1,345 @@
+// Shows that the price of a root, from its two sides, is that of explaining the rooted tree.
+
+part of reconciliation
+
+spec fn facts_at(found: Reconciliation, branch: Node, is_below: Bool) -> Facts {
+  require branch < found.copies.root()
+
+  sides.facts_of(found.copies, found.hosts.shape, found.host_of, Side { branch, is_below })
+}
+
+// All that decides a root's place in the list.
+spec data Rank { cost: Int, duplications: Int, losses: Int, side_size: Int, first_name: Text }
+
+spec fn rank_of(hosts: Shape, costs: Costs, one: Facts, other: Facts) -> Rank {
+  require one.host < hosts.size() and other.host < hosts.size()
+
+  Facts { duplications, losses, .. } = sides.joined(hosts, one, other)
+  smaller = if is_smaller(one, other) { one } else { other }
+  Rank {
+    cost: duplications * costs.duplication + losses * costs.loss,
+    duplications,
+    losses,
+    side_size: smaller.leaves,
+    first_name: smaller.first_name,
+  }
+}
+
+spec fn is_smaller(one: Facts, other: Facts) -> Bool {
+  one.leaves < other.leaves or (one.leaves == other.leaves and one.first_name < other.first_name)
+}
+
+spec fn rank_at(found: Reconciliation, costs: Costs, branch: Node) -> Rank {
+  require branch < found.copies.root()
+
+  rank_of(found.hosts.shape, costs, facts_at(found, branch, true), facts_at(found, branch, false))
+}
+
+spec fn ranks_before(one: Rank, other: Rank) -> Bool {
+  (events, other_events) = (one.duplications + one.losses, other.duplications + other.losses)
+  if one.cost != other.cost { return one.cost < other.cost }
+  if events != other_events { return events < other_events }
+  if one.side_size != other.side_size { return one.side_size > other.side_size }
+  one.first_name < other.first_name
+}
+
+spec fn is_priced(entry: Rooting, found: Reconciliation, costs: Costs) -> Bool {
+  identical(entry.copies.written, found.copies)
+    and rank_at(found, costs, entry.branch) == Rank {
+      cost: entry.cost,
+      duplications: entry.tally.duplications,
+      losses: entry.tally.losses,
+      side_size: entry.side_size,
+      first_name: found.copies.label(entry.first_named).name,
+    }
+}
+
+// The rank of the root that a tree has.
+spec fn root_rank(found: Reconciliation, costs: Costs) -> Rank {
+  require found.copies.root() > 0
+
+  rank_at(found, costs, found.copies.root() - 1)
+}
+
+spec fn is_best_rooting(
+  best: Reconciliation,
+  copies: UnrootedTree,
+  hosts: Tree,
+  host_names: Map<Text, Text>,
+  costs: Costs,
+) -> Bool {
+  every other: Reconciliation {
+    if is_explained_rooting(other, copies, hosts, host_names) and other.copies.root() > 0 {
+      best.copies.root() > 0 and not ranks_before(root_rank(other, costs), root_rank(best, costs))
+    }
+  }
+}
+
+// `other` explains the same unrooted tree, in the same hosts.
+spec fn is_rival(found: Reconciliation, other: Reconciliation) -> Bool {
+  identical(other.hosts, found.hosts)
+    and tree.is_same_unrooted(other.copies, found.copies)
+    and sides.has_same_hosts(other.copies, other.host_of, found.copies, found.host_of)
+}
+
+proof fn one_map_makes_rivals(
+  found: Reconciliation,
+  other: Reconciliation,
+  copies: UnrootedTree,
+  hosts: Tree,
+  host_names: Map<Text, Text>,
+) {
+  require identical(found.copies, copies.written) and follows_map(found, hosts, host_names)
+  require is_explained_rooting(other, copies, hosts, host_names)
+  claim is_rival(found, other)
+
+  prove every name: Text {
+    if other.copies.find_leaf(name) is some(leaf)
+        and found.copies.find_leaf(name) is some(namesake) {
+      other.host_of[leaf] == found.host_of[namesake]
+    }
+  } by {
+    (leaf, namesake) = (other.copies.find_leaf(name) else 0, found.copies.find_leaf(name) else 0)
+    (host, same) = (other.host_of[leaf], found.host_of[namesake])
+    prove hosts.label(host).name == hosts.label(same).name
+    prove hosts.find_leaf(hosts.label(host).name) == host
+  }
+}
+
+spec fn duplications_under(found: Reconciliation, top: Node) -> Int {
+  require top < found.copies.size()
+
+  found.is_duplication[found.copies.shape.first_leaf(top)..top + 1].count(it_is => it_is)
+}
+
+spec fn losses_under(found: Reconciliation, top: Node) -> Int {
+  require top < found.copies.size()
+
+  range_list(found.copies.shape.first_leaf(top), top + 1).sum(
+    node => explanation.losses_at(
+      found.copies.shape, found.hosts.shape, found.host_of, found.is_duplication, node,
+    )
+  )
+}
+
+spec fn are_facts_under(found: Reconciliation, top: Node, facts: Facts) -> Bool {
+  top < found.copies.size()
+    and facts.host == found.host_of[top]
+    and facts.duplications == duplications_under(found, top)
+    and facts.losses == losses_under(found, top)
+}
+
+proof fn fork_joins_children(found: Reconciliation, fork: Node, left: Facts, right: Facts) {
+  require fork < found.copies.size() and not found.copies.is_leaf(fork)
+  require are_facts_under(found, found.copies.shape.left(fork), left)
+  require are_facts_under(found, found.copies.shape.right(fork), right)
+  claim are_facts_under(found, fork, sides.joined(found.hosts.shape, left, right))
+
+  (copies, hosts) = (found.copies.shape.value, found.hosts.shape.value)
+  prove hosts.common_ancestor(left.host, right.host) == found.host_of[fork]
+  prove duplications_under(found, fork)
+    == left.duplications + right.duplications + if found.is_duplication[fork] { 1 } else { 0 }
+  prove losses_under(found, fork)
+    == left.losses
+      + right.losses
+      + explanation.losses_at(copies, hosts, found.host_of, found.is_duplication, fork)
+}
+
+proof fn side_below_is_subtree(found: Reconciliation, top: Node) {
+  require top < found.copies.root()
+  decreases top
+  claim are_facts_under(found, top, facts_at(found, top, true))
+
+  if found.copies.children(top) is some((left, right)) {
+    side_below_is_subtree(found, left)
+    side_below_is_subtree(found, right)
+    (one, other) = (facts_at(found, left, true), facts_at(found, right, true))
+    prove facts_at(found, top, true) == sides.joined(found.hosts.shape, one, other)
+    fork_joins_children(found, top, one, other)
+  }
+}
+
+proof fn root_rank_is_tally(found: Reconciliation, costs: Costs) {
+  require found.copies.root() > 0
+  claim root_rank(found, costs).duplications == found.tally.duplications
+  claim root_rank(found, costs).losses == found.tally.losses
+  claim root_rank(found, costs).cost == found.cost(costs)
+
+  root = found.copies.root()
+  (left, right) = (found.copies.shape.left(root), found.copies.shape.right(root))
+  (one, other) = (facts_at(found, left, true), facts_at(found, right, true))
+  side_below_is_subtree(found, left)
+  side_below_is_subtree(found, right)
+  fork_joins_children(found, root, one, other)
+  prove found.copies.shape.parent(right) == root and found.copies.shape.sibling(right) == left
+  prove facts_at(found, right, false) == one
+  sides.joining_ignores_order(found.hosts.shape, one, other)
+  prove duplications_under(found, root) == found.tally.duplications
+  prove losses_under(found, root) == found.tally.losses
+}
+
+proof fn rank_ignores_order(hosts: Shape, costs: Costs, one: Facts, other: Facts) {
+  require one.host < hosts.size() and other.host < hosts.size()
+  claim rank_of(hosts, costs, one, other) == rank_of(hosts, costs, other, one)
+
+  sides.joining_ignores_order(hosts, one, other)
+}
+
+proof fn twins_rank_alike(
+  found: Reconciliation,
+  other: Reconciliation,
+  costs: Costs,
+  branch: Node,
+  twin: Node,
+) {
+  require is_rival(found, other) and tree.is_same_division(other.copies, twin, found.copies, branch)
+  claim rank_at(other, costs, twin) == rank_at(found, costs, branch)
+
+  hosts = found.hosts.shape.value
+  side = Side { branch: twin, is_below: true }
+  is_below = tree.is_same_side(other.copies, side, found.copies, Side { branch, is_below: true })
+  same = Side { branch, is_below }
+  sides.opposites_are_twins(other.copies, side, found.copies, same)
+  sides.twins_have_same_facts(
+    hosts, other.copies, other.host_of, side, found.copies, found.host_of, same,
+  )
+  sides.twins_have_same_facts(
+    hosts,
+    other.copies,
+    other.host_of,
+    sides.opposite(side),
+    found.copies,
+    found.host_of,
+    sides.opposite(same),
+  )
+  prove facts_at(other, twin, true) == facts_at(found, branch, is_below)
+  prove facts_at(other, twin, false) == facts_at(found, branch, not is_below)
+  rank_ignores_order(hosts, costs, facts_at(found, branch, true), facts_at(found, branch, false))
+}
+
+proof fn rival_has_rank_of_branch(
+  found: Reconciliation,
+  other: Reconciliation,
+  costs: Costs,
+  branch: Node,
+) {
+  require is_rival(found, other) and tree.has_root_on(other.copies, found.copies, branch)
+  claim branch < found.copies.root() and root_rank(other, costs) == rank_at(found, costs, branch)
+  claim rank_at(found, costs, branch).duplications == other.tally.duplications
+  claim rank_at(found, costs, branch).losses == other.tally.losses
+  claim rank_at(found, costs, branch).cost == other.cost(costs)
+
+  prove other.copies.parent(other.copies.root() - 1) == other.copies.root()
+
+  twins_rank_alike(found, other, costs, branch, other.copies.root() - 1)
+  root_rank_is_tally(other, costs)
+}
+
+// The listed branch that another tree's root is on.
+spec fn root_branch(rooted: Tree, written: Tree) -> Node {
+  opaque
+
+  require tree.is_same_unrooted(rooted, written) and rooted.root() > 0
+  claim result < written.root() - 1
+  claim tree.is_same_division(rooted, rooted.root() - 1, written, result)
+
+  half = rooted.root() - 1
+  side = Side { branch: half, is_below: true }
+  branch = sides.twin_of(rooted, side, written).branch
+  prove tree.is_same_division(rooted, half, written, branch)
+  if branch < written.root() - 1 { return branch }
+  proof tree.halves_divide_alike(rooted, half, written, branch)
+  written.shape.sibling(branch)
+}
+
+proof fn first_beats_rival(
+  found: Reconciliation,
+  copies: UnrootedTree,
+  costs: Costs,
+  rootings: [Rooting],
+  other: Reconciliation,
+) {
+  require identical(found.copies, copies.written) and has_each_branch_once(rootings, copies)
+  require every entry in rootings { is_priced(entry, found, costs) }
+  require rootings.sorted((one, another) => one.is_before(another))
+  require is_rival(found, other) and other.copies.root() > 0
+  claim rootings.size > 0
+    and not ranks_before(root_rank(other, costs), rank_at(found, costs, rootings[0].branch))
+
+  branch = root_branch(other.copies, found.copies)
+  twins_rank_alike(found, other, costs, branch, other.copies.root() - 1)
+  at = rootings.find_where(entry => entry.branch == branch) else 0
+  prove at < rootings.size and rootings[at].branch == branch
+  prove not rootings[at].is_before(rootings[0])
+  prove is_priced(rootings[at], found, costs) and is_priced(rootings[0], found, costs)
+}
+
+proof fn first_is_best(
+  found: Reconciliation,
+  copies: UnrootedTree,
+  hosts: Tree,
+  host_names: Map<Text, Text>,
+  costs: Costs,
+  rootings: [Rooting],
+  best: Reconciliation,
+) {
+  require identical(found.copies, copies.written) and follows_map(found, hosts, host_names)
+  require has_each_branch_once(rootings, copies) and rootings.size > 0
+  require every entry in rootings { is_priced(entry, found, costs) }
+  require rootings.sorted((one, other) => one.is_before(other))
+  require identical(best.hosts, hosts) and has_leaves_of(found, best)
+  require tree.is_rooting(best.copies, found.copies)
+  require tree.has_root_on(best.copies, found.copies, rootings[0].branch)
+  claim is_explained_rooting(best, copies, hosts, host_names)
+  claim is_best_rooting(best, copies, hosts, host_names, costs)
+  claim every other: Reconciliation {
+    if is_explained_rooting(other, copies, hosts, host_names) {
+      best.cost(costs) <= other.cost(costs)
+    }
+  }
+
+  prove tree.is_same_unrooted(best.copies, found.copies)
+  prove follows_map(best, hosts, host_names)
+
+  one_map_makes_rivals(found, best, copies, hosts, host_names)
+  rival_has_rank_of_branch(found, best, costs, rootings[0].branch)
+  prove every other: Reconciliation {
+    if is_explained_rooting(other, copies, hosts, host_names) {
+      other.copies.root() > 0
+        and not ranks_before(root_rank(other, costs), root_rank(best, costs))
+        and best.cost(costs) <= other.cost(costs)
+    }
+  } by {
+    one_map_makes_rivals(found, other, copies, hosts, host_names)
+    second_leaf_is_shared(found.copies, other.copies)
+    first_beats_rival(found, copies, costs, rootings, other)
+    root_rank_is_tally(other, costs)
+  }
+}
+
+proof fn second_leaf_is_shared(copies: Tree, other: Tree) {
+  require tree.has_same_names(other, copies) and copies.root() > 0
+  claim other.root() > 0
+
+  (one, another) =
+    (copies.label(0).name, copies.label(copies.shape.first_leaf(copies.root() - 1)).name)
+  prove copies.find_leaf(one) == 0 and copies.find_leaf(another) is not none and one != another
+  prove other.find_leaf(one) is not none and other.find_leaf(another) is not none
+}
+
+proof fn one_leaf_is_best(
+  found: Reconciliation,
+  copies: UnrootedTree,
+  hosts: Tree,
+  host_names: Map<Text, Text>,
+  costs: Costs,
+) {
+  require identical(found.copies, copies.written) and follows_map(found, hosts, host_names)
+  claim found.copies.root() != 1
+  claim if found.copies.root() == 0 {
+    is_explained_rooting(found, copies, hosts, host_names)
+      and tree.is_rooting(found.copies, copies.written)
+      and is_best_rooting(found, copies, hosts, host_names, costs)
+      and found.cost(costs) == 0
+  }
+}
