@@ -50,7 +50,7 @@ pub fn Rooting.list(
       }
     }
   } by {
-    one_map_makes_rivals(found, other, copies, hosts, host_names)
+    one_map_makes_rivals(found, other, hosts, host_names)
     rival_has_rank_of_branch(found, other, costs, entry.branch)
   }
 
@@ -178,6 +178,53 @@ fn Rooting.is_before(self, other: Rooting) -> Bool {
 fn Rooting.event_count(self) -> Int { @tally.duplications + @tally.losses }
 
 fn Rooting.first_name(self) -> Str { @copies.written.label(@first_named).name }
+
+// Each entry has the events and the cost that come of explaining its own tree.
+pub proof fn entries_price_their_trees(
+  copies: UnrootedTree,
+  hosts: Tree,
+  host_names: Map<Text, Text>,
+  costs: Costs,
+  at: Size,
+) {
+  claim if Rooting.list(copies, hosts, host_names, costs) returns rootings and at < rootings.size {
+    if Reconciliation.new(rootings[at].tree(), hosts, host_names) returns found {
+      rootings[at].tally == found.tally and rootings[at].cost == found.cost(costs)
+    }
+  }
+
+  if Rooting.list(copies, hosts, host_names, costs) returns rootings and at < rootings.size {
+    if Reconciliation.new(rootings[at].tree(), hosts, host_names) returns found {
+      prove is_explained_rooting(found, copies, hosts, host_names)
+    }
+  }
+}
+
+// However a tree is written, the root that's chosen divides its leaves in the same way.
+pub proof fn root_ignores_writing(
+  copies: UnrootedTree,
+  rewritten: UnrootedTree,
+  hosts: Tree,
+  host_names: Map<Text, Text>,
+  costs: Costs,
+) {
+  require tree.is_same_unrooted(copies.written, rewritten.written)
+  require tree.is_same_unrooted(rewritten.written, copies.written)
+  claim if Reconciliation.cheapest_rooting(copies, hosts, host_names, costs) returns one
+      and Reconciliation.cheapest_rooting(rewritten, hosts, host_names, costs) returns other {
+    has_same_root(one.copies, other.copies)
+  }
+
+  if Reconciliation.cheapest_rooting(copies, hosts, host_names, costs) returns one
+      and Reconciliation.cheapest_rooting(rewritten, hosts, host_names, costs) returns other {
+    best_rootings_agree(copies, rewritten, hosts, host_names, costs, one, other)
+  }
+}
+
+pub spec fn has_same_root(one: Tree, other: Tree) -> Bool {
+  if one.root() == 0 or other.root() == 0 { return one.root() == other.root() }
+  tree.is_same_division(one, one.root() - 1, other, other.root() - 1)
+}
 
 pub spec fn has_hosts(copies: Tree, hosts: Tree, host_names: Map<Text, Text>) -> Bool {
   every node in 0..copies.size() {

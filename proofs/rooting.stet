@@ -85,12 +85,11 @@ spec fn is_rival(found: Reconciliation, other: Reconciliation) -> Bool {
 proof fn one_map_makes_rivals(
   found: Reconciliation,
   other: Reconciliation,
-  copies: UnrootedTree,
   hosts: Tree,
   host_names: Map<Text, Text>,
 ) {
-  require identical(found.copies, copies.written) and follows_map(found, hosts, host_names)
-  require is_explained_rooting(other, copies, hosts, host_names)
+  require follows_map(found, hosts, host_names) and follows_map(other, hosts, host_names)
+  require tree.is_same_unrooted(other.copies, found.copies)
   claim is_rival(found, other)
 
   prove every name: Text {
@@ -301,7 +300,7 @@ proof fn first_is_best(
   prove tree.is_same_unrooted(best.copies, found.copies)
   prove follows_map(best, hosts, host_names)
 
-  one_map_makes_rivals(found, best, copies, hosts, host_names)
+  one_map_makes_rivals(found, best, hosts, host_names)
   rival_has_rank_of_branch(found, best, costs, rootings[0].branch)
   prove every other: Reconciliation {
     if is_explained_rooting(other, copies, hosts, host_names) {
@@ -310,7 +309,7 @@ proof fn first_is_best(
         and best.cost(costs) <= other.cost(costs)
     }
   } by {
-    one_map_makes_rivals(found, other, copies, hosts, host_names)
+    one_map_makes_rivals(found, other, hosts, host_names)
     second_leaf_is_shared(found.copies, other.copies)
     first_beats_rival(found, copies, costs, rootings, other)
     root_rank_is_tally(other, costs)
@@ -342,4 +341,100 @@ proof fn one_leaf_is_best(
       and is_best_rooting(found, copies, hosts, host_names, costs)
       and found.cost(costs) == 0
   }
+}
+
+proof fn sameness_is_transitive(one: Tree, middle: Tree, other: Tree) {
+  require tree.is_same_unrooted(one, middle) and tree.is_same_unrooted(middle, other)
+  claim tree.is_same_unrooted(one, other)
+
+  prove every branch in 0..one.root() {
+    any twin in 0..other.root() { tree.is_same_division(one, branch, other, twin) }
+  } by {
+    side = Side { branch, is_below: true }
+    twin = sides.twin_of(middle, sides.twin_of(one, side, middle), other)
+    prove tree.is_same_side(one, side, other, twin)
+    prove tree.is_same_division(one, branch, other, twin.branch)
+  }
+}
+
+proof fn sameness_is_mutual(rooted: Tree, written: Tree) {
+  require tree.is_rooting(rooted, written)
+  claim tree.is_same_unrooted(written, rooted)
+
+  prove every branch in 0..written.root() {
+    any node in 0..rooted.root() { tree.is_same_division(written, branch, rooted, node) }
+  } by {
+    node = range_list(0, rooted.root())
+        .find_where(twin => tree.is_same_division(rooted, twin, written, branch))
+      else 0
+    prove tree.is_same_division(rooted, node, written, branch)
+    (side, above) = (Side { branch: node, is_below: true }, Side { branch, is_below: false })
+    if tree.is_same_side(rooted, side, written, above) {
+      sides.opposites_are_twins(rooted, side, written, above)
+    }
+
+    prove tree.is_same_division(written, branch, rooted, node)
+  }
+}
+
+// No two branches have smaller sides of one size with the same first name.
+proof fn rank_tells_branch(found: Reconciliation, costs: Costs, one: Node, other: Node) {
+  require one < found.copies.root() and other < found.copies.root()
+  require rank_at(found, costs, one).side_size == rank_at(found, costs, other).side_size
+  require rank_at(found, costs, one).first_name == rank_at(found, costs, other).first_name
+  claim one == other
+    or (found.copies.parent(other) == found.copies.root()
+      and found.copies.shape.sibling(other) == one)
+
+  (copies, hosts) = (found.copies, found.hosts.shape.value)
+  side = Side {
+    branch: one,
+    is_below: is_smaller(facts_at(found, one, true), facts_at(found, one, false)),
+  }
+
+  rival = Side {
+    branch: other,
+    is_below: is_smaller(facts_at(found, other, true), facts_at(found, other, false)),
+  }
+
+  sides.first_name_is_on_side(copies, hosts, found.host_of, side)
+  sides.first_name_is_on_side(copies, hosts, found.host_of, rival)
+  sides.smaller_sides_are_apart(copies, side, rival, rank_at(found, costs, one).first_name)
+}
+
+proof fn best_rootings_agree(
+  copies: UnrootedTree,
+  rewritten: UnrootedTree,
+  hosts: Tree,
+  host_names: Map<Text, Text>,
+  costs: Costs,
+  one: Reconciliation,
+  other: Reconciliation,
+) {
+  require tree.is_same_unrooted(copies.written, rewritten.written)
+  require tree.is_same_unrooted(rewritten.written, copies.written)
+  require is_explained_rooting(one, copies, hosts, host_names)
+  require is_explained_rooting(other, rewritten, hosts, host_names)
+  require tree.is_rooting(other.copies, rewritten.written)
+  require is_best_rooting(one, copies, hosts, host_names, costs)
+  require is_best_rooting(other, rewritten, hosts, host_names, costs)
+  claim has_same_root(one.copies, other.copies)
+
+  sameness_is_transitive(one.copies, copies.written, rewritten.written)
+  sameness_is_transitive(other.copies, rewritten.written, copies.written)
+  prove is_explained_rooting(one, rewritten, hosts, host_names)
+  prove is_explained_rooting(other, copies, hosts, host_names)
+  prove (one.copies.root() == 0) == (other.copies.root() == 0)
+  if one.copies.root() == 0 { return }
+
+  (rank, other_rank) = (root_rank(one, costs), root_rank(other, costs))
+  prove not ranks_before(rank, other_rank) and not ranks_before(other_rank, rank)
+  prove rank.side_size == other_rank.side_size and rank.first_name == other_rank.first_name
+  sameness_is_mutual(other.copies, rewritten.written)
+  sameness_is_transitive(one.copies, rewritten.written, other.copies)
+  one_map_makes_rivals(other, one, hosts, host_names)
+  (half, branch) = (one.copies.root() - 1, root_branch(one.copies, other.copies))
+  twins_rank_alike(other, one, costs, branch, half)
+  rank_tells_branch(other, costs, other.copies.root() - 1, branch)
+  tree.halves_divide_alike(one.copies, half, other.copies, branch)
 }

@@ -58,6 +58,7 @@ pub spec fn facts_of(copies: Tree, hosts: Shape, host_of: [Node], side: Side) ->
   decreases nodes_on(copies.shape, side)
   claim result.host < hosts.size() and 0 <= result.duplications < result.leaves
   claim 2 * result.leaves - 1 == nodes_on(copies.shape, side)
+  claim result.first_name.size <= Size.max_items()
 
   if parts_of(copies.shape, side) is some((one, other)) {
     joined(hosts, facts_of(copies, hosts, host_of, one), facts_of(copies, hosts, host_of, other))
@@ -409,4 +410,29 @@ pub proof fn twins_have_same_facts(
     prove copies.find_leaf(name) == leaf and other.find_leaf(name) == namesake
     prove host_of[leaf] == other_hosts[namesake]
   }
+}
+
+pub proof fn first_name_is_on_side(copies: Tree, hosts: Shape, host_of: [Node], side: Side) {
+  require is_mapping(copies.shape, hosts, host_of) and side.branch < copies.root()
+  decreases nodes_on(copies.shape, side)
+  claim tree.is_on(copies, side, facts_of(copies, hosts, host_of, side).first_name)
+
+  parts_share_leaves(copies.shape, side)
+  if parts_of(copies.shape, side) is some((one, other)) {
+    first_name_is_on_side(copies, hosts, host_of, one)
+    first_name_is_on_side(copies, hosts, host_of, other)
+    leaf = copies.find_leaf(facts_of(copies, hosts, host_of, side).first_name) else 0
+    prove has_leaf(copies.shape, one, leaf) or has_leaf(copies.shape, other, leaf)
+  }
+}
+
+// Two sides of one size, each at most half of the tree, share a leaf only if they're on one branch.
+pub proof fn smaller_sides_are_apart(copies: Tree, one: Side, other: Side, name: Text) {
+  require one.branch < copies.root() and other.branch < copies.root()
+  require nodes_on(copies.shape, one) == nodes_on(copies.shape, other)
+  require 2 * nodes_on(copies.shape, one) <= copies.root()
+  require tree.is_on(copies, one, name) and tree.is_on(copies, other, name)
+  claim one.branch == other.branch
+    or (copies.parent(other.branch) == copies.root()
+      and copies.shape.sibling(other.branch) == one.branch)
 }
