@@ -2,7 +2,7 @@
 // caller has allowed for.
 
 import random
-import reconcile { Reconciliation, Tree }
+import reconcile { Reconciliation, Rooting, Tree }
 import sim
 import ./cases { ladder, random_newick }
 
@@ -71,4 +71,21 @@ test "memory grows in step with the trees, however they're laid out" {
 
   // Eight times the leaves would take 64 times the memory if it were quadratic.
   expect bytes_used(copies, hosts, 800) < 12 * bytes_used(copies, hosts, 100)
+}
+
+// A ladder's smaller sides have a quadratic number of names, so the list mustn't hold them.
+fn bytes_to_root(copies_layout: Layout, hosts_layout: Layout, leaves: Int) -> Int {
+  names = List.filled_by(leaves, at => "{at}")
+  copies = Tree.from_newick(newick(copies_layout, names)).unrooted()
+  hosts = Tree.from_newick(newick(hosts_layout, names))
+  host_names = Map<Text, Text>.of(names, name => (name, name))
+  sim.bytes_allocated(() => {
+    _ = copies.rooted_by(Rooting.list(copies, hosts, host_names)[0].smaller_side())
+    _ = Reconciliation.cheapest_rooting(copies, hosts, host_names)
+  })
+}
+
+test "rooting takes memory in step with the trees, however they're laid out" {
+  (copies, hosts) = (each(Layout.all), each(Layout.all))
+  expect bytes_to_root(copies, hosts, 800) < 12 * bytes_to_root(copies, hosts, 100)
 }
