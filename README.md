@@ -82,7 +82,7 @@ A rearrangement swaps neighboring subtrees across a branch whose support is belo
 
 Trees can be of any depth. A random tree of a million copies in 10,000 hosts takes about a second to read and explain, and a second or two to rearrange. If the hosts' tree is deep, there can be a quadratic number of losses and swaps: turning over a ladder of 10,000 leaves takes three seconds, and sorting 100,000 random copies into one takes two minutes.
 
-Only `events` and `report` hold all the losses in memory, so only they have a limit. Above it they fail at once with `TooManyLosses`, whose fields are `losses` and `limit`. If you raise the limit, you have to find the memory. Ten million losses take about 170 MB as events, and 600 MB as a report with short names. A report repeats the names on each line, so long ones take more. `tally`, `copy_counts` and `losses_above` answer however many losses there are, and a long search isn't refused.
+Only `events` and `report` hold all the losses in memory, so only they have a limit. Above it they fail at once with `TooManyLosses`, whose fields are `losses` and `limit`. If you raise the limit, you have to find the memory. Ten million losses take about 170 MB as events, and 600 MB as a report with short names. A report repeats the names on each line, so long ones take more, and its bytes aren't limited. `tally`, `copy_counts` and `losses_above` answer however many losses there are, and a long search isn't refused.
 
 ## Unrooted trees
 Tree builders write unrooted trees, with three children at the top, and a wrong root invents events. This is the whole job, from their text to the rearranged tree's report. It's also in demo/unrooted.stet.
@@ -163,16 +163,23 @@ A branch's support and length stay with its division of the leaves, whichever wa
 - A group that the original has too keeps its label. A new group has only a support, and that's below `min_support`.
 - `rearranged` returns none only if no single swap across a weak branch is cheaper, and no such swap makes the tree that it returns cheaper.
 
+**Rooting**
+- A rooted tree has the unrooted tree's leaves and its branches, and no others. Each branch has its support and its length, or half of that length on each side of the root. The root has the outermost node's label.
+- `rooted_by` roots on a branch that divides off exactly the outgroup, and fails only if there's none. Its error is the right one of the two.
+- `Rooting.list` has each branch once, and its costs never go down. Each entry's duplications, losses and cost are those of explaining its `tree()`, or any other tree that's rooted there.
+- `cheapest_rooting` keeps each copy in the host that you gave it, and no other root gives a cheaper explanation. It and the list fail only if a leaf copy has no leaf host.
+- If two unrooted trees have the same leaves and their branches divide them alike, `cheapest_rooting` puts the root on the same branch of both.
+
 **Crashes and hangs**
 - Every loop ends.
-- No text, table or map of hosts makes `from_newick`, `Tree.new`, `match_groups`, `Reconciliation.new` or `rearranged` panic, unless an explanation has over 2^56 losses. That takes two trees with hundreds of millions of nodes each.
+- No text, table or map of hosts makes `from_newick`, `Tree.new`, `match_groups`, `Reconciliation.new`, `rearranged`, `unrooted`, `rooted_by`, `Rooting.list`, an entry's `tree` or `cheapest_rooting` panic, unless an explanation has over 2^56 losses. That takes two trees with hundreds of millions of nodes each.
 - In the other calls, no index or number in the package's own code goes out of range.
 
 `stet add` counts the package's calls of `panic`. All but the one for too many losses are proved unreachable.
 
 ### Where the proofs stop
-The proofs start from rows. That Newick text becomes the right rows is only tested, against text that the tests write for themselves. They don't limit time or memory, or say that a rearranged tree is the cheapest of all.
+The proofs start from rows. That Newick text becomes the right rows, with three children at the top or two, is only tested, against text that the tests write for themselves. They don't limit time or memory, or say that a rearranged tree is the cheapest of all.
 
 **Checked at run time:** the node numbers, costs and threshold that you pass. A node that's out of range, a negative cost or a threshold that's NaN panics.
 
-**Only tested:** reading and writing Newick, including that each form of support acts as the plain number does and that a written tree reads back the same, the flaw and the row or leaf that a refusal names, `describe` and the report's text, and which swap is made when several are cheaper. The tests also compare the cost with a search of every history, on small trees, check that memory grows in step with the trees and the limit, and run trees of 200,000 leaves.
+**Only tested:** reading and writing Newick, including that each form of support acts as the plain number does and that a written tree reads back the same, the flaw and the row or leaf that a refusal names, `describe` and the report's text, which swap is made when several are cheaper, where rooting leaves ancestors' names and joined supports, `leaf_names`, `smaller_side`, the order of ties in the list, and that its first entry is the root that's chosen. The tests also compare the cost with a search of every history, on small trees, check that memory grows in step with the trees and the limit, run trees of 200,000 leaves, and root trees of a million.
