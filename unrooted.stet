@@ -52,13 +52,7 @@ pub fn UnrootedTree.rooted_by(self, outgroup: [Text]) -> Tree fails InvalidOutgr
   }
 
   var is_out = List.filled(@written.size(), false)
-  for at, name in outgroup {
-    invariant is_out.size == @written.size()
-    invariant every done in outgroup[..at] { @written.find_leaf(done) is not none }
-    invariant every node, it_is in is_out {
-      not @written.is_leaf(node) or it_is == outgroup[..at].has(@written.label(node).name)
-    }
-
+  for name in outgroup {
     leaf = @written.find_leaf(name) else fail :unknown_leaf(name)
     is_out[leaf] = true
   }
@@ -66,10 +60,7 @@ pub fn UnrootedTree.rooted_by(self, outgroup: [Text]) -> Tree fails InvalidOutgr
   // The outgroup is below the branch, or else all the other leaves are.
   proof outgroups_are_marked(@written, outgroup, is_out)
   for is_below in [true, false] {
-    if find_group(@written.shape, is_out, is_below) is some(branch) {
-      prove is_outgroup(@written, Side { branch, is_below }, outgroup)
-      return @rooted_at(branch)
-    }
+    if find_group(@written.shape, is_out, is_below) is some(branch) { return @rooted_at(branch) }
   }
 
   fail :no_branch

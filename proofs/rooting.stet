@@ -91,18 +91,6 @@ proof fn one_map_makes_rivals(
   require follows_map(found, hosts, host_names) and follows_map(other, hosts, host_names)
   require tree.is_same_unrooted(other.copies, found.copies)
   claim is_rival(found, other)
-
-  prove every name: Text {
-    if other.copies.find_leaf(name) is some(leaf)
-        and found.copies.find_leaf(name) is some(namesake) {
-      other.host_of[leaf] == found.host_of[namesake]
-    }
-  } by {
-    (leaf, namesake) = (other.copies.find_leaf(name) else 0, found.copies.find_leaf(name) else 0)
-    (host, same) = (other.host_of[leaf], found.host_of[namesake])
-    prove hosts.label(host).name == hosts.label(same).name
-    prove hosts.find_leaf(hosts.label(host).name) == host
-  }
 }
 
 spec fn duplications_under(found: Reconciliation, top: Node) -> Int {
@@ -180,8 +168,6 @@ proof fn root_rank_is_tally(found: Reconciliation, costs: Costs) {
 proof fn rank_ignores_order(hosts: Shape, costs: Costs, one: Facts, other: Facts) {
   require one.host < hosts.size() and other.host < hosts.size()
   claim rank_of(hosts, costs, one, other) == rank_of(hosts, costs, other, one)
-
-  sides.joining_ignores_order(hosts, one, other)
 }
 
 proof fn twins_rank_alike(
@@ -198,7 +184,6 @@ proof fn twins_rank_alike(
   side = Side { branch: twin, is_below: true }
   is_below = tree.is_same_side(other.copies, side, found.copies, Side { branch, is_below: true })
   same = Side { branch, is_below }
-  sides.opposites_are_twins(other.copies, side, found.copies, same)
   sides.twins_have_same_facts(
     hosts, other.copies, other.host_of, side, found.copies, found.host_of, same,
   )
@@ -211,8 +196,6 @@ proof fn twins_rank_alike(
     found.host_of,
     sides.opposite(same),
   )
-  prove facts_at(other, twin, true) == facts_at(found, branch, is_below)
-  prove facts_at(other, twin, false) == facts_at(found, branch, not is_below)
   rank_ignores_order(hosts, costs, facts_at(found, branch, true), facts_at(found, branch, false))
 }
 
@@ -227,8 +210,6 @@ proof fn rival_has_rank_of_branch(
   claim rank_at(found, costs, branch).duplications == other.tally.duplications
   claim rank_at(found, costs, branch).losses == other.tally.losses
   claim rank_at(found, costs, branch).cost == other.cost(costs)
-
-  prove other.copies.parent(other.copies.root() - 1) == other.copies.root()
 
   twins_rank_alike(found, other, costs, branch, other.copies.root() - 1)
   root_rank_is_tally(other, costs)
@@ -309,7 +290,6 @@ proof fn first_is_best(
         and best.cost(costs) <= other.cost(costs)
     }
   } by {
-    one_map_makes_rivals(found, other, hosts, host_names)
     second_leaf_is_shared(found.copies, other.copies)
     first_beats_rival(found, copies, costs, rootings, other)
     root_rank_is_tally(other, costs)
@@ -323,7 +303,6 @@ proof fn second_leaf_is_shared(copies: Tree, other: Tree) {
   (one, another) =
     (copies.label(0).name, copies.label(copies.shape.first_leaf(copies.root() - 1)).name)
   prove copies.find_leaf(one) == 0 and copies.find_leaf(another) is not none and one != another
-  prove other.find_leaf(one) is not none and other.find_leaf(another) is not none
 }
 
 proof fn one_leaf_is_best(
@@ -353,7 +332,6 @@ proof fn sameness_is_transitive(one: Tree, middle: Tree, other: Tree) {
     side = Side { branch, is_below: true }
     twin = sides.twin_of(middle, sides.twin_of(one, side, middle), other)
     prove tree.is_same_side(one, side, other, twin)
-    prove tree.is_same_division(one, branch, other, twin.branch)
   }
 }
 
@@ -397,6 +375,7 @@ proof fn rank_tells_branch(found: Reconciliation, costs: Costs, one: Node, other
     is_below: is_smaller(facts_at(found, other, true), facts_at(found, other, false)),
   }
 
+  // Both smaller sides have the leaf with that name.
   sides.first_name_is_on_side(copies, hosts, found.host_of, side)
   sides.first_name_is_on_side(copies, hosts, found.host_of, rival)
   sides.smaller_sides_are_apart(copies, side, rival, rank_at(found, costs, one).first_name)

@@ -178,10 +178,7 @@ proof fn half_is_in_one_part(
   require is_split(shape, side, half, rest) and parts_of(shape, side) == (one, other)
   claim is_within(shape, half, one) or is_within(shape, half, other)
 
-  parts_share_leaves(shape, side)
   (in_rest, out) = (some_leaf(shape, rest), some_leaf(shape, opposite(side)))
-  prove has_leaf(shape, side, in_rest) and not has_leaf(shape, half, in_rest)
-  prove has_leaf(shape, opposite(half), out)
   prove every a in 0..shape.size() {
     every b in 0..shape.size() {
       if has_leaf(shape, half, a) and has_leaf(shape, half, b) and has_leaf(shape, one, a) {
@@ -244,12 +241,6 @@ pub spec fn twin_of(copies: Tree, side: Side, other: Tree) -> Side {
 pub proof fn opposites_are_twins(copies: Tree, side: Side, other: Tree, twin: Side) {
   require tree.has_same_names(copies, other) and tree.is_same_side(copies, side, other, twin)
   claim tree.is_same_side(copies, opposite(side), other, opposite(twin))
-
-  prove every name: Text {
-    tree.is_on(copies, opposite(side), name) == tree.is_on(other, opposite(twin), name)
-  } by {
-    prove tree.is_on(copies, side, name) == tree.is_on(other, twin, name)
-  }
 }
 
 proof fn twins_split_alike(
@@ -274,6 +265,7 @@ proof fn twins_split_alike(
         and not (has_leaf(other.shape, twin_half, leaf) and has_leaf(other.shape, twin_rest, leaf))
     }
   } by {
+    // In all three, the leaf is on the twin just if its namesake is on the side.
     namesake_is_on_side(copies, side, other, twin, leaf)
     namesake_is_on_side(copies, half, other, twin_half, leaf)
     namesake_is_on_side(copies, rest, other, twin_rest, leaf)
@@ -287,9 +279,6 @@ proof fn namesake_is_on_side(copies: Tree, side: Side, other: Tree, twin: Side, 
   claim has_leaf(other.shape, twin, leaf)
     == (copies.find_leaf(other.label(leaf).name) is some(namesake)
       and has_leaf(copies.shape, side, namesake))
-
-  name = other.label(leaf).name
-  prove tree.is_on(copies, side, name) == tree.is_on(other, twin, name)
 }
 
 proof fn alike_is_twin(copies: Tree, side: Side, other: Tree, twin: Side, alike: Side) {
@@ -299,10 +288,6 @@ proof fn alike_is_twin(copies: Tree, side: Side, other: Tree, twin: Side, alike:
 
   prove every name: Text {
     tree.is_on(other, twin, name) == tree.is_on(other, alike, name)
-  } by {
-    if other.find_leaf(name) is some(leaf) {
-      prove has_leaf(other.shape, twin, leaf) == has_leaf(other.shape, alike, leaf)
-    }
   }
 }
 
@@ -312,20 +297,12 @@ proof fn twin_of_leaf_is_leaf(copies: Tree, side: Side, other: Tree, twin: Side)
   claim other.label(some_leaf(other.shape, twin)).name
     == copies.label(some_leaf(copies.shape, side)).name
 
-  parts_share_leaves(copies.shape, side)
-  parts_share_leaves(other.shape, twin)
   prove every leaf in 0..other.size() {
     if has_leaf(other.shape, twin, leaf) {
       other.label(leaf).name == copies.label(some_leaf(copies.shape, side)).name
     }
   } by {
     namesake_is_on_side(copies, side, other, twin, leaf)
-  }
-
-  if parts_of(other.shape, twin) is some((one, rest)) {
-    (a, b) = (some_leaf(other.shape, one), some_leaf(other.shape, rest))
-    prove a != b and has_leaf(other.shape, twin, a) and has_leaf(other.shape, twin, b)
-    prove other.find_leaf(other.label(a).name) == a and other.find_leaf(other.label(b).name) == b
   }
 }
 
@@ -344,11 +321,11 @@ proof fn twins_have_twin_parts(
     and ((tree.is_same_side(copies, half, other, a) and tree.is_same_side(copies, rest, other, b))
       or (tree.is_same_side(copies, half, other, b) and tree.is_same_side(copies, rest, other, a)))
 
-  parts_share_leaves(copies.shape, side)
   (twin_half, twin_rest) = (twin_of(copies, half, other), twin_of(copies, rest, other))
   twins_split_alike(copies, side, half, rest, other, twin, twin_half, twin_rest)
   halves_are_parts(other.shape, twin, twin_half, twin_rest)
   if parts_of(other.shape, twin) is some((a, b)) {
+    // The two parts may have been written in either order.
     if is_alike(other.shape, twin_half, a) and is_alike(other.shape, twin_rest, b) {
       alike_is_twin(copies, half, other, twin_half, a)
       alike_is_twin(copies, rest, other, twin_rest, b)
@@ -408,7 +385,6 @@ pub proof fn twins_have_same_facts(
     (leaf, namesake) = (some_leaf(copies.shape, side), some_leaf(other.shape, twin))
     name = copies.label(leaf).name
     prove copies.find_leaf(name) == leaf and other.find_leaf(name) == namesake
-    prove host_of[leaf] == other_hosts[namesake]
   }
 }
 
@@ -417,12 +393,9 @@ pub proof fn first_name_is_on_side(copies: Tree, hosts: Shape, host_of: [Node], 
   decreases nodes_on(copies.shape, side)
   claim tree.is_on(copies, side, facts_of(copies, hosts, host_of, side).first_name)
 
-  parts_share_leaves(copies.shape, side)
   if parts_of(copies.shape, side) is some((one, other)) {
     first_name_is_on_side(copies, hosts, host_of, one)
     first_name_is_on_side(copies, hosts, host_of, other)
-    leaf = copies.find_leaf(facts_of(copies, hosts, host_of, side).first_name) else 0
-    prove has_leaf(copies.shape, one, leaf) or has_leaf(copies.shape, other, leaf)
   }
 }
 

@@ -37,8 +37,6 @@ proof fn children_have_parent(shape: Shape, branch: Node, fork: Node) {
   spec other = rooted_children(shape, branch, fork).1
   claim one != other and one < shape.root() and other < shape.root()
   claim rooted_parent(shape, branch, one) == fork and rooted_parent(shape, branch, other) == fork
-
-  prove shape.parent(shape.left(fork)) == fork and shape.parent(shape.right(fork)) == fork
 }
 
 spec fn are_rooted_rows(written: Tree, branch: Node, rows: [Row]) -> Bool {
@@ -56,13 +54,7 @@ proof fn rooted_rows_are_valid(tree: UnrootedTree, branch: Node, rows: [Row]) {
   claim is_valid_table(rows, heights)
 
   prove is_only_root(rows, shape.root())
-  prove rises_to_parents(rows, heights) by {
-    prove every node in 0..shape.root() {
-      rows[node].parent is some(fork) and fork < rows.size and heights[node] < heights[fork]
-    } by {
-      parent_has_child(shape, branch, node)
-    }
-  }
+  prove rises_to_parents(rows, heights)
 
   prove every node in 0..rows.size { has_child(rows, node) == shape.is_fork(node) } by {
     rows_have_children(tree.written, branch, rows, node)
@@ -78,7 +70,6 @@ proof fn rooted_rows_are_valid(tree: UnrootedTree, branch: Node, rows: [Row]) {
       }
     }
   } by {
-    parent_has_child(shape, branch, node)
     fork = row.parent else 0
     rows_have_children(tree.written, branch, rows, fork)
     (one, other) = rooted_children(shape, branch, fork)
@@ -108,10 +99,6 @@ proof fn rows_have_children(written: Tree, branch: Node, rows: [Row], fork: Node
     }
   } by {
     parent_has_child(shape, branch, node)
-  }
-
-  if shape.is_fork(fork) {
-    prove rows[rooted_children(shape, branch, fork).0].parent == fork
   }
 }
 
@@ -147,8 +134,6 @@ proof fn children_share_leaves(shape: Shape, branch: Node, fork: Node, leaf: Nod
   claim is_under(shape, branch, fork, leaf)
     == (is_under(shape, branch, rooted_children(shape, branch, fork).0, leaf)
       or is_under(shape, branch, rooted_children(shape, branch, fork).1, leaf))
-
-  children_have_parent(shape, branch, fork)
 }
 
 proof fn leaves_stay_on_their_side(
@@ -205,13 +190,6 @@ pub proof fn halves_divide_alike(tree: Tree, node: Node, other: Tree, half: Node
   require half < other.root() and other.parent(half) == other.root()
   require is_same_division(tree, node, other, half)
   claim is_same_division(tree, node, other, other.shape.sibling(half))
-
-  prove every name: Text {
-    is_on(other, Side { branch: half, is_below: true }, name)
-        == is_on(other, Side { branch: other.shape.sibling(half), is_below: false }, name)
-      and is_on(other, Side { branch: half, is_below: false }, name)
-        == is_on(other, Side { branch: other.shape.sibling(half), is_below: true }, name)
-  }
 }
 
 proof fn rows_are_turned(written: Tree, branch: Node, rows: [Row], rooted: Tree, row_of: [Size]) {
@@ -332,8 +310,6 @@ proof fn rows_make_rooting(
 
   written = tree.written
   rows_are_turned(written, branch, rows, rooted, row_of)
-  prove has_same_names(rooted, written)
-  prove identical(rooted.label(rooted.root()), written.label(written.root()))
   prove every node in 0..rooted.root() {
     (any kept in 0..written.root() { is_same_branch(rooted, node, written, kept) })
       and if rooted.parent(node) == rooted.root() {
@@ -366,13 +342,5 @@ proof fn outgroups_are_marked(tree: Tree, outgroup: [Text], is_out: [Bool]) {
   claim every side: Side {
     is_outgroup(tree, side, outgroup)
       == is_marked_group(tree.shape, is_out, side.is_below, side.branch)
-  } by {
-    if is_outgroup(tree, side, outgroup) {
-      prove every node in 0..tree.size() {
-        not tree.is_leaf(node) or is_on(tree, side, tree.label(node).name) == is_out[node]
-      }
-
-      prove is_marked_group(tree.shape, is_out, side.is_below, side.branch)
-    }
   }
 }
