@@ -1,7 +1,7 @@
 # Notes
 
 ## Open questions
-None.
+- How should the tag `S` give a host's name that NHX can't hold, such as `O157:H7` or `[Clostridium] leptum`? NHX has no quotes, so written as it is, such a name would add a tag or end the comment, against rules 12 and 16. For now, just the colons and brackets are escaped, as in `S=O157%3AH7`. If your viewer also trips on spaces, commas, parentheses, quotes or `=` in a tag, should those be escaped too?
 
 ## Rules that must always hold
 1. Each of my leaf copies stays in the host that I gave it.
@@ -19,6 +19,7 @@ None.
 13. No other root gives a cheaper explanation than the one that I get, and each listed cost is that of explaining the tree rooted there.
 14. Rooting keeps every copy, and every branch with its support, and invents none.
 15. The root that's chosen doesn't depend on how my tree was written.
+16. In NHX text, each node's tags give the host and the event that the explanation has for it.
 
 ## Other rules
 - A branch with no support is kept, as a strong one is. Give it a support of 0 to let it move.
@@ -51,3 +52,5 @@ None.
 - Rootings are listed cheapest first. Ties go to the fewest duplications and losses together, then to the most even division, and then to the smaller side that has the first name.
 - Of two equal sides, the smaller is the one with the first name. Names go in the order of their bytes.
 - A tree of one leaf has no rootings to list, and is its own cheapest rooting. A bad map is refused even then.
+- An explanation's NHX text is the copies' Newick with one comment on each node, after its length. The tags are `S` if the host has a name, even a shared one, `D` on an ancestor, and `B` where the plain Newick has one. The limit on losses doesn't apply.
+- In `S`, a name's `:`, `[` and `]` are written as `%3A`, `%5B` and `%5D`. A `%` is written as `%25` only before `3A`, `5B`, `5D` or `25`, so that different names never look alike.
