@@ -64,7 +64,10 @@ fn outermost_children(rows: [Row]) -> List<Size> {
 }
 
 // Returns text that `from_newick` reads as the same tree.
-pub fn Tree.to_newick(self) -> Text {
+pub fn Tree.to_newick(self) -> Text { @to_tagged_newick(_ => "") }
+
+// The same text, with each node's NHX tags, such as ":S=human:D=Y", in its one comment.
+internal fn Tree.to_tagged_newick(self, tags_of: fn(Node) -> Text) -> Text {
   // A fork's parenthesis opens just before its first leaf.
   var openings: List<Size> = List.filled(@size(), 0)
   for node in 0..@size() {
@@ -80,7 +83,7 @@ pub fn Tree.to_newick(self) -> Text {
       text.push(')')
     }
 
-    write_label(edit text, label, @is_leaf(node))
+    write_label(edit text, label, @is_leaf(node), tags_of(node))
   }
 
   text + ";"
@@ -237,7 +240,7 @@ fn add_support(edit label: Label, support: F64) {
   if label.support is not some(known) or known < support { label.support = support }
 }
 
-fn write_label(edit text: Text, label: Label, is_leaf: Bool) {
+fn write_label(edit text: Text, label: Label, is_leaf: Bool, tags: Str) {
   Label { name, support, length, joined_supports } = label
   looks_like_support =
     not is_leaf and (name.to_float() is not none or parse_joined(name) is not none)
@@ -256,6 +259,8 @@ fn write_label(edit text: Text, label: Label, is_leaf: Bool) {
 
   if length is some(value) { text.add(":{value}") }
   if not is_plain and support is some(value) and not joined_supports.has(value) {
-    text.add("[&&NHX:B={value}]")
+    text.add("[&&NHX{tags}:B={value}]")
+  } else if not tags.is_empty() {
+    text.add("[&&NHX{tags}]")
   }
 }
