@@ -1,5 +1,6 @@
 // An explanation as Newick with NHX tags.
 
+import reconcile { Tree }
 import ./cases { explain }
 
 const hosts = "(((a,b)AB,c)ABC,d)R;"
@@ -45,4 +46,38 @@ test "old tags in the input have no effect" {
   found = explain("(a1[&&NHX:S=d],b1)[&&NHX:S=R:D=Y];", hosts)
   expect found.to_nhx() == "(a1[&&NHX:S=a],b1[&&NHX:S=b])[&&NHX:S=AB:D=N];"
   expect found.copies.to_newick() == "(a1,b1);"
+}
+
+// What `S` gives for an ancestor host with this name.
+fn host_tag(name: Str) -> Text {
+  found = explain("(a1,b1);", "(a,b)'{name.replace("'", "''")}';")
+  expect Tree.from_newick(found.to_nhx()) == found.copies
+  found.to_nhx().trim_prefix("(a1[&&NHX:S=a],b1[&&NHX:S=b])[&&NHX:S=").trim_suffix(":D=N];")
+}
+
+test host_tag {
+  "Homo sapiens"         => "Homo sapiens"
+  "9606"                 => "9606"
+  "it's (é,b); c=50%"    => "it's (é,b); c=50%"
+  "a%20b%3a"             => "a%20b%3a"
+
+  "O157:H7"              => "O157%3AH7"
+  "[Clostridium] leptum" => "%5BClostridium%5D leptum"
+  "x:D=Y"                => "x%3AD=Y"
+  "x:B=100"              => "x%3AB=100"
+  "x]name["              => "x%5Dname%5B"
+  "O157%3AH7"            => "O157%253AH7"
+  "%5B%5D%25%:"          => "%255B%255D%2525%%3A"
+}
+
+test "no host's name can add a tag, end its comment or pass for another name" {
+  var names = List<Text>(), longest: List<Text> = [""]
+  for _ in 0..4 {
+    longest = longest.flat_map(name => "%235ABD:[]".char_list().map(last => "{name}{last}"))
+    names.extend(longest)
+  }
+
+  tags = names.map(name => host_tag(name))
+  expect not tags.any(tag => tag.has(':') or tag.has('[') or tag.has(']'))
+  expect Set.of(tags).size == tags.size
 }
