@@ -1,6 +1,7 @@
 // An explanation as Newick with NHX tags.
 
-import reconcile { Tree }
+import random
+import reconcile { Reconciliation, Tree }
 import ./cases { explain }
 
 const hosts = "(((a,b)AB,c)ABC,d)R;"
@@ -80,4 +81,60 @@ test "no host's name can add a tag, end its comment or pass for another name" {
   tags = names.map(name => host_tag(name))
   expect not tags.any(tag => tag.has(':') or tag.has('[') or tag.has(']'))
   expect Set.of(tags).size == tags.size
+}
+
+// A node's label and length as they're written, and the tag that its support needs, if any.
+const endings: List<(Text, Text)> = [
+  ("", ""),
+  (":0.5", ""),
+  ("10", ""),
+  ("95:2", ""),
+  ("40/55", ""),
+  ("40/55:1", ":B=60"),
+  ("'x [y]:z'", ""),
+  ("'7':3", ":B=20"),
+]
+
+// A random tree of these leaves, with stale tags. It adds each node's ending to `used`.
+fn random_text(edit rng: random.Rng, leaves: [Text], edit used: List<(Text, Text)>) -> Text {
+  var start = ""
+  var (ending, support) = copy endings[rng.below(endings.size)]
+  if leaves is [name] {
+    ending = name + ["", ":1"][rng.below(2)]
+  } else {
+    middle = 1 + rng.below(leaves.size - 1)
+    left = random_text(edit rng, leaves[..middle], edit used)
+    start = "({left},{random_text(edit rng, leaves[middle..], edit used)})"
+  }
+
+  used.push((ending, support))
+  "{start}{ending}[&&NHX:S=old:D=Y{support}]"
+}
+
+// The ticket's text for a subtree, with the hosts and events that the list of events gives.
+fn model(found: Reconciliation, used: [(Text, Text)], node: Int) -> Text {
+  (ending, support) = used[node]
+  (left, right) = found.copies.children(node) else return "{ending}[&&NHX:S={ending[..1]}{support}]"
+
+  events = found.events()
+  event = events.first_where(it => it.node == node and it.kind is :duplication | :shared_split)
+    else panic("each ancestor has an event")
+  name = found.hosts.label(event.host).name
+  host = if name == "" { "" } else { ":S={name}" }
+  mark = if event.kind is :duplication { "Y" } else { "N" }
+  "({model(found, used, left)},{model(found, used, right)}){ending}[&&NHX{host}:D={mark}{support}]"
+}
+
+test "the text agrees with the list of events, and reads back as the same tree" (seed: u64) {
+  var rng = random.new(seed), used = List<(Text, Text)>()
+  leaves = List.filled_by(1 + rng.below(20), at => "{Char(u8('a' + rng.below(6)))}{at}")
+  found = explain(random_text(edit rng, leaves, edit used), "(((a,b)X,c)90,(d,(e,f)d)X)R;")
+  expect found.to_nhx() == model(found, used, found.copies.root()) + ";"
+
+  for other in [found, found.rearranged(70.0) else copy found] {
+    text = other.to_nhx()
+    expect Tree.from_newick(text) == other.copies
+    expect text.count("[&&NHX:") == other.copies.size()
+    expect text.count(":D=Y") == other.tally.duplications
+  }
 }
