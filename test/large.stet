@@ -105,10 +105,40 @@ fn check_rooting_a_million_copies() {
   }
 }
 
+fn check_tagging_a_ladder() {
+  numbers = List.filled_by(200_000, at => at + 1)
+  found = Reconciliation.new(
+    ladder(numbers.reversed().map(number => "g{number}")),
+    ladder(numbers.map(number => "h{number}")),
+    Map<Text, Text>.of(numbers, number => ("g{number}", "h{number}")),
+  )
+
+  check((found.report() catch _ { "refused" }) == "refused", "refusing a ladder's report")
+  text = found.to_nhx()
+  check(text.count("D=Y") == 199_998 and text.count("D=N") == 1, "a ladder's tags")
+}
+
+fn check_tagging_a_million_copies() {
+  var rng = random.new(3)
+  names = List.filled_by(1_000_000, at => "copy{at}")
+  hosts = random_tree(edit rng, List.filled_by(10_000, at => "'host:{at}'"))
+  host_names = Map<Text, Text>.of(names, name => (name, "host:{rng.below(10_000)}"))
+  for copies in [ladder(names), random_tree(edit rng, names)] {
+    found = Reconciliation.new(copies, hosts, host_names)
+    text = found.to_nhx()
+    in_named_hosts = found.host_of.count(host => hosts.is_leaf(host))
+    check(text.count(":S=host%3A") == in_named_hosts, "a large tree's hosts")
+    check(text.count(":D=Y") == found.tally.duplications, "a large tree's duplications")
+    check(Tree.from_newick(text) == copies, "reading a large tagged tree back")
+  }
+}
+
 fn main() {
   check_deep_trees()
   check_the_longest_report()
   check_a_large_family()
   check_rooting_a_ladder()
   check_rooting_a_million_copies()
+  check_tagging_a_ladder()
+  check_tagging_a_million_copies()
 }

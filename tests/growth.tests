@@ -42,6 +42,7 @@ fn bytes_used(copies_layout: Layout, hosts_layout: Layout, leaves: Int) -> Int {
     _ = (copies.to_newick(), copies.describe(copies.root()), copies.match_groups(hosts))
     found = Reconciliation.new(copies, hosts, host_names)
     _ = (found.cost(), found.copy_counts(), found.losses_above(0), found.rearranged(70.0))
+    _ = found.to_nhx()
   })
 }
 
