@@ -1,5 +1,5 @@
 # reconcile
-Explains a tree of copies within the tree of their hosts, such as genes within species, or copied modules within the forks of a project. You give it both binary trees and the host of each leaf copy. It maps every ancestor copy to a host, marks where duplications must have happened, and lists the branches where copies were lost. It can also find the root of an unrooted tree, and rearrange weakly supported branches when that gives a cheaper explanation.
+Explains a tree of copies within the tree of their hosts, such as genes within species, or copied modules within the forks of a project. You give it both binary trees and the host of each leaf copy. It maps every ancestor copy to a host, marks where duplications must have happened, and lists the branches where copies were lost. It can also find the root of an unrooted tree, and rearrange weakly supported branches when that gives a cheaper explanation. Any explanation can be written for a tree viewer.
 
 Add it to your program with `stet add PATH/TO/THIS/FOLDER trees/reconcile`. This example is also in demo/main.stet.
 
@@ -74,6 +74,7 @@ A label keeps all the numbers of `98.5/100` in `joined_supports`, and `to_newick
 | `is_duplication[node]` | Whether a copy was duplicated. Any other ancestor split along with its host. |
 | `losses_above(node)` | The hosts that lost a copy on the branch above this one. |
 | `events(max_losses)`, `report(max_losses)` | The whole history, as data or as text. They fail if it has more losses than the limit, which is 10,000,000 unless you pass another. |
+| `to_nhx()` | The copies' tree as Newick, with tags from which a viewer marks hosts and duplications. |
 | `copy_counts()` | The number of copies in each host, ancestors included, that a replay of the events leaves. |
 | `tally`, `cost(costs)` | The numbers of duplications and losses, and their cost. Each costs 1 unless you pass, say, `Costs { duplication: 3, loss: 2 }`. |
 | `rearranged(min_support, costs)` | The explanation of a cheaper tree, or none if no swap is cheaper. |
@@ -82,7 +83,35 @@ A rearrangement swaps neighboring subtrees across a branch whose support is belo
 
 Trees can be of any depth. A random tree of a million copies in 10,000 hosts takes about a second to read and explain, and a second or two to rearrange. If the hosts' tree is deep, there can be a quadratic number of losses and swaps: turning over a ladder of 10,000 leaves takes three seconds, and sorting 100,000 random copies into one takes two minutes.
 
-Only `events` and `report` hold all the losses in memory, so only they have a limit. Above it they fail at once with `TooManyLosses`, whose fields are `losses` and `limit`. If you raise the limit, you have to find the memory. Ten million losses take about 170 MB as events, and 600 MB as a report with short names. A report repeats the names on each line, so long ones take more, and its bytes aren't limited. `tally`, `copy_counts` and `losses_above` answer however many losses there are, and a long search isn't refused.
+Only `events` and `report` hold all the losses in memory, so only they have a limit. Above it they fail at once with `TooManyLosses`, whose fields are `losses` and `limit`. If you raise the limit, you have to find the memory. Ten million losses take about 170 MB as events, and 600 MB as a report with short names. A report repeats the names on each line, so long ones take more, and its bytes aren't limited. `tally`, `copy_counts`, `losses_above` and `to_nhx` answer however many losses there are, and a long search isn't refused.
+
+### For a tree viewer
+`to_nhx()` gives the text of `copies.to_newick()` with one NHX comment on each node, after its label and its length. This example is also in demo/viewer.stet.
+
+```stet
+import trees/reconcile { Reconciliation, Tree }
+
+fn main() {
+  species = Tree.from_newick("(human,mouse)mammals;")
+  genes = Tree.from_newick("((human_a:1,human_b:2)95:0.5,mouse_a:3);")
+  species_of =
+    Map<Text, Text>.of(["human_a", "human_b", "mouse_a"], name => (name, name.cut('_').0))
+  Console.print(Reconciliation.new(genes, species, species_of).to_nhx())
+}
+```
+```text
+((human_a:1[&&NHX:S=human],human_b:2[&&NHX:S=human])95:0.5[&&NHX:S=human:D=Y],mouse_a:3[&&NHX:S=mouse])[&&NHX:S=mammals:D=N];
+```
+
+| Tag, in this order | What it gives |
+|-|-|
+| `S` | The name of the node's host, even if another host has that name too. It's left out if the host has no name. |
+| `D` | `Y` on a duplication and `N` on a shared split. A leaf has none. |
+| `B` | The support, just where the plain Newick has a `B`. |
+
+NHX has no quotes, so `:`, `[` and `]` in a host's name are written as `%3A`, `%5B` and `%5D`, as in `S=O157%3AH7`. A `%` is written as `%25` only before `3A`, `5B`, `5D` or `25`. The rest of a name is written as it is, spaces included.
+
+Losses aren't drawn, so there's no limit on them, and a million copies take under a second at any depth. `from_newick` reads the text back as the copies' tree, and ignores `S` and `D`.
 
 ## Unrooted trees
 Tree builders write unrooted trees, with three children at the top, and a wrong root invents events. This is the whole job, from their text to the rearranged tree's report. It's also in demo/unrooted.stet.
