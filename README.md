@@ -187,6 +187,10 @@ A branch's support and length stay with its division of the leaves, whichever wa
 - `losses_above` lists exactly the hosts that lost a copy on that branch, from the top down. None of them has a descendant of the copy that the branch leads to.
 - Replaying the events yields exactly the observed number of copies in each leaf host, and in each ancestor host, the number of lineages that it held when it split. No host ends with a negative count, and none outside the origin has a copy. `copy_counts` gives those same numbers.
 
+**NHX tags**
+- The `S` and `D` tags that are made for a node give the host and the event that the explanation has for it. `S` is there just if the host has a name, and undoing its escapes gives exactly that name. `D` is there just on an ancestor.
+- No host's name can add a tag to those, or put a bracket in them. Putting each node's tags in their place in the text is only tested.
+
 **Rearrangements**
 - A rearrangement lowers the cost, keeps every strongly supported group, and has the same copies in the same hosts.
 - A group that the original has too keeps its label. A new group has only a support, and that's below `min_support`.
@@ -201,7 +205,7 @@ A branch's support and length stay with its division of the leaves, whichever wa
 
 **Crashes and hangs**
 - Every loop ends.
-- No text, table or map of hosts makes `from_newick`, `Tree.new`, `match_groups`, `Reconciliation.new`, `rearranged`, `unrooted`, `rooted_by`, `Rooting.list`, an entry's `tree` or `cheapest_rooting` panic, unless an explanation has over 2^56 losses. That takes two trees with hundreds of millions of nodes each.
+- No text, table or map of hosts makes `from_newick`, `Tree.new`, `match_groups`, `Reconciliation.new`, `to_nhx`, `rearranged`, `unrooted`, `rooted_by`, `Rooting.list`, an entry's `tree` or `cheapest_rooting` panic, unless an explanation has over 2^56 losses. That takes two trees with hundreds of millions of nodes each.
 - In the other calls, no index or number in the package's own code goes out of range.
 
 `stet add` counts the package's calls of `panic`. All but the one for too many losses are proved unreachable.
@@ -211,4 +215,4 @@ The proofs start from rows. That Newick text becomes the right rows, with three 
 
 **Checked at run time:** the node numbers, costs and threshold that you pass. A node that's out of range, a negative cost or a threshold that's NaN panics.
 
-**Only tested:** reading and writing Newick, including that each form of support acts as the plain number does and that a written tree reads back the same, the flaw and the row or leaf that a refusal names, `describe` and the report's text, which swap is made when several are cheaper, where rooting leaves ancestors' names and joined supports, `leaf_names`, `smaller_side`, the order of ties in the list, and that its first entry is the root that's chosen. The tests also compare the cost with a search of every history, on small trees, check that memory grows in step with the trees and the limit, run trees of 200,000 leaves, and root trees of a million.
+**Only tested:** reading and writing Newick, including that each form of support acts as the plain number does and that a written tree reads back the same, the NHX text around each node's `S` and `D`, including its `B`, the flaw and the row or leaf that a refusal names, `describe` and the report's text, which swap is made when several are cheaper, where rooting leaves ancestors' names and joined supports, `leaf_names`, `smaller_side`, the order of ties in the list, and that its first entry is the root that's chosen. The tests also compare the cost with a search of every history, on small trees, check that memory grows in step with the trees and the limit, run trees of 200,000 leaves, and root and tag trees of a million.

@@ -1,6 +1,6 @@
 // The cheapest explanation of a tree of copies within a tree of hosts.
 
-part nhx, rearrange, report, rooting, proofs/neighbors, proofs/rearrange, proofs/rooting
+part nhx, rearrange, report, rooting, proofs/neighbors, proofs/nhx, proofs/rearrange, proofs/rooting
 
 import printf
 import ./events { Event }

@@ -1,0 +1,59 @@
+part of reconciliation
+
+// What a reader finds who splits a node's tags at their colons.
+spec fn tags_give(tags: [u8], host: [u8], is_leaf: Bool, is_duplication: Bool) -> Bool {
+  parts = tags.parts(':')
+  parts.size == 1 + (if host.size > 0 { 1 } else { 0 }) + (if is_leaf { 0 } else { 1 })
+    and parts[0].size == 0
+    and (host.size == 0
+      or (parts[1].size >= 2 and parts[1][..2] == "S=".bytes and unescaped(parts[1][2..]) == host))
+    and (is_leaf or parts[parts.size - 1] == if is_duplication { "D=Y".bytes } else { "D=N".bytes })
+}
+
+// The byte that the escape at the start of `text` stands for, if there's one.
+spec fn escaped_byte(text: [u8]) -> u8? {
+  if text.size < 3 or text[0] != '%' { return none }
+  if text[1] == '3' and text[2] == 'A' { return u8(':') }
+  if text[1] == '5' and text[2] == 'B' { return u8('[') }
+  if text[1] == '5' and text[2] == 'D' { return u8(']') }
+  if text[1] == '2' and text[2] == '5' { return u8('%') }
+  none
+}
+
+spec fn unescaped(text: [u8]) -> [u8] {
+  decreases text.size
+
+  if text.size == 0 { return [] }
+  if escaped_byte(text) is some(byte) { return [byte] + unescaped(text[3..]) }
+  [text[0]] + unescaped(text[1..])
+}
+
+// How the first byte of `rest` is written.
+spec fn spelling(rest: [u8]) -> [u8] {
+  if rest.size == 0 { return [] }
+  if rest[0] == ':' { return "%3A".bytes }
+  if rest[0] == '[' { return "%5B".bytes }
+  if rest[0] == ']' { return "%5D".bytes }
+  if escaped_byte(rest) is not none { return "%25".bytes }
+  [rest[0]]
+}
+
+spec fn escaped_all(rest: [u8]) -> [u8] {
+  decreases rest.size
+  claim every byte in result { byte != ':' and byte != '[' and byte != ']' }
+
+  if rest.size == 0 { [] } else { spelling(rest) + escaped_all(rest[1..]) }
+}
+
+proof fn escapes_read_back(name: [u8]) {
+  decreases name.size
+  claim unescaped(escaped_all(name)) == name
+
+  if name.size > 0 {
+    escapes_read_back(name[1..])
+    prove escaped_all(name)[spelling(name).size..] == escaped_all(name[1..])
+    prove if spelling(name).size == 1 { escaped_byte(escaped_all(name)) is none } by {
+      unfold escaped_all(name) 3
+    }
+  }
+}
