@@ -45,7 +45,6 @@ fn escaped(name: Str) -> Text {
   proof escapes_read_back(name.bytes)
   var text = "", start = 0
   for at, byte in name.bytes {
-    invariant start <= at
     invariant text.bytes + name.bytes[start..at] + escaped_all(name.bytes[at..])
       == escaped_all(name.bytes)
 

@@ -49,11 +49,5 @@ proof fn escapes_read_back(name: [u8]) {
   decreases name.size
   claim unescaped(escaped_all(name)) == name
 
-  if name.size > 0 {
-    escapes_read_back(name[1..])
-    prove escaped_all(name)[spelling(name).size..] == escaped_all(name[1..])
-    prove if spelling(name).size == 1 { escaped_byte(escaped_all(name)) is none } by {
-      unfold escaped_all(name) 3
-    }
-  }
+  if name.size > 0 { escapes_read_back(name[1..]) }
 }
