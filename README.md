@@ -172,34 +172,39 @@ A branch's support and length stay with its division of the leaves, whichever wa
 
 ## What's proved
 **Trees**
-- A tree from `Tree.new` has one node for each row, with that row's parent and label. A table is refused only if it isn't a binary tree with finite numbers and a name of its own on each leaf, or if a row has joined supports that don't fit.
-- Joined supports come in twos or more, on a node with no name, and none is above the support that counts.
+- A tree from `Tree.new` has one node for each row, with that row's parent and label. A table is refused only if it isn't a binary tree, a leaf has no name of its own, a number isn't finite, or joined supports break the next rule.
+- Joined supports, such as `40/55`, are two or more numbers on a node with no name, and none is above the support that counts.
 - `common_ancestor` gives the lowest node that contains both.
-- `match_groups` finds every twin and no false one, and fails only if the two trees have different leaves.
+- `match_groups` pairs two nodes exactly when they have the same leaves. It fails only if the two trees have different leaves.
 
 **Explanations**
 - Each leaf copy stays in the host that you gave it, and two trees are refused only if a leaf copy has no leaf host.
 - A copy is never mapped below the host of one of its descendants.
 - `origin` is the lowest host that has all of the leaf copies.
-- The explanation is a possible history, and no other placing of the ancestors, duplications and shared splits is cheaper, at any costs.
+- The explanation is a possible history, and no other placing of the ancestors, duplications and shared splits is cheaper, at any costs. No losses are counted above the origin, so a host outside it has no copy and no loss.
 - `events` and `report` fail exactly when there are more losses than the limit, and the error gives both numbers. A list of events is no longer than the limit plus the number of nodes in the copies' tree.
 - Within the limit, `events` lists each event of that history once, with the right copy and host, and never after an event that it led to. It has as many duplications and losses as the cost counts.
 - `losses_above` lists exactly the hosts that lost a copy on that branch, from the top down. None of them has a descendant of the copy that the branch leads to.
 - Replaying the events yields exactly the observed number of copies in each leaf host, and in each ancestor host, the number of lineages that it held when it split. No host ends with a negative count, and none outside the origin has a copy. `copy_counts` gives those same numbers.
 
 **NHX tags**
-- The `S` and `D` tags that are made for a node give the host and the event that the explanation has for it. `S` is there just if the host has a name, and undoing its escapes gives exactly that name. `D` is there just on an ancestor.
-- No host's name can add a tag to those, or put a bracket in them. Putting each node's tags in their place in the text is only tested.
+- Each node's `S` and `D` give the host and the event that the explanation has for it. It has an `S` exactly when its host has a name, and a `D` exactly when it's an ancestor.
+- Undoing the four escapes in `S` gives exactly the host's name.
+- No host's name can put a colon or a bracket in `S`, so none can add a tag or end the comment. Commas, parentheses, quotes and line breaks aren't escaped, and may still trip a viewer.
+
+These three are proved of the tags that are made for each node. That `to_nhx` writes them all, each on its own node, is only tested.
 
 **Rearrangements**
 - A rearrangement lowers the cost, keeps every strongly supported group, and has the same copies in the same hosts.
-- A group that the original has too keeps its label. A new group has only a support, and that's below `min_support`.
-- `rearranged` returns none only if no single swap across a weak branch is cheaper, and no such swap makes the tree that it returns cheaper.
+- A group that's also in the original tree keeps its label. A new group has only a support, and that's below `min_support`.
+- `rearranged` doesn't stop, or return none, while a single swap across a weak branch would lower the cost.
+
+A still cheaper tree may exist, and the same tree with its children in another order may end at another cost.
 
 **Rooting**
 - A rooted tree has the unrooted tree's leaves and its branches, and no others. Each branch has its support and its length, or half of that length on each side of the root. The root has the outermost node's label.
-- `rooted_by` roots on a branch that divides off exactly the outgroup, and fails only if there's none. Its error is the right one of the two.
-- `Rooting.list` has each branch once, and its costs never go down. Each entry's duplications, losses and cost are those of explaining its `tree()`, or any other tree that's rooted there.
+- `rooted_by` roots on a branch that divides off exactly the outgroup, and fails only if there's none. The error is `:unknown_leaf` if a name isn't a leaf, and otherwise `:no_branch`.
+- `Rooting.list` has each branch once, cheapest first. Each entry's duplications, losses and cost are those of explaining its `tree()`, or any other tree that's rooted there.
 - `cheapest_rooting` keeps each copy in the host that you gave it, and no other root gives a cheaper explanation. It and the list fail only if a leaf copy has no leaf host.
 - If two unrooted trees have the same leaves and their branches divide them alike, `cheapest_rooting` puts the root on the same branch of both.
 
@@ -208,11 +213,19 @@ A branch's support and length stay with its division of the leaves, whichever wa
 - No text, table or map of hosts makes `from_newick`, `Tree.new`, `match_groups`, `Reconciliation.new`, `to_nhx`, `rearranged`, `unrooted`, `rooted_by`, `Rooting.list`, an entry's `tree` or `cheapest_rooting` panic, unless an explanation has over 2^56 losses. That takes two trees with hundreds of millions of nodes each.
 - In the other calls, no index or number in the package's own code goes out of range.
 
-`stet add` counts the package's calls of `panic`. All but the one for too many losses are proved unreachable.
+`stet add` counts the package's calls of `panic` and its unproved guards, without using its claims. The claims rule them all out, apart from the panic for too many losses and the checks at run time below.
 
 ### Where the proofs stop
-The proofs start from rows. That Newick text becomes the right rows, with three children at the top or two, is only tested, against text that the tests write for themselves. They don't limit time or memory, or say that a rearranged tree is the cheapest of all.
+The proofs don't limit time or memory, and don't say that Newick text becomes the right tree. A support in a form that isn't listed above may be dropped without warning, and `rearranged` then leaves its branch alone.
 
 **Checked at run time:** the node numbers, costs and threshold that you pass. A node that's out of range, a negative cost or a threshold that's NaN panics.
 
-**Only tested:** reading and writing Newick, including that each form of support acts as the plain number does and that a written tree reads back the same, the NHX text around each node's `S` and `D`, including its `B`, the flaw and the row or leaf that a refusal names, `describe` and the report's text, which swap is made when several are cheaper, where rooting leaves ancestors' names and joined supports, `leaf_names`, `smaller_side`, the order of ties in the list, and that its first entry is the root that's chosen. The tests also compare the cost with a search of every history, on small trees, check that memory grows in step with the trees and the limit, run trees of 200,000 leaves, and root and tag trees of a million.
+**Only tested**
+- Reading and writing Newick, rooted or unrooted. That includes that each form of support acts as the plain number does, and that a written tree reads back the same.
+- The NHX text around each node's `S` and `D`, including its `B`.
+- `describe`, the report's text, and the flaw and the row or leaf that a refusal names.
+- Which swap is made when several are cheaper.
+- Where rooting leaves ancestors' names and joined supports.
+- `leaf_names`, `smaller_side`, the order of ties in `Rooting.list`, and that its first entry is the root that's chosen.
+
+The tests also compare the cost with a search of every history, on small trees, and check that memory grows in step with the trees and the limit. They run trees of 200,000 leaves, and root and tag trees of a million.
