@@ -159,8 +159,7 @@ pub spec fn has_no_cheaper_neighbor(found: Reconciliation, min_support: F64, cos
     every swap: Swap {
       every source_of: List<Node> {
         if is_one_swap_away(found, other, swap, source_of)
-            and found.copies.label(swap.inner).support is some(support)
-            and support < min_support {
+            and crosses_weak_branch(found.copies, swap, min_support) {
           found.cost(costs) <= other.cost(costs)
         }
       }
@@ -168,21 +167,31 @@ pub spec fn has_no_cheaper_neighbor(found: Reconciliation, min_support: F64, cos
   }
 }
 
-// `found` has ((kept, moved), uncle), and `other` differs only in that `moved` and `uncle` have
-// changed places. `source_of` takes each node of `other` to its number in `found`.
+// The root's whole branch is weak only if both of its halves are.
+spec fn crosses_weak_branch(copies: Tree, swap: Swap, min_support: F64) -> Bool {
+  has_support_below(copies, swap.inner, min_support)
+    and (copies.parent(swap.inner) == swap.outer
+      or has_support_below(copies, swap.outer, min_support))
+}
+
+spec fn has_support_below(copies: Tree, node: Node, min_support: F64) -> Bool {
+  node < copies.size() and copies.label(node).support is some(support) and support < min_support
+}
+
+// `other` differs from `found` only in that `moved` and `uncle` have changed places across one
+// branch. `source_of` takes each node of `other` to its number in `found`.
 pub spec fn is_one_swap_away(
   found: Reconciliation,
   other: Reconciliation,
   swap: Swap,
   source_of: [Node],
 ) -> Bool {
-  Swap { inner, outer, kept, moved, uncle } = swap
+  Swap { moved, uncle, .. } = swap
   (before, after) = (found.copies, other.copies)
   identical(other.hosts, found.hosts)
     and after.size() == before.size()
     and tree.is_numbering(source_of, before.size())
-    and are_children(before, inner, kept, moved)
-    and are_children(before, outer, inner, uncle)
+    and is_swap_in(before, swap)
     and every node, source in source_of {
       place = if source == moved { uncle } else if source == uncle { moved } else { source }
       (if after.parent(node) is some(parent) {
@@ -191,6 +200,17 @@ pub spec fn is_one_swap_away(
         before.parent(place) is none
       }) and (not after.is_leaf(node) or other.host_of[node] == found.host_of[source])
     }
+}
+
+// The tree has ((kept, moved), uncle), or else `inner` and `outer` are the root's two children and
+// it's ((kept, moved), (_, uncle)).
+spec fn is_swap_in(copies: Tree, swap: Swap) -> Bool {
+  Swap { inner, outer, kept, moved, uncle } = swap
+  are_children(copies, inner, kept, moved)
+    and (are_children(copies, outer, inner, uncle)
+      or (are_children(copies, copies.root(), inner, outer)
+        and uncle < copies.size()
+        and copies.parent(uncle) == outer))
 }
 
 spec fn are_children(copies: Tree, parent: Node, one: Node, other: Node) -> Bool {

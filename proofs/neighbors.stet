@@ -189,8 +189,7 @@ pub proof fn every_swap_is_a_neighbor(
   other: Reconciliation,
   source_of: [Node],
 ) {
-  require are_children(found.copies, swap.inner, swap.kept, swap.moved)
-  require are_children(found.copies, swap.outer, swap.inner, swap.uncle)
+  require is_swap_in(found.copies, swap)
   require rows.size == found.copies.size()
     and rows[swap.moved].parent == swap.outer
     and rows[swap.uncle].parent == swap.inner

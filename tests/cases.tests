@@ -31,18 +31,29 @@ pub fn is_tree(tree: Tree, newick: Str) -> Bool {
   labels_by_group(tree) == labels_by_group(Tree.from_newick(newick))
 }
 
+const mixed_supports: List<Text> = ["", "10", "40", "69.9", "70", "100"]
+
 // Two random trees, with up to this many leaves each.
-pub fn random_case(edit rng: random.Rng, max_copies: Int, max_hosts: Int) -> Reconciliation {
+pub fn random_case(
+  edit rng: random.Rng,
+  max_copies: Int,
+  max_hosts: Int,
+  supports: [Text] = mixed_supports,
+) -> Reconciliation {
   hosts = List.filled_by(1 + rng.below(max_hosts), at => "{Char(u8('a' + at))}")
   copies = List.filled_by(1 + rng.below(max_copies), at => "{hosts[rng.below(hosts.size)]}{at}")
-  explain(random_newick(edit rng, copies), random_newick(edit rng, hosts))
+  explain(random_newick(edit rng, copies, supports), random_newick(edit rng, hosts))
 }
 
-pub fn random_newick(edit rng: random.Rng, take subtrees: List<Text>) -> Text {
+pub fn random_newick(
+  edit rng: random.Rng,
+  take subtrees: List<Text>,
+  supports: [Text] = mixed_supports,
+) -> Text {
   while subtrees.size > 1 {
     left = subtrees.swap_remove(rng.below(subtrees.size))
     right = subtrees.swap_remove(rng.below(subtrees.size))
-    subtrees.push("({left},{right}){["", "10", "40", "69.9", "70", "100"][rng.below(6)]}")
+    subtrees.push("({left},{right}){supports[rng.below(supports.size)]}")
   }
 
   subtrees[0]

@@ -46,9 +46,16 @@ fn has_cheaper_neighbor(found: Reconciliation, costs: Costs) -> Bool {
     parent = tree.parent(node) else continue
     (first, second) = tree.children(parent) else panic("a parent has children")
     uncle = if first == node { second } else { first }
+    var partners: List<Int> = [uncle]
+    if parent == tree.root() and is_weak(tree, uncle) and tree.children(uncle) is some(cousins) {
+      partners.extend([cousins.0, cousins.1])
+    }
+
     for child in [left, right] {
-      neighbor = explain(exchanged(tree, tree.root(), child, uncle), found.hosts.to_newick())
-      if neighbor.cost(costs) < found.cost(costs) { return true }
+      for partner in partners {
+        neighbor = explain(exchanged(tree, tree.root(), child, partner), found.hosts.to_newick())
+        if neighbor.cost(costs) < found.cost(costs) { return true }
+      }
     }
   }
 
@@ -57,8 +64,18 @@ fn has_cheaper_neighbor(found: Reconciliation, costs: Costs) -> Bool {
 
 test "it stops exactly when no swap is cheaper" (seed: u64, duplication: u8, loss: u8) {
   var rng = random.new(seed)
-  found = random_case(edit rng, 16, 8)
-  costs = Costs { duplication, loss }
+  check_stopping(random_case(edit rng, 16, 8), Costs { duplication, loss })
+}
+
+test "it stops only then in trees whose branches are all weak" (seed: u64) {
+  var rng = random.new(seed)
+  for _ in 0..10 {
+    costs = Costs { duplication: rng.below(4), loss: rng.below(4) }
+    check_stopping(random_case(edit rng, 12, 8, supports: ["10"]), costs)
+  }
+}
+
+fn check_stopping(found: Reconciliation, costs: Costs) {
   rearrangement = found.rearranged(70.0, costs)
   expect (rearrangement is not none) == has_cheaper_neighbor(found, costs)
 
