@@ -81,6 +81,8 @@ A label keeps all the numbers of `98.5/100` in `joined_supports`, and `to_newick
 
 A rearrangement swaps neighboring subtrees across a branch whose support is below `min_support`, and repeats that until no single swap lowers the cost. It's a local search, so a still cheaper tree may exist. A branch with no support value is never changed, and a new group gets a support of 0, or the original's lowest if that's negative.
 
+The root splits its branch in two. If both of its children are ancestors with weak supports, exchanging a child of one with a child of the other counts as one swap, so `((a1,c1)30,(b1,d1)30);` can become `((a1,b1)0,(c1,d1)0);`. If either is strong or has no support, its group is kept.
+
 Trees can be of any depth. A random tree of a million copies in 10,000 hosts takes about a second to read and explain, and a second or two to rearrange. If the hosts' tree is deep, there can be a quadratic number of losses and swaps: turning over a ladder of 10,000 leaves takes three seconds, and sorting 100,000 random copies into one takes two minutes.
 
 Only `events` and `report` hold all the losses in memory, so only they have a limit. Above it they fail at once with `TooManyLosses`, whose fields are `losses` and `limit`. If you raise the limit, you have to find the memory. Ten million losses take about 170 MB as events, and 600 MB as a report with short names. A report repeats the names on each line, so long ones take more, and its bytes aren't limited. `tally`, `copy_counts`, `losses_above` and `to_nhx` answer however many losses there are, and a long search isn't refused.
@@ -197,7 +199,7 @@ These three are proved of the tags that are made for each node. That `to_nhx` wr
 **Rearrangements**
 - A rearrangement lowers the cost, keeps every strongly supported group, and has the same copies in the same hosts.
 - A group that's also in the original tree keeps its label. A new group has only a support, and that's below `min_support`.
-- `rearranged` doesn't stop, or return none, while a single swap across a weak branch would lower the cost.
+- `rearranged` doesn't stop, or return none, while a single swap across a weak branch would lower the cost. That includes the root's whole branch, if both of its halves are weak.
 
 A still cheaper tree may exist, and the same tree with its children in another order may end at another cost.
 

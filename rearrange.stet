@@ -5,7 +5,8 @@ part of reconciliation
 pub type Threshold = F64 where not it.is_nan()
 
 // Swaps subtrees across the branches whose support is below `min_support`, for as long as a swap
-// lowers the cost. Returns the explanation of the new tree, or none if no swap lowers it.
+// lowers the cost. Returns the explanation of the new tree, or none if no swap lowers it. The
+// branches of the root's two children count as one too, if both are weak.
 //
 // A branch with no support value is never changed. A group that the original has too keeps its
 // label. A new group has a support of 0, or the original's lowest if that's negative.

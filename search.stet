@@ -3,6 +3,9 @@
 // A swap is a nearest neighbor interchange. It turns ((kept, moved), uncle) into
 // ((kept, uncle), moved), which replaces the inner fork's group and no other. The outer fork keeps
 // its host, so only these two forks' costs change, and a swap can be priced in logarithmic time.
+//
+// The root splits its branch in two. A swap across that whole branch turns
+// ((kept, moved), (other, uncle)) into ((kept, uncle), (other, moved)), and replaces both groups.
 
 part proofs/search
 
@@ -21,6 +24,8 @@ pub type Draft {
 }
   claim is_linked(@links, @sizes)
 
+// `inner` and `outer` are the forks at the two ends of a branch. So `outer` is the parent of
+// `inner`, or its sibling if that's the root's whole branch.
 pub data Swap { inner: Node, outer: Node, kept: Node, moved: Node, uncle: Node }
 
 pub fn Draft.of(copies: Shape, host_of: [Node]) -> Draft {
@@ -60,7 +65,7 @@ pub fn Draft.improve(edit self, hosts: Shape, is_weak: [Bool], costs: Costs, cos
   prove every node in 0..size { pending.has(node) } by { prove pending[size - 1 - node] == node }
   proof cost_is_not_negative(@links, hosts, costs)
   var remaining: Cost = cost
-  while pending.pop() is some(node) {
+  loop {
     invariant is_placed(@links, hosts) and has_same_leaves(old @links, @links)
     invariant every waiting in pending { waiting < size }
     invariant remaining == total_cost(@links, hosts, costs)
@@ -70,22 +75,36 @@ pub fn Draft.improve(edit self, hosts: Shape, is_weak: [Bool], costs: Costs, cos
     }
 
     invariant every swap: Swap {
-      if is_worth_making(@links, hosts, is_weak, costs, swap) { pending.has(swap.inner) }
+      if is_worth_making(@links, hosts, is_weak, costs, swap) {
+        is_root_swap(@links, swap) or pending.has(swap.inner)
+      }
     }
 
     decreases (remaining, pending.size)
 
-    if not is_weak[node] { continue }
-    (swap, saving) = @best_swap(hosts, costs, node) else continue
+    (swap, saving) = if pending.pop() is some(node) {
+      if not is_weak[node] { continue }
+      @best_swap(hosts, costs, node) else continue
+    } else {
+      @best_root_swap(hosts, is_weak, costs) else break
+    }
+
     spec before = @links
     proof swap_saves(self, hosts, costs, swap)
     prove every next: Swap {
-      if is_worth_making(swapped(before, hosts, swap), hosts, is_weak, costs, next) {
-        is_next_to(swap, next.inner)
-          or (next.inner != node and is_worth_making(before, hosts, is_weak, costs, next))
+      if is_worth_making(swapped(before, hosts, swap), hosts, is_weak, costs, next)
+          and is_plain_swap(swapped(before, hosts, swap), next) {
+        is_next_to(before, swap, next.inner)
+          or (next.inner != swap.inner
+            and is_plain_swap(before, next)
+            and is_worth_making(before, hosts, is_weak, costs, next))
       }
     } by {
-      swap_is_local(self, hosts, costs, swap, next)
+      if is_plain_swap(before, swap) {
+        swap_is_local(self, hosts, costs, swap, next)
+      } else {
+        root_swap_is_local(self, hosts, costs, swap, next)
+      }
     }
 
     @apply(hosts, swap)
@@ -97,7 +116,12 @@ pub fn Draft.improve(edit self, hosts: Shape, is_weak: [Bool], costs: Costs, cos
     remaining -= saving
 
     // These have a new child or a new sibling, so they're worth another look.
-    pending.extend([swap.outer, swap.moved, swap.uncle, swap.kept])
+    Swap { inner, outer, kept, moved, uncle } = swap
+    if @links[inner].parent == outer {
+      pending.extend([outer, moved, uncle, kept])
+    } else {
+      pending.extend([outer, inner, moved, sibling(@links, outer, moved), uncle, kept])
+    }
   }
 
   remaining < cost
@@ -111,7 +135,7 @@ fn Draft.best_swap(self, hosts: Shape, costs: Costs, inner: Node) -> (Swap, i128
   claim if result is some((_, saving)) { saving > 0 }
   claim if result is some((swap, saving)) {
     swap.inner == inner
-      and is_swap(@links, swap)
+      and is_plain_swap(@links, swap)
       and saving == saving_of(@links, hosts, costs, swap)
   }
 
@@ -150,6 +174,59 @@ fn triple_cost(hosts: Shape, costs: Costs, top: Node, a: Node, b: Node, c: Node)
   tally_fork(hosts, pair, a, b).cost(costs) + tally_fork(hosts, top, pair, c).cost(costs)
 }
 
+// Returns the better of the two swaps across the root's whole branch, and what it saves, if both
+// halves are weak and it lowers the cost.
+fn Draft.best_root_swap(self, hosts: Shape, is_weak: [Bool], costs: Costs) -> (Swap, i128)? {
+  proved require is_placed(@links, hosts) and is_weak.size == @links.size
+  claim never panics
+  claim if result is some((_, saving)) { saving > 0 }
+  claim if result is some((swap, saving)) {
+    is_root_swap(@links, swap)
+      and is_worth_making(@links, hosts, is_weak, costs, swap)
+      and saving == saving_of(@links, hosts, costs, swap)
+  }
+
+  claim if result is none {
+    every swap: Swap {
+      not (is_root_swap(@links, swap) and is_worth_making(@links, hosts, is_weak, costs, swap))
+    }
+  }
+
+  (inner, outer) = try @links[@links.size - 1].children
+  if not is_weak[inner] or not is_weak[outer] { return none }
+  (kept, moved) = try @links[inner].children
+  (left, right) = try @links[outer].children
+
+  (a, b, c, d) = (@links[kept].host, @links[moved].host, @links[left].host, @links[right].host)
+  now = pairs_cost(hosts, costs, a, b, c, d)
+  taking_left = pairs_cost(hosts, costs, a, c, d, b)
+  taking_right = pairs_cost(hosts, costs, a, d, c, b)
+
+  proof root_has_two_swaps(
+    self,
+    hosts,
+    costs,
+    Swap { inner, outer, kept, moved, uncle: left },
+    right,
+  )
+  saving = now - min(taking_left, taking_right)
+  if saving <= 0 { return none }
+  uncle = if taking_left <= taking_right { left } else { right }
+  (Swap { inner, outer, kept, moved, uncle }, saving)
+}
+
+// The cost of the three forks in ((a, b), (c, d)), given the hosts of those four.
+fn pairs_cost(hosts: Shape, costs: Costs, a: Node, b: Node, c: Node, d: Node) -> i128 {
+  proved require max(max(a, b), max(c, d)) < hosts.size()
+  claim never panics
+  claim result >= 0 and result == cost_of_four(hosts, costs, a, b, c, d)
+
+  (one, other) = (hosts.common_ancestor(a, b), hosts.common_ancestor(c, d))
+  tally_fork(hosts, one, a, b).cost(costs)
+    + tally_fork(hosts, other, c, d).cost(costs)
+    + tally_fork(hosts, hosts.common_ancestor(one, other), one, other).cost(costs)
+}
+
 fn sibling(links: [Link], parent: Node, node: Node) -> Node {
   (left, right) = links[parent].children else panic("a parent has children")
   if left == node { right } else { left }
@@ -163,10 +240,16 @@ fn Draft.apply(edit self, hosts: Shape, swap: Swap) {
 
   Swap { inner, outer, kept, moved, uncle } = swap
   proof swap_leaves_a_tree(self, hosts, swap)
+  spec sizes = swapped_sizes(@links, @sizes, swap)
+  other = sibling(@links, outer, uncle)
   @links[inner].children = (kept, uncle)
   @links[inner].host = hosts.common_ancestor(@links[kept].host, @links[uncle].host)
-  @links[outer].children = (inner, moved)
+  @links[outer].children = (other, moved)
+  if other != inner {
+    @links[outer].host = hosts.common_ancestor(@links[other].host, @links[moved].host)
+  }
+
   @links[uncle].parent = inner
   @links[moved].parent = outer
-  @sizes = proof_only(@sizes.with_item_at(inner, @sizes[kept] + @sizes[uncle] + 1))
+  @sizes = proof_only(sizes)
 }

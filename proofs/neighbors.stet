@@ -30,6 +30,27 @@ proof fn composed_is_numbering(first: [Node], second: [Node]) {
   prove every number in 0..second.size { composed(first, second).has(number) }
 }
 
+proof fn swap_is_mirrored(copies: Tree, draft: Draft, link_of: [Node], swap: Swap) {
+  require mirrors(copies.shape, draft.links, link_of) and is_swap_in(copies, swap)
+  claim if copies.parent(swap.inner) == swap.outer {
+    search.is_plain_swap(draft.links, swap_of_links(swap, link_of))
+  } else {
+    search.is_root_swap(draft.links, swap_of_links(swap, link_of))
+  }
+
+  mirror_has_same_children(copies.shape, draft, link_of, swap.inner)
+  mirror_has_same_children(copies.shape, draft, link_of, swap.outer)
+  mirror_has_same_children(copies.shape, draft, link_of, copies.root())
+}
+
+// The search was free to make this swap.
+spec fn crosses_weak_links(copies: Tree, swap: Swap, is_weak: [Bool], link_of: [Node]) -> Bool {
+  made = swap_of_links(swap, link_of)
+  swap.inner < copies.size()
+    and is_weak.get(made.inner) == true
+    and (copies.parent(swap.inner) == swap.outer or is_weak.get(made.outer) == true)
+}
+
 proof fn neighbor_mirrors_swap(
   found: Reconciliation,
   draft: Draft,
@@ -49,9 +70,7 @@ proof fn neighbor_mirrors_swap(
 
   (hosts, made, other_links) =
     (found.hosts.shape.value, swap_of_links(swap, link_of), composed(source_of, link_of))
-  mirror_has_same_children(found.copies.shape, draft, link_of, swap.inner)
-  mirror_has_same_children(found.copies.shape, draft, link_of, swap.outer)
-  prove search.is_swap(draft.links, made)
+  swap_is_mirrored(found.copies, draft, link_of, swap)
   search.swap_leaves_a_tree(draft, hosts, made)
   search.swap_changes_two_forks(draft, hosts, made)
   composed_is_numbering(source_of, link_of)
@@ -92,16 +111,19 @@ proof fn neighbor_is_no_cheaper(
 ) {
   require has_hosts_from(found, draft.links, link_of) and is_weak.size == link_of.size
   require search.is_settled(draft.links, found.hosts.shape, is_weak, costs)
-  claim if is_one_swap_away(found, other, swap, source_of) and is_weak[link_of[swap.inner]] {
+  claim if is_one_swap_away(found, other, swap, source_of)
+      and crosses_weak_links(found.copies, swap, is_weak, link_of) {
     found.cost(costs) <= other.cost(costs)
   }
 
-  if not is_one_swap_away(found, other, swap, source_of) or not is_weak[link_of[swap.inner]] {
+  if not is_one_swap_away(found, other, swap, source_of)
+      or not crosses_weak_links(found.copies, swap, is_weak, link_of) {
     return
   }
 
   (hosts, made) = (found.hosts.shape.value, swap_of_links(swap, link_of))
   neighbor_mirrors_swap(found, draft, link_of, other, swap, source_of)
+  swap_is_mirrored(found.copies, draft, link_of, swap)
   prove search.saving_of(draft.links, hosts, costs, made) <= 0
   search.swap_saves(draft, hosts, costs, made)
 
@@ -129,7 +151,8 @@ proof fn mirror_is_settled(
   prove every other: Reconciliation {
     every swap: Swap {
       every source_of: List<Node> {
-        if is_one_swap_away(found, other, swap, source_of) and is_weak[link_of[swap.inner]] {
+        if is_one_swap_away(found, other, swap, source_of)
+            and crosses_weak_links(found.copies, swap, is_weak, link_of) {
           found.cost(costs) <= other.cost(costs)
         }
       }
