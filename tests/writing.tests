@@ -1,8 +1,8 @@
 // A rearrangement doesn't depend on the order of children or rows, in either tree.
 
 import random
-import reconcile { Row, Tree }
-import ./cases { explain, labels_by_group }
+import reconcile { Costs, Row, Tree }
+import ./cases { explain, is_tree, labels_by_group, random_case }
 
 // The tree with the children of some forks in the other order. Each fork has one bit of `choice`.
 fn turned(tree: Tree, node: Int, edit choice: Int) -> Text {
@@ -38,4 +38,34 @@ test "all 32 ways to write a tree rearrange to one tree" {
     else panic("a swap is cheaper")
   expect better.cost() == expected.cost()
   expect labels_by_group(better.copies) == labels_by_group(expected.copies)
+}
+
+// Most of these are weak, so that the search has many choices to make.
+const endings: List<Text> = ["10", "20:0.5", "30/40", "X[&&NHX:B=50]", "-1", "60", "90", ""]
+
+test "no order of children or rows changes the groups, the labels or the cost" (seed: u64) {
+  var rng = random.new(seed)
+  for _ in 0..20 {
+    // Small trees often have two swaps that tie at the root.
+    max_copies = [5, 20][rng.below(2)]
+    found = random_case(edit rng, max_copies, 6, endings)
+    other = explain(
+      shuffled(edit rng, found.copies).to_newick(),
+      shuffled(edit rng, found.hosts).to_newick(),
+    )
+    costs = Costs { duplication: rng.below(4), loss: rng.below(4) }
+    (expected, better) = (found.rearranged(70.0, costs), other.rearranged(70.0, costs))
+    expect better?.tally == expected?.tally
+    expect better.map(it => labels_by_group(it.copies))
+      == expected.map(it => labels_by_group(it.copies))
+  }
+}
+
+test "a tie between the two swaps at the root is settled alike, however it's written" {
+  copies = Tree.from_newick("((a1,a2)10,(b1,b2)10);")
+  var choice = each(0..8)
+  better = explain(turned(copies, copies.root(), edit choice), each("(a,b);", "(b,a);"))
+      .rearranged(70.0)
+    else panic("a swap is cheaper")
+  expect is_tree(better.copies, "((a1,b1)0,(a2,b2)0);")
 }
