@@ -20,6 +20,7 @@
 14. Rooting keeps every copy, and every branch with its support, and invents none.
 15. The root that's chosen doesn't depend on how my tree was written.
 16. In NHX text, each node's tags give the host and the event that the explanation has for it.
+17. The rearranged tree's groups, labels and cost don't depend on how my trees were written.
 
 ## Other rules
 - A branch with no support is kept, as a strong one is. Give it a support of 0 to let it move.
@@ -29,7 +30,7 @@
 - A new group gets a support of 0, or the original's lowest if that's negative.
 - A support that equals the threshold is strong. Supports can be on any scale, and a leaf's or the root's has no effect.
 - A swap that only ties the cost isn't made.
-- A rearrangement keeps the label, with its branch length, of each group that the original has too. A new group has no name and no length, and two children may change sides.
+- A rearrangement keeps the label, with its branch length, of each group that the original has too. A new group has no name and no length, and two children may change sides. The order of children in the result still follows the writing, and so do the leaves that describe an ancestor.
 - The map of hosts may name copies that aren't in the tree, so that one map can serve many trees.
 - A loss is reported once, on the highest host branch that lacks the copy, and not again for each host below it.
 - A report's limit is one of losses, and its bytes aren't limited. With long names, pass a lower limit.

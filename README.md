@@ -87,6 +87,14 @@ Trees can be of any depth. A random tree of a million copies in 10,000 hosts tak
 
 Only `events` and `report` hold all the losses in memory, so only they have a limit. Above it they fail at once with `TooManyLosses`, whose fields are `losses` and `limit`. If you raise the limit, you have to find the memory. Ten million losses take about 170 MB as events, and 600 MB as a report with short names. A report repeats the names on each line, so long ones take more, and its bytes aren't limited. `tally`, `copy_counts`, `losses_above` and `to_nhx` answer however many losses there are, and a long search isn't refused.
 
+### Which swap is made
+A rearranged tree's groups, labels and cost don't depend on the order of children or rows, in either tree. The search goes by the copies' names instead, so renaming them can change where it ends.
+
+1. Of two children, the search puts first the one whose leaves have the first name, in the order of their bytes.
+2. The branches wait in line from the leaves up: those in a fork's first subtree, then those in its second, and then its own.
+3. The front branch leaves the line. If it's weak and a swap across it lowers the cost, the cheapest is made, and there's never a tie. That turns `((x,y),z)`, in any order, into `((x,z),y)`, whose new group takes over the branch. The branches above x, z, y and the whole then join the front of the line in that order, even if they're waiting already.
+4. When the line is empty, the root's whole branch is tried. If it's weak and that lowers the cost, `((w,x),(y,z))` becomes the cheaper of `((w,y),(z,x))` and `((w,z),(y,x))`, or the first on a tie. The branches above the four subtrees and then the two pairs join the line, from left to right. Otherwise the search ends.
+
 ### For a tree viewer
 `to_nhx()` gives the text of `copies.to_newick()` with one NHX comment on each node, after its label and its length. This example is also in demo/viewer.stet.
 
@@ -201,7 +209,7 @@ These three are proved of the tags that are made for each node. That `to_nhx` wr
 - A group that's also in the original tree keeps its label. A new group has only a support, and that's below `min_support`.
 - `rearranged` doesn't stop, or return none, while a single swap across a weak branch would lower the cost. That includes the root's whole branch, if both of its halves are weak.
 
-A still cheaper tree may exist, and the same tree with its children in another order may end at another cost.
+A still cheaper tree may exist.
 
 **Rooting**
 - A rooted tree has the unrooted tree's leaves and its branches, and no others. Each branch has its support and its length, or half of that length on each side of the root. The root has the outermost node's label.
@@ -226,7 +234,7 @@ The proofs don't limit time or memory, and don't say that Newick text becomes th
 - Reading and writing Newick, rooted or unrooted. That includes that each form of support acts as the plain number does, and that a written tree reads back the same.
 - The NHX text around each node's `S` and `D`, including its `B`.
 - `describe`, the report's text, and the flaw and the row or leaf that a refusal names.
-- Which swap is made when several are cheaper.
+- Which swap is made when several are cheaper, and that a rearrangement doesn't depend on how the trees were written.
 - Where rooting leaves ancestors' names and joined supports.
 - `leaf_names`, `smaller_side`, the order of ties in `Rooting.list`, and that its first entry is the root that's chosen.
 

@@ -10,6 +10,9 @@ pub type Threshold = F64 where not it.is_nan()
 //
 // A branch with no support value is never changed. A group that the original has too keeps its
 // label. A new group has a support of 0, or the original's lowest if that's negative.
+//
+// The groups, labels and cost don't depend on the order of children or rows in either tree, since
+// the branches are tried in the order of their leaves' names. README.md has the whole rule.
 pub fn Reconciliation.rearranged(
   self,
   min_support: Threshold,
@@ -33,10 +36,12 @@ pub fn Reconciliation.rearranged(
   }
 
   is_weak = List.filled_by(@copies.size(), node => is_weak_branch(@copies, node, min_support))
-  var draft = Draft.of(@copies.shape, @host_of)
+  is_turned = order.turned_forks(@copies)
+  var draft = Draft.of(@copies.shape, @host_of, is_turned)
   proof draft_has_same_cost(self, draft, costs)
   proof draft_keeps_groups(@copies.shape, @host_of, is_weak, draft)
-  if not draft.improve(@hosts.shape, is_weak, costs, @cost(costs)) {
+  pending = order.lowest_on_top(@copies.shape, is_turned)
+  if not draft.improve(@hosts.shape, is_weak, costs, @cost(costs), pending) {
     proof original_is_settled(self, min_support, costs, is_weak, draft)
     return none
   }

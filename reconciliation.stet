@@ -6,6 +6,7 @@ import printf
 import ./events { Event }
 import ./explanation { Costs, Tally }
 import ./mapping
+import ./order
 import ./search { Draft, Link, Swap }
 import ./shape { Node, Shape }
 import ./sides { Facts, Summary }

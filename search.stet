@@ -6,10 +6,14 @@
 //
 // The root splits its branch in two. A swap across that whole branch turns
 // ((kept, moved), (other, uncle)) into ((kept, uncle), (other, moved)), and replaces both groups.
+//
+// The answer mustn't depend on how the trees were written, so no choice here may go by a node's or
+// a host's number. Choices go by costs, and by the order of the draft's children and of the stack.
 
 part proofs/search
 
 import ./explanation { Costs, depths_below_fork, fork_cost, tally_fork }
+import ./order
 import ./shape { Node, Shape }
 
 type Cost = i128 where it >= 0
@@ -28,14 +32,14 @@ pub type Draft {
 // `inner`, or its sibling if that's the root's whole branch.
 pub data Swap { inner: Node, outer: Node, kept: Node, moved: Node, uncle: Node }
 
-pub fn Draft.of(copies: Shape, host_of: [Node]) -> Draft {
-  proved require host_of.size == copies.size()
+pub fn Draft.of(copies: Shape, host_of: [Node], is_turned: [Bool]) -> Draft {
+  proved require host_of.size == copies.size() and is_turned.size == copies.size()
   claim never panics
   claim is_draft_of(copies, host_of, result.links)
 
   links = List.filled_by(copies.size(), node => Link {
     parent: if node == copies.root() { none } else { copies.parent(node) },
-    children: if copies.is_fork(node) { (copies.left(node), copies.right(node)) } else { none },
+    children: order.children(copies, is_turned, node),
     host: host_of[node],
   })
 
@@ -46,8 +50,18 @@ pub fn Draft.of(copies: Shape, host_of: [Node]) -> Draft {
 }
 
 // Makes swaps until none lowers the cost, which starts at `cost`. Returns whether it made any.
-pub fn Draft.improve(edit self, hosts: Shape, is_weak: [Bool], costs: Costs, cost: i128) -> Bool {
+// `pending` is a stack of all the nodes, which says in what order to try their branches.
+pub fn Draft.improve(
+  edit self,
+  hosts: Shape,
+  is_weak: [Bool],
+  costs: Costs,
+  cost: i128,
+  take pending: List<Node>,
+) -> Bool {
   proved require is_placed(@links, hosts) and is_weak.size == @links.size
+  proved require every node in pending { node < @links.size }
+  proved require every node in 0..@links.size { pending.has(node) }
   proved require cost == total_cost(@links, hosts, costs)
   claim terminates
   claim never panics
@@ -59,15 +73,11 @@ pub fn Draft.improve(edit self, hosts: Shape, is_weak: [Bool], costs: Costs, cos
 
   claim is_settled(@links, hosts, is_weak, costs)
 
-  // The lowest branches come off the stack first.
-  size = @links.size
-  var pending = List.filled_by(size, at => Node(size - 1 - at))
-  prove every node in 0..size { pending.has(node) } by { prove pending[size - 1 - node] == node }
   proof cost_is_not_negative(@links, hosts, costs)
   var remaining: Cost = cost
   loop {
     invariant is_placed(@links, hosts) and has_same_leaves(old @links, @links)
-    invariant every waiting in pending { waiting < size }
+    invariant every waiting in pending { waiting < @links.size }
     invariant remaining == total_cost(@links, hosts, costs)
     invariant remaining < cost or @links == old @links
     invariant every copies: Shape {

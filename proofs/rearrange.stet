@@ -31,6 +31,8 @@ proof fn draft_has_same_cost(found: Reconciliation, draft: Draft, costs: Costs) 
   costs_add_up(found, costs, found.copies.size())
   prove every node in 0..found.copies.size() {
     cost_at(found, costs, node) == search.link_cost(draft.links, found.hosts.shape, costs, node)
+  } by {
+    cases found.copies.is_leaf(node)
   }
 }
 

@@ -34,6 +34,7 @@ pub spec fn is_draft_of(copies: Shape, host_of: [Node], links: [Link]) -> Bool {
       })
       and if copies.is_fork(node) {
         link.children == (copies.left(node), copies.right(node))
+          or link.children == (copies.right(node), copies.left(node))
       } else {
         link.children is none
       }
