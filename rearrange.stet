@@ -17,6 +17,7 @@ pub fn Reconciliation.rearranged(
   self,
   min_support: Threshold,
   costs: Costs = Costs {},
+  keep_root: Bool = false,
 ) -> Reconciliation? {
   claim never panics except [explanation.too_many_losses]
   claim if result is some(better) { better.cost(costs) < @cost(costs) }
