@@ -27,6 +27,9 @@ pub fn Reconciliation.rearranged(
   // It never passes off a group that it made up as a strong one.
   claim if result is some(better) { keeps_strong_groups(better.copies, @copies, min_support) }
 
+  // If the root is to stay, it divides the copies as it did.
+  claim if keep_root and result is some(better) { has_same_halves(@copies, better.copies) }
+
   // It gives up only if no swap is cheaper, and doesn't stop while one still is.
   claim if result is none { has_no_cheaper_neighbor(self, min_support, costs) }
   claim if result is some(better) { has_no_cheaper_neighbor(better, min_support, costs) }
@@ -157,6 +160,17 @@ pub spec fn keeps_strong_groups(before: Tree, after: Tree, min_support: F64) -> 
   every node in 0..before.size() {
     (before.label(node).support is some(support) and support < min_support)
       or any twin in 0..after.size() { tree.is_same_group(before, node, after, twin) }
+  }
+}
+
+// Each child of the root has the leaves of a child of the other root.
+pub spec fn has_same_halves(before: Tree, after: Tree) -> Bool {
+  every half in 0..before.size() {
+    if before.parent(half) == before.root() {
+      any twin in 0..after.size() {
+        after.parent(twin) == after.root() and tree.is_same_group(before, half, after, twin)
+      }
+    }
   }
 }
 

@@ -1,7 +1,8 @@
 // A caller can ask that a rearrangement leave the root where it is.
 
-import reconcile { Reconciliation, Tally, UnrootedTree }
-import ./cases { explain, is_tree }
+import random
+import reconcile { Label, Reconciliation, Tally, Tree, UnrootedTree }
+import ./cases { explain, is_tree, leaf_names, random_case }
 
 const hosts = "(((a,b),c),d);"
 
@@ -31,4 +32,17 @@ test "the search goes on inside the root's two groups" {
   better = found.rearranged(70.0, keep_root: true) else panic("a swap is cheaper")
   expect is_tree(better.copies, "(((a1,b1)0,c1)30,(c2,d2)30);")
   expect better.tally == Tally { duplications: 1, losses: 2 }
+}
+
+// The groups of the root's children, with their labels.
+fn halves(tree: Tree) -> Map<List<Text>, Label> {
+  (left, right) = tree.children(tree.root()) else return Map()
+  Map.of([left, right], half => (leaf_names(tree, half).sorted(), tree.label(half)))
+}
+
+test "a root that stays keeps its two groups and their labels" (seed: u64) {
+  var rng = random.new(seed)
+  found = random_case(edit rng, 16, 8, ["10", "20:0.5", "30/40", "X[&&NHX:B=50]", "90"])
+  better = found.rearranged(70.0, keep_root: true) else return
+  expect halves(better.copies) == halves(found.copies)
 }
