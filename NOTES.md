@@ -12,7 +12,7 @@
 6. A rearrangement keeps every strongly supported group and invents none, and neither adds nor drops a copy.
 7. A tree has the parents, names and supports that I gave it.
 8. The branches that are listed as having lost a copy are exactly those that did, and no host has a negative number of copies.
-9. Rearranging doesn't give up while a swap across a weak branch would lower the cost, the root's whole branch included.
+9. Rearranging doesn't give up while a swap across a weak branch would lower the cost, the root's whole branch included, unless I asked that the root stay.
 10. No tree crashes or hangs my program.
 11. A support in any of the forms that are read has the same effect on a rearrangement as that number written plainly.
 12. A tree that's written reads back as the same tree.
@@ -21,6 +21,7 @@
 15. The root that's chosen doesn't depend on how my tree was written.
 16. In NHX text, each node's tags give the host and the event that the explanation has for it.
 17. The rearranged tree's groups, labels and cost don't depend on how my trees were written.
+18. If I ask that the root stay, it divides my copies as it did.
 
 ## Other rules
 - A branch with no support is kept, as a strong one is. Give it a support of 0 to let it move.

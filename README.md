@@ -77,11 +77,13 @@ A label keeps all the numbers of `98.5/100` in `joined_supports`, and `to_newick
 | `to_nhx()` | The copies' tree as Newick, with tags from which a viewer marks hosts and duplications. |
 | `copy_counts()` | The number of copies in each host, ancestors included, that a replay of the events leaves. |
 | `tally`, `cost(costs)` | The numbers of duplications and losses, and their cost. Each costs 1 unless you pass, say, `Costs { duplication: 3, loss: 2 }`. |
-| `rearranged(min_support, costs)` | The explanation of a cheaper tree, or none if no swap is cheaper. |
+| `rearranged(min_support, costs, keep_root)` | The explanation of a cheaper tree, or none if no swap is cheaper. The root may move, unless you pass `keep_root: true`. |
 
 A rearrangement swaps neighboring subtrees across a branch whose support is below `min_support`, and repeats that until no single swap lowers the cost. It's a local search, so a still cheaper tree may exist. A branch with no support value is never changed, and a new group gets a support of 0, or the original's lowest if that's negative.
 
 The root splits its branch in two. If both of its children are ancestors with weak supports, exchanging a child of one with a child of the other counts as one swap, so `((a1,c1)30,(b1,d1)30);` can become `((a1,b1)0,(c1,d1)0);`. If either is strong or has no support, its group is kept.
+
+**A rearrangement may move the root,** even one that came from an outgroup, if either of the root's children has a weak support. To stop that, call `rearranged(min_support: 70.0, keep_root: true)`. The groups of the root's two children are then kept with their labels, as strong ones are, and the search goes on inside them until no swap there is cheaper.
 
 Trees can be of any depth. A random tree of a million copies in 10,000 hosts takes about a second to read and explain, and a second or two to rearrange. If the hosts' tree is deep, there can be a quadratic number of losses and swaps: turning over a ladder of 10,000 leaves takes three seconds, and sorting 100,000 random copies into one takes two minutes.
 
@@ -165,7 +167,7 @@ ancestor(mouse_a, human_a) split along with mammals
 | `UnrootedTree.from_newick(text)` | An unrooted tree, from Newick whose outermost node has two or three children. All else is as for `Tree.from_newick`. |
 | `tree.unrooted()` | The same, by taking the root off a `Tree`. |
 | `leaf_names()` | The leaves' names, to make a map of hosts from. |
-| `rooted_by(outgroup)` | The tree that's rooted on the branch that divides exactly those leaves from the rest. It fails with an `InvalidOutgroup`, which is `:unknown_leaf(name)` or `:no_branch`. |
+| `rooted_by(outgroup)` | The tree that's rooted on the branch that divides exactly those leaves from the rest. It fails with an `InvalidOutgroup`, which is `:unknown_leaf(name)` or `:no_branch`. To keep that root when you rearrange, pass `keep_root: true`. |
 | `Reconciliation.cheapest_rooting(copies, hosts, host_names, costs)` | The explanation of the cheapest rooting. The costs are optional, and a bad map fails as in `Reconciliation.new`. |
 | `Rooting.list(copies, hosts, host_names, costs)` | An entry for each branch. The first is the root that's chosen, and a tree of one leaf has none. |
 | An entry's `tally`, `cost` | The duplications and losses of the tree that's rooted there, and their cost. |
@@ -207,7 +209,8 @@ These three are proved of the tags that are made for each node. That `to_nhx` wr
 **Rearrangements**
 - A rearrangement lowers the cost, keeps every strongly supported group, and has the same copies in the same hosts.
 - A group that's also in the original tree keeps its label. A new group has only a support, and that's below `min_support`.
-- `rearranged` doesn't stop, or return none, while a single swap across a weak branch would lower the cost. That includes the root's whole branch, if both of its halves are weak.
+- `rearranged` doesn't stop, or return none, while a single swap across a weak branch would lower the cost. That includes the root's whole branch, if both of its halves are weak. With `keep_root`, it leaves out just the branches of the root's two children.
+- With `keep_root`, the root divides the copies as it did, and its two children keep their labels.
 
 A still cheaper tree may exist.
 

@@ -11,6 +11,9 @@ pub type Threshold = F64 where not it.is_nan()
 // A branch with no support value is never changed. A group that the original has too keeps its
 // label. A new group has a support of 0, or the original's lowest if that's negative.
 //
+// A swap can move the root, even one that came from an outgroup. With `keep_root`, the groups of
+// the root's two children are kept whatever their supports, and the search goes on inside them.
+//
 // The groups, labels and cost don't depend on the order of children or rows in either tree, since
 // the branches are tried in the order of their leaves' names. README.md has the whole rule.
 pub fn Reconciliation.rearranged(
@@ -31,22 +34,25 @@ pub fn Reconciliation.rearranged(
   claim if keep_root and result is some(better) { has_same_halves(@copies, better.copies) }
 
   // It gives up only if no swap is cheaper, and doesn't stop while one still is.
-  claim if result is none { has_no_cheaper_neighbor(self, min_support, costs) }
-  claim if result is some(better) { has_no_cheaper_neighbor(better, min_support, costs) }
+  claim if result is none { has_no_cheaper_neighbor(self, min_support, costs, keep_root) }
+  claim if result is some(better) {
+    has_no_cheaper_neighbor(better, min_support, costs, keep_root)
+  }
 
   // It has the same copies, in the same hosts.
   claim if result is some(better) {
     identical(better.hosts, @hosts) and has_leaves_of(better, self) and has_leaves_of(self, better)
   }
 
-  is_weak = List.filled_by(@copies.size(), node => is_weak_branch(@copies, node, min_support))
+  is_weak =
+    List.filled_by(@copies.size(), node => is_weak_branch(@copies, node, min_support, keep_root))
   is_turned = order.turned_forks(@copies)
   var draft = Draft.of(@copies.shape, @host_of, is_turned)
   proof draft_has_same_cost(self, draft, costs)
   proof draft_keeps_groups(@copies.shape, @host_of, is_weak, draft)
   pending = order.lowest_on_top(@copies.shape, is_turned)
   if not draft.improve(@hosts.shape, is_weak, costs, @cost(costs), pending) {
-    proof original_is_settled(self, min_support, costs, is_weak, draft)
+    proof original_is_settled(self, min_support, costs, keep_root, is_weak, draft)
     return none
   }
 
@@ -55,16 +61,19 @@ pub fn Reconciliation.rearranged(
   proof names_are_shared(copies, @copies, link_of)
   better = @with_copies(copies)
   proof mirror_has_same_cost(better, draft, link_of, costs)
-  proof strong_groups_are_kept(@copies, copies, min_support, is_weak, draft, link_of)
-  proof strong_links_stay_strong(@copies, copies, min_support, is_weak, draft, link_of)
-  proof new_groups_are_weak(@copies, copies, min_support, is_weak, draft, link_of)
-  proof mirror_is_settled(better, min_support, costs, is_weak, draft, link_of)
+  proof strong_groups_are_kept(@copies, copies, min_support, keep_root, is_weak, draft, link_of)
+  proof halves_are_kept(@copies, copies, min_support, keep_root, is_weak, draft, link_of)
+  proof strong_links_stay_strong(@copies, copies, min_support, keep_root, is_weak, draft, link_of)
+  proof new_groups_are_weak(@copies, copies, min_support, keep_root, is_weak, draft, link_of)
+  proof mirror_is_settled(better, min_support, costs, keep_root, is_weak, draft, link_of)
   better
 }
 
-fn is_weak_branch(copies: Tree, node: Node, min_support: F64) -> Bool {
+// If the root is to stay, the branches just below it count as strong.
+fn is_weak_branch(copies: Tree, node: Node, min_support: F64, keep_root: Bool) -> Bool {
   require node < copies.size()
 
+  if keep_root and copies.parent(node) == copies.root() { return false }
   copies.label(node).support is some(support) and support < min_support
 }
 
@@ -175,12 +184,19 @@ pub spec fn has_same_halves(before: Tree, after: Tree) -> Bool {
 }
 
 // No tree is cheaper that's one swap away, across a branch whose support is below the threshold.
-pub spec fn has_no_cheaper_neighbor(found: Reconciliation, min_support: F64, costs: Costs) -> Bool {
+// If the root is to stay, that leaves out the branches of its two children.
+pub spec fn has_no_cheaper_neighbor(
+  found: Reconciliation,
+  min_support: F64,
+  costs: Costs,
+  keep_root: Bool,
+) -> Bool {
   every other: Reconciliation {
     every swap: Swap {
       every source_of: List<Node> {
         if is_one_swap_away(found, other, swap, source_of)
-            and crosses_weak_branch(found.copies, swap, min_support) {
+            and crosses_weak_branch(found.copies, swap, min_support)
+            and not (keep_root and found.copies.parent(swap.inner) == found.copies.root()) {
           found.cost(costs) <= other.cost(costs)
         }
       }

@@ -136,6 +136,7 @@ proof fn mirror_is_settled(
   found: Reconciliation,
   min_support: F64,
   costs: Costs,
+  keep_root: Bool,
   is_weak: [Bool],
   draft: Draft,
   link_of: [Node],
@@ -143,10 +144,10 @@ proof fn mirror_is_settled(
   require has_hosts_from(found, draft.links, link_of) and is_weak.size == link_of.size
   require search.is_settled(draft.links, found.hosts.shape, is_weak, costs)
   require every node, link in link_of {
-    is_weak[link] or not is_weak_branch(found.copies, node, min_support)
+    is_weak[link] or not is_weak_branch(found.copies, node, min_support, keep_root)
   }
 
-  claim has_no_cheaper_neighbor(found, min_support, costs)
+  claim has_no_cheaper_neighbor(found, min_support, costs, keep_root)
 
   prove every other: Reconciliation {
     every swap: Swap {
@@ -166,17 +167,29 @@ proof fn original_is_settled(
   found: Reconciliation,
   min_support: F64,
   costs: Costs,
+  keep_root: Bool,
   is_weak: [Bool],
   draft: Draft,
 ) {
   require search.is_draft_of(found.copies.shape, found.host_of, draft.links)
     and is_weak.size == draft.links.size
   require search.is_settled(draft.links, found.hosts.shape, is_weak, costs)
-  require every node, it_is in is_weak { it_is == is_weak_branch(found.copies, node, min_support) }
-  claim has_no_cheaper_neighbor(found, min_support, costs)
+  require every node, it_is in is_weak {
+    it_is == is_weak_branch(found.copies, node, min_support, keep_root)
+  }
+
+  claim has_no_cheaper_neighbor(found, min_support, costs, keep_root)
 
   draft_has_same_cost(found, draft, costs)
-  mirror_is_settled(found, min_support, costs, is_weak, draft, range_list(0, is_weak.size))
+  mirror_is_settled(
+    found,
+    min_support,
+    costs,
+    keep_root,
+    is_weak,
+    draft,
+    range_list(0, is_weak.size),
+  )
 }
 
 // A strong link keeps its group, and so its label.
@@ -184,18 +197,23 @@ proof fn strong_links_stay_strong(
   before: Tree,
   after: Tree,
   min_support: F64,
+  keep_root: Bool,
   is_weak: [Bool],
   draft: Draft,
   link_of: [Node],
 ) {
   require search.keeps_groups(before.shape, is_weak, draft.links)
   require mirrors(after.shape, draft.links, link_of) and has_names_from(after, before, link_of)
-  require every node, it_is in is_weak { it_is == is_weak_branch(before, node, min_support) }
-  require has_labels_by_group(after, before)
-  claim every node, link in link_of {
-    is_weak[link] or not is_weak_branch(after, node, min_support)
+  require every node, it_is in is_weak {
+    it_is == is_weak_branch(before, node, min_support, keep_root)
   }
 
+  require has_labels_by_group(after, before)
+  claim every node, link in link_of {
+    is_weak[link] or not is_weak_branch(after, node, min_support, keep_root)
+  }
+
+  halves_are_kept(before, after, min_support, keep_root, is_weak, draft, link_of)
   prove every node, link in link_of {
     is_weak[link] or identical(after.label(node), before.label(link))
   } by {

@@ -232,13 +232,17 @@ proof fn strong_groups_are_kept(
   before: Tree,
   after: Tree,
   min_support: F64,
+  keep_root: Bool,
   is_weak: [Bool],
   draft: Draft,
   link_of: [Node],
 ) {
   require search.keeps_groups(before.shape, is_weak, draft.links)
   require mirrors(after.shape, draft.links, link_of) and has_names_from(after, before, link_of)
-  require every node, it_is in is_weak { it_is == is_weak_branch(before, node, min_support) }
+  require every node, it_is in is_weak {
+    it_is == is_weak_branch(before, node, min_support, keep_root)
+  }
+
   claim keeps_strong_groups(before, after, min_support)
 
   prove every node in 0..before.size() {
@@ -248,18 +252,80 @@ proof fn strong_groups_are_kept(
   }
 }
 
-// A new group took the place of a weak one, and has no more support than that had.
-proof fn new_groups_are_weak(
+// If both of the root's children are strong, neither can come to hang from anything but the root.
+proof fn half_stays_at_root(
+  before: Shape,
+  after: Shape,
+  is_weak: [Bool],
+  draft: Draft,
+  link_of: [Node],
+  twin: Node,
+) {
+  require search.keeps_groups(before, is_weak, draft.links) and mirrors(after, draft.links, link_of)
+  require twin < after.size() and link_of[twin] < before.root()
+  require before.parent(link_of[twin]) == before.root()
+  require not is_weak[link_of[twin]] and not is_weak[before.sibling(link_of[twin])]
+  claim twin < after.root() and after.parent(twin) == after.root()
+
+  prove link_of[after.root()] == before.root()
+
+  above = link_of[after.parent(twin)]
+  prove draft.links[link_of[twin]].parent == above
+  prove not before.contains(link_of[twin], above)
+  prove not before.contains(before.sibling(link_of[twin]), above)
+  prove above == before.root()
+}
+
+proof fn halves_are_kept(
   before: Tree,
   after: Tree,
   min_support: F64,
+  keep_root: Bool,
   is_weak: [Bool],
   draft: Draft,
   link_of: [Node],
 ) {
   require search.keeps_groups(before.shape, is_weak, draft.links)
   require mirrors(after.shape, draft.links, link_of) and has_names_from(after, before, link_of)
-  require every node, it_is in is_weak { it_is == is_weak_branch(before, node, min_support) }
+  require every node, it_is in is_weak {
+    it_is == is_weak_branch(before, node, min_support, keep_root)
+  }
+
+  claim if keep_root { has_same_halves(before, after) }
+  claim every node, link in link_of {
+    if keep_root and before.parent(link) == before.root() { after.parent(node) == after.root() }
+  }
+
+  if not keep_root { return }
+  prove every node, link in link_of {
+    if before.parent(link) == before.root() {
+      after.parent(node) == after.root() and tree.is_same_group(before, link, after, node)
+    }
+  } by {
+    prove before.parent(before.shape.sibling(link)) == before.root()
+    half_stays_at_root(before.shape, after.shape, is_weak, draft, link_of, node)
+    strong_group_is_kept(before, after, is_weak, draft, link_of, node)
+  }
+
+  prove every half in 0..before.size() { link_of[node_of(link_of, half)] == half }
+}
+
+// A new group took the place of a weak one, and has no more support than that had.
+proof fn new_groups_are_weak(
+  before: Tree,
+  after: Tree,
+  min_support: F64,
+  keep_root: Bool,
+  is_weak: [Bool],
+  draft: Draft,
+  link_of: [Node],
+) {
+  require search.keeps_groups(before.shape, is_weak, draft.links)
+  require mirrors(after.shape, draft.links, link_of) and has_names_from(after, before, link_of)
+  require every node, it_is in is_weak {
+    it_is == is_weak_branch(before, node, min_support, keep_root)
+  }
+
   require has_labels_by_group(after, before)
   claim keeps_strong_groups(after, before, min_support)
 

@@ -38,12 +38,13 @@ fn exchanged(tree: Tree, at: Int, one: Int, other: Int) -> Text {
 }
 
 // Explains every tree that's one swap away, from scratch.
-fn has_cheaper_neighbor(found: Reconciliation, costs: Costs) -> Bool {
+fn has_cheaper_neighbor(found: Reconciliation, costs: Costs, keep_root: Bool) -> Bool {
   tree = found.copies
   for node in 0..tree.size() {
     if not is_weak(tree, node) { continue }
     (left, right) = tree.children(node) else continue
     parent = tree.parent(node) else continue
+    if keep_root and parent == tree.root() { continue }
     (first, second) = tree.children(parent) else panic("a parent has children")
     uncle = if first == node { second } else { first }
     var partners: List<Int> = [uncle]
@@ -75,12 +76,18 @@ test "it stops only then in trees whose branches are all weak" (seed: u64) {
   }
 }
 
-fn check_stopping(found: Reconciliation, costs: Costs) {
-  rearrangement = found.rearranged(70.0, costs)
-  expect (rearrangement is not none) == has_cheaper_neighbor(found, costs)
+test "if the root stays, it stops exactly when no swap below it is cheaper" (seed: u64) {
+  var rng = random.new(seed)
+  costs = Costs { duplication: rng.below(4), loss: rng.below(4) }
+  check_stopping(random_case(edit rng, 16, 8, ["10", "10", "10", "90"]), costs, keep_root: true)
+}
+
+fn check_stopping(found: Reconciliation, costs: Costs, keep_root: Bool = false) {
+  rearrangement = found.rearranged(70.0, costs, keep_root)
+  expect (rearrangement is not none) == has_cheaper_neighbor(found, costs, keep_root)
 
   better = rearrangement else return
-  expect not has_cheaper_neighbor(better, costs)
+  expect not has_cheaper_neighbor(better, costs, keep_root)
   expect better.cost(costs) < found.cost(costs)
   expect better == explain(better.copies.to_newick(), found.hosts.to_newick())
 }

@@ -54,10 +54,13 @@ test "no order of children or rows changes the groups, the labels or the cost" (
       shuffled(edit rng, found.hosts).to_newick(),
     )
     costs = Costs { duplication: rng.below(4), loss: rng.below(4) }
-    (expected, better) = (found.rearranged(70.0, costs), other.rearranged(70.0, costs))
-    expect better?.tally == expected?.tally
-    expect better.map(it => labels_by_group(it.copies))
-      == expected.map(it => labels_by_group(it.copies))
+    for keep_root in [false, true] {
+      expected = found.rearranged(70.0, costs, keep_root)
+      better = other.rearranged(70.0, costs, keep_root)
+      expect better?.tally == expected?.tally
+      expect better.map(it => labels_by_group(it.copies))
+        == expected.map(it => labels_by_group(it.copies))
+    }
   }
 }
 
