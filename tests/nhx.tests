@@ -49,6 +49,11 @@ test "old tags in the input have no effect" {
   expect found.copies.to_newick() == "(a1,b1);"
 }
 
+test "a host's name has no comma or parenthesis for a viewer to split the text at" {
+  expect explain("(a1,b1);", "(a,b)'Muridae (rats, mice)';").to_nhx()
+    == "(a1[&&NHX:S=a],b1[&&NHX:S=b])[&&NHX:S=Muridae %28rats%2C mice%29:D=N];"
+}
+
 // What `S` gives for an ancestor host with this name.
 fn host_tag(name: Str) -> Text {
   found = explain("(a1,b1);", "(a,b)'{name.replace("'", "''")}';")
@@ -59,13 +64,22 @@ fn host_tag(name: Str) -> Text {
 test host_tag {
   "Homo sapiens"         => "Homo sapiens"
   "9606"                 => "9606"
-  "it's (é,b); c=50%"    => "it's (é,b); c=50%"
-  "a%20b%3a"             => "a%20b%3a"
+  "50% é"                => "50% é"
+  "%4 %g1 %1g %"         => "%4 %g1 %1g %"
+
+  "it's (é,b); c=50%"    => "it%27s %28é%2Cb%29%3B c%3D50%"
+  `x="y";z's`            => "x%3D%22y%22%3Bz%27s"
+  "x\ny"                 => "x%0Ay"
+  "\u{0}\t\u{1f}\u{7f}"  => "%00%09%1F%7F"
+  "\u{85}\u{2028}"       => "\u{85}\u{2028}"
+  "a%20b%3a"             => "a%2520b%253a"
+  "5%2c"                 => "5%252c"
+  "%41"                  => "%2541"
 
   "O157:H7"              => "O157%3AH7"
   "[Clostridium] leptum" => "%5BClostridium%5D leptum"
-  "x:D=Y"                => "x%3AD=Y"
-  "x:B=100"              => "x%3AB=100"
+  "x:D=Y"                => "x%3AD%3DY"
+  "x:B=100"              => "x%3AB%3D100"
   "x]name["              => "x%5Dname%5B"
   "O157%3AH7"            => "O157%253AH7"
   "%5B%5D%25%:"          => "%255B%255D%2525%%3A"
