@@ -40,7 +40,7 @@ fn Reconciliation.tags(self, node: Node) -> Text {
 // a comment. A percent sign is escaped only where it would pass for an escape.
 fn escaped(name: Str) -> Text {
   claim unescaped(result.bytes) == name.bytes
-  claim every byte in result.bytes { byte != ':' and byte != '[' and byte != ']' }
+  claim every byte in result.bytes { not is_syntax(byte) }
 
   proof escapes_read_back(name.bytes)
   var text = "", start = 0

@@ -6,20 +6,36 @@ spec fn tags_give(tags: [u8], host: [u8], is_leaf: Bool, is_duplication: Bool) -
   parts.size == 1 + (if host.size > 0 { 1 } else { 0 }) + (if is_leaf { 0 } else { 1 })
     and parts[0].size == 0
     and (host.size == 0
-      or (parts[1].size >= 2 and parts[1][..2] == "S=".bytes and unescaped(parts[1][2..]) == host))
+      or (parts[1].size >= 2 and parts[1][..2] == "S=".bytes and is_spelling_of(parts[1][2..], host)))
     and (is_leaf or parts[parts.size - 1] == if is_duplication { "D=Y".bytes } else { "D=N".bytes })
+}
+
+// A viewer finds nothing in it to split the text at, and percent-decoding it gives the name.
+spec fn is_spelling_of(value: [u8], name: [u8]) -> Bool {
+  (every byte in value { not is_syntax(byte) }) and unescaped(value) == name
+}
+
+// A reader of Newick or of its tags could act on this byte.
+spec fn is_syntax(byte: u8) -> Bool {
+  byte is '(' | ')' | ',' | ';' | ':' | '[' | ']' | '=' | '\'' | '"' | 0..=31 | 127
+}
+
+spec fn hex_value(digit: u8) -> Int? {
+  if digit is '0'..='9' { return Int(digit) - '0' }
+  if digit is 'A'..='F' { return Int(digit) - 'A' + 10 }
+  if digit is 'a'..='f' { return Int(digit) - 'a' + 10 }
+  none
 }
 
 // The byte that the escape at the start of `text` stands for, if there's one.
 spec fn escaped_byte(text: [u8]) -> u8? {
   if text.size < 3 or text[0] != '%' { return none }
-  if text[1] == '3' and text[2] == 'A' { return u8(':') }
-  if text[1] == '5' and text[2] == 'B' { return u8('[') }
-  if text[1] == '5' and text[2] == 'D' { return u8(']') }
-  if text[1] == '2' and text[2] == '5' { return u8('%') }
-  none
+  high = hex_value(text[1]) else return none
+  low = hex_value(text[2]) else return none
+  u8(16 * high + low)
 }
 
+// Ordinary percent-decoding, which leaves a `%` alone unless two hex digits follow it.
 spec fn unescaped(text: [u8]) -> [u8] {
   decreases text.size
 

@@ -97,6 +97,24 @@ test "no host's name can add a tag, end its comment or pass for another name" {
   expect Set.of(tags).size == tags.size
 }
 
+test "just the characters that a viewer could act on are escaped" {
+  for code in 0..300 {
+    char = Char.of(u32(code)) else panic("these are all characters")
+    is_escaped = code < 32 or code == 127 or `():,;=[]'"`.contains("{char}")
+    expected = if is_escaped { "%" + code.hex(2).upper_ascii() } else { "{char}" }
+    expect host_tag("x{char}y") == "x{expected}y"
+  }
+}
+
+test "a percent sign is escaped just when it would pass for an escape" {
+  for first in 0..128 {
+    for pair in ["{Char(u8(first))}0", "0{Char(u8(first))}"] {
+      is_escape = pair.bytes.all(byte => "0123456789abcdefABCDEF".bytes.has(byte))
+      expect host_tag("%{pair}") == (if is_escape { "%25" } else { "%" }) + host_tag(pair)
+    }
+  }
+}
+
 // A node's label and length as they're written, and the tag that its support needs, if any.
 const endings: List<(Text, Text)> = [
   ("", ""),
