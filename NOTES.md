@@ -1,7 +1,7 @@
 # Notes
 
 ## Open questions
-- How should the tag `S` give a host's name that NHX can't hold, such as `O157:H7` or `[Clostridium] leptum`? NHX has no quotes, so written as it is, such a name would add a tag or end the comment, against rules 12 and 16. For now, just the colons and brackets are escaped, as in `S=O157%3AH7`. If your viewer also trips on spaces, commas, parentheses, quotes or `=` in a tag, should those be escaped too?
+None.
 
 ## Rules that must always hold
 1. Each of my leaf copies stays in the host that I gave it.
@@ -55,4 +55,3 @@
 - Of two equal sides, the smaller is the one with the first name. Names go in the order of their bytes.
 - A tree of one leaf has no rootings to list, and is its own cheapest rooting. A bad map is refused even then.
 - An explanation's NHX text is the copies' Newick with one comment on each node, after its length. The tags are `S` if the host has a name, even a shared one, `D` on an ancestor, and `B` where the plain Newick has one. The limit on losses doesn't apply.
-- In `S`, a name's `:`, `[` and `]` are written as `%3A`, `%5B` and `%5D`. A `%` is written as `%25` only before `3A`, `5B`, `5D` or `25`, so that different names never look alike.

@@ -121,7 +121,7 @@ fn main() {
 | `D` | `Y` on a duplication and `N` on a shared split. A leaf has none. |
 | `B` | The support, just where the plain Newick has a `B`. |
 
-NHX has no quotes, so `:`, `[` and `]` in a host's name are written as `%3A`, `%5B` and `%5D`, as in `S=O157%3AH7`. A `%` is written as `%25` only before `3A`, `5B`, `5D` or `25`. The rest of a name is written as it is, spaces included.
+NHX has no quotes, so a host's name is percent-encoded where a viewer could trip on it. Each of `( ) [ ] , ; : = ' "` and each ASCII control character is written as `%` and two capital hex digits, as in `S=O157%3AH7` and `S=Muridae %28rats%2C mice%29`. A `%` is written as `%25` just when two hex digits of either case follow it, so ordinary percent-decoding, which leaves any other `%` alone, gives the name back. The rest of a name is written as it is, spaces included.
 
 Losses aren't drawn, so there's no limit on them, and a million copies take under a second at any depth. `from_newick` reads the text back as the copies' tree, and ignores `S` and `D`.
 
@@ -201,8 +201,8 @@ A branch's support and length stay with its division of the leaves, whichever wa
 
 **NHX tags**
 - Each node's `S` and `D` give the host and the event that the explanation has for it. It has an `S` exactly when its host has a name, and a `D` exactly when it's an ancestor.
-- Undoing the four escapes in `S` gives exactly the host's name.
-- No host's name can put a colon or a bracket in `S`, so none can add a tag or end the comment. Commas, parentheses, quotes and line breaks aren't escaped, and may still trip a viewer.
+- Percent-decoding `S` gives exactly the host's name.
+- No host's name can put a parenthesis, a bracket, a comma, a semicolon, a colon, an `=`, a quote or an ASCII control character in `S`. So none can add a node or a tag, or end the comment.
 
 These three are proved of the tags that are made for each node. That `to_nhx` writes them all, each on its own node, is only tested.
 
@@ -235,7 +235,7 @@ The proofs don't limit time or memory, and don't say that Newick text becomes th
 
 **Only tested**
 - Reading and writing Newick, rooted or unrooted. That includes that each form of support acts as the plain number does, and that a written tree reads back the same.
-- The NHX text around each node's `S` and `D`, including its `B`.
+- The NHX text around each node's `S` and `D`, including its `B`, and that no more of a name is escaped than has to be.
 - `describe`, the report's text, and the flaw and the row or leaf that a refusal names.
 - Which swap is made when several are cheaper, and that a rearrangement doesn't depend on how the trees were written.
 - Where rooting leaves ancestors' names and joined supports.

@@ -5,8 +5,8 @@ part of reconciliation
 
 // The text of `copies.to_newick()`, with one comment on each node, such as `[&&NHX:S=apes:D=Y]`.
 // `S` is the host's name, if it has one. `D` is `Y` on a duplication and `N` on a shared split.
-// Any `B` comes last. Colons and brackets in a host's name are escaped, as in `S=O157%3AH7`. Losses
-// aren't drawn, so there's no limit on them.
+// Any `B` comes last. Punctuation that a viewer could act on is percent-encoded in a host's name,
+// as in `S=O157%3AH7`. Losses aren't drawn, so there's no limit on them.
 pub fn Reconciliation.to_nhx(self) -> Text {
   claim never panics
 
@@ -36,8 +36,10 @@ fn Reconciliation.tags(self, node: Node) -> Text {
   tags
 }
 
-// NHX has no quotes, so a colon in a name would start another tag, and a bracket would start or end
-// a comment. A percent sign is escaped only where it would pass for an escape.
+// NHX has no quotes, and a viewer may split the text at these even within a comment.
+const reserved = ascii_set_where(c => c < ' ' or c == 127 or `():,;=[]'"`.has(c))
+
+// A percent sign is escaped only where it would pass for an escape.
 fn escaped(name: Str) -> Text {
   claim unescaped(result.bytes) == name.bytes
   claim every byte in result.bytes { not is_syntax(byte) }
@@ -48,16 +50,11 @@ fn escaped(name: Str) -> Text {
     invariant text.bytes + name.bytes[start..at] + escaped_all(name.bytes[at..])
       == escaped_all(name.bytes)
 
-    code = match byte {
-      ':' => "%3A"
-      '[' => "%5B"
-      ']' => "%5D"
-      '%' if starts_with_escape(name.bytes[at..]) => "%25"
-      else => continue
-    }
-
+    if not reserved.has(byte) and not starts_with_escape(name.bytes[at..]) { continue }
     text.add(name[start..at])
-    text.add(code)
+    text.push('%')
+    text.push(hex_digit(byte / 16))
+    text.push(hex_digit(byte % 16))
     start = at + 1
   }
 
@@ -67,5 +64,11 @@ fn escaped(name: Str) -> Text {
 }
 
 fn starts_with_escape(bytes: [u8]) -> Bool {
-  ["%3A", "%5B", "%5D", "%25"].any(code => bytes.starts_with(code))
+  bytes is ['%', high, low, ..] and high.to_digit(16) is not none and low.to_digit(16) is not none
+}
+
+fn hex_digit(value: u8) -> u8 {
+  require value < 16
+
+  if value < 10 { '0' + value } else { 'A' + (value - 10) }
 }

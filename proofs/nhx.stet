@@ -6,7 +6,9 @@ spec fn tags_give(tags: [u8], host: [u8], is_leaf: Bool, is_duplication: Bool) -
   parts.size == 1 + (if host.size > 0 { 1 } else { 0 }) + (if is_leaf { 0 } else { 1 })
     and parts[0].size == 0
     and (host.size == 0
-      or (parts[1].size >= 2 and parts[1][..2] == "S=".bytes and is_spelling_of(parts[1][2..], host)))
+      or (parts[1].size >= 2
+        and parts[1][..2] == "S=".bytes
+        and is_spelling_of(parts[1][2..], host)))
     and (is_leaf or parts[parts.size - 1] == if is_duplication { "D=Y".bytes } else { "D=N".bytes })
 }
 
@@ -47,16 +49,13 @@ spec fn unescaped(text: [u8]) -> [u8] {
 // How the first byte of `rest` is written.
 spec fn spelling(rest: [u8]) -> [u8] {
   if rest.size == 0 { return [] }
-  if rest[0] == ':' { return "%3A".bytes }
-  if rest[0] == '[' { return "%5B".bytes }
-  if rest[0] == ']' { return "%5D".bytes }
-  if escaped_byte(rest) is not none { return "%25".bytes }
-  [rest[0]]
+  if not is_syntax(rest[0]) and escaped_byte(rest) is none { return [rest[0]] }
+  ['%', hex_digit(rest[0] / 16), hex_digit(rest[0] % 16)]
 }
 
 spec fn escaped_all(rest: [u8]) -> [u8] {
   decreases rest.size
-  claim every byte in result { byte != ':' and byte != '[' and byte != ']' }
+  claim every byte in result { not is_syntax(byte) }
 
   if rest.size == 0 { [] } else { spelling(rest) + escaped_all(rest[1..]) }
 }
