@@ -54,3 +54,14 @@ test "no name can add a line to a report, or reach the terminal as a command" {
   expect lines.size == 1 + found.events().size
   expect not lines.any(line => line.char_list().any(c => c.is_unsafe_to_print()))
 }
+
+test "a name with a comma or a quote is quoted within an ancestor's description" {
+  copies = Tree.from_newick("(('a1, b1',c1),(a1,'b1, c1'));")
+  expect [0, 2, 5].map(node => copies.describe(node))
+    == ["a1, b1", "ancestor('a1, b1', c1)", "ancestor(a1, 'b1, c1')"]
+  expect Tree.from_newick("('a5''utr','b 1');").describe(2) == "ancestor('a5''utr', b 1)"
+
+  lines = explain(copies.to_newick(), "(((a,b)AB,c)ABC,d);").report().lines()
+  expect lines.has("ancestor('a1, b1', c1) split along with ABC")
+  expect lines.has("ancestor(a1, 'b1, c1') split along with AB")
+}
