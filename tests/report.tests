@@ -1,5 +1,5 @@
 import random
-import reconcile { Row, Tree }
+import reconcile { Label, Row, Tree }
 import ./cases { explain, random_case }
 
 test "a report tells a host from an ancestor that had the same name" {
@@ -64,4 +64,23 @@ test "a name with a comma or a quote is quoted within an ancestor's description"
   lines = explain(copies.to_newick(), "(((a,b)AB,c)ABC,d);").report().lines()
   expect lines.has("ancestor('a1, b1', c1) split along with ABC")
   expect lines.has("ancestor(a1, 'b1, c1') split along with AB")
+}
+
+test "no two pairs of leaves describe an ancestor alike, whatever their names" {
+  var names = List<Text>(), longest: List<Text> = [""]
+  for _ in 0..3 {
+    longest = longest.flat_map(name => ["a", ",", " ", ", ", "'"].map(last => "{name}{last}"))
+    for name in longest { names.push_unique(name) }
+  }
+
+  var seen = Set<Text>()
+  for one in names {
+    for other in names {
+      if one == other { continue }
+      leaves = [one, other].map(name => Row { label: Label { name }, parent: 0 })
+      description = Tree.new([Row {}] + leaves).describe(2)
+      expect not seen.has(description)
+      seen.add(description)
+    }
+  }
 }
