@@ -37,7 +37,7 @@ None.
 - A report's limit is one of losses, and its bytes aren't limited. With long names, pass a lower limit.
 - A negative limit on the losses refuses every history.
 - Names are compared exactly. An underscore in Newick stays an underscore, and ancestors' names needn't be unique.
-- In `describe` and the report, an ancestor goes by two of its leaves if it has no name, or if another node has its name too.
+- In `describe` and the report, an ancestor goes by two of its leaves if it has no name, or if another node has its name too. Inside `ancestor(…)`, a name with a comma or a single quote is quoted as in Newick, and a name that stands alone never is.
 - The report shows a line break or another control character in a name as U+FFFD.
 - Newick text holds one tree, and its last semicolon is optional. An outermost node with three children is refused, unless the text is read as an unrooted tree.
 - In Newick, an ancestor's name that looks like a number, or like numbers joined by `/`, needs quotes.

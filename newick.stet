@@ -240,12 +240,14 @@ fn add_support(edit label: Label, support: F64) {
   if label.support is not some(known) or known < support { label.support = support }
 }
 
+fn quoted(name: Str) -> Text { "'{name.replace("'", "''")}'" }
+
 fn write_label(edit text: Text, label: Label, is_leaf: Bool, tags: Str) {
   Label { name, support, length, joined_supports } = label
   looks_like_support =
     not is_leaf and (name.to_float() is not none or parse_joined(name) is not none)
   if looks_like_support or name.find_in(delimiters) is not none or name.starts_with("\u{feff}") {
-    text.add("'{name.replace("'", "''")}'")
+    text.add(quoted(name))
   } else {
     text.add(name)
   }

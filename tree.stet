@@ -78,14 +78,23 @@ pub fn Tree.label(self, node: Node) -> read Label {
 }
 
 // A node's name. An ancestor that has none of its own goes by a leaf from each side, as in
-// "ancestor(a, b)".
+// "ancestor(a, b)". There, a name with a comma or a single quote is quoted as in Newick.
 pub fn Tree.describe(self, node: Node) -> Text {
   require node < @size()
 
   name = @labels[node].name
   (left, right) = @children(node) else return name
   if not name.is_empty() and not @shared_names.has(name) { return name }
-  "ancestor({@labels[@shape.first_leaf(left)].name}, {@labels[@shape.first_leaf(right)].name})"
+  var text = "ancestor("
+  add_listed_name(edit text, @labels[@shape.first_leaf(left)].name)
+  text.add(", ")
+  add_listed_name(edit text, @labels[@shape.first_leaf(right)].name)
+  text + ")"
+}
+
+// A bare comma could pass for the one between two names, and a bare quote for a quoted name's.
+fn add_listed_name(edit text: Text, name: Str) {
+  if name.has(',') or name.has('\'') { text.add(quoted(name)) } else { text.add(name) }
 }
 
 pub fn Tree.find_leaf(self, name: Str) -> Node? {
