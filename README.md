@@ -241,4 +241,4 @@ The proofs don't limit time or memory, and don't say that Newick text becomes th
 - Where rooting leaves ancestors' names and joined supports.
 - `leaf_names`, `smaller_side`, the order of ties in `Rooting.list`, and that its first entry is the root that's chosen.
 
-The tests also compare the cost with a search of every history, on small trees, and check that memory grows in step with the trees and the limit. They run trees of 200,000 leaves, and root and tag trees of a million.
+The tests also compare the cost with a search of every history, on small trees, and check that memory grows in step with the trees and the limit. They run trees of 200,000 leaves, and rearrange, root and tag trees of a million.

@@ -3,9 +3,9 @@
 import random
 import reconcile { Reconciliation, Rooting, Tally, Tree, UnrootedTree }
 
-data Wrong { what: Text }
+pub data Wrong { what: Text }
 
-fn check(holds: Bool, what: Str) {
+pub fn check(holds: Bool, what: Str) {
   if not holds { fail Wrong { what } }
 }
 
@@ -16,7 +16,7 @@ fn ladder(names: [Text]) -> Tree {
   Tree.from_newick(text)
 }
 
-fn random_tree(edit rng: random.Rng, take subtrees: List<Text>) -> Tree {
+pub fn random_tree(edit rng: random.Rng, take subtrees: List<Text>) -> Tree {
   while subtrees.size > 1 {
     left = subtrees.swap_remove(rng.below(subtrees.size))
     right = subtrees.swap_remove(rng.below(subtrees.size))
