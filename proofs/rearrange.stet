@@ -253,29 +253,6 @@ proof fn strong_groups_are_kept(
 }
 
 // If both of the root's children are strong, neither can come to hang from anything but the root.
-proof fn half_stays_at_root(
-  before: Shape,
-  after: Shape,
-  is_weak: [Bool],
-  draft: Draft,
-  link_of: [Node],
-  twin: Node,
-) {
-  require search.keeps_groups(before, is_weak, draft.links) and mirrors(after, draft.links, link_of)
-  require twin < after.size() and link_of[twin] < before.root()
-  require before.parent(link_of[twin]) == before.root()
-  require not is_weak[link_of[twin]] and not is_weak[before.sibling(link_of[twin])]
-  claim twin < after.root() and after.parent(twin) == after.root()
-
-  prove link_of[after.root()] == before.root()
-
-  above = link_of[after.parent(twin)]
-  prove draft.links[link_of[twin]].parent == above
-  prove not before.contains(link_of[twin], above)
-  prove not before.contains(before.sibling(link_of[twin]), above)
-  prove above == before.root()
-}
-
 proof fn halves_are_kept(
   before: Tree,
   after: Tree,
@@ -303,11 +280,8 @@ proof fn halves_are_kept(
     }
   } by {
     prove before.parent(before.shape.sibling(link)) == before.root()
-    half_stays_at_root(before.shape, after.shape, is_weak, draft, link_of, node)
     strong_group_is_kept(before, after, is_weak, draft, link_of, node)
   }
-
-  prove every half in 0..before.size() { link_of[node_of(link_of, half)] == half }
 }
 
 // A new group took the place of a weak one, and has no more support than that had.

@@ -209,6 +209,23 @@ pub proof fn swap_leaves_a_tree(draft: Draft, hosts: Shape, swap: Swap) {
   require is_placed(draft.links, hosts) and is_swap(draft.links, swap)
   claim is_linked(swapped(draft.links, hosts, swap), swapped_sizes(draft.links, draft.sizes, swap))
   claim is_placed(swapped(draft.links, hosts, swap), hosts)
+
+  // The highest fork that's touched has the same leaves as before, so it keeps its host.
+  swap_changes_two_forks(draft, hosts, swap)
+  (links, after) = (draft.links, swapped(draft.links, hosts, swap))
+  if is_plain_swap(links, swap) {
+    prove hosts.is_common_ancestor(
+      links[swap.outer].host,
+      after[swap.inner].host,
+      links[swap.moved].host,
+    )
+  } else {
+    prove hosts.is_common_ancestor(
+      links[links.size - 1].host,
+      after[swap.inner].host,
+      after[swap.outer].host,
+    )
+  }
 }
 
 pub spec fn Draft.after(self, hosts: Shape, swap: Swap) -> Draft {
@@ -297,7 +314,6 @@ proof fn root_swap_saves(draft: Draft, hosts: Shape, costs: Costs, swap: Swap) {
   top_costs(links, hosts, costs, swap)
   undoing = Swap { ..swap, moved: swap.uncle, uncle: swap.moved }
   prove beside_uncle(after, undoing) == beside_uncle(links, swap)
-  prove is_root_swap(after, undoing)
   top_costs(after, hosts, costs, undoing)
   few_costs_differ(links, after, hosts, costs, swap.inner, swap.outer, links.size - 1, links.size)
 }
@@ -316,6 +332,7 @@ proof fn top_costs(links: [Link], hosts: Shape, costs: Costs, swap: Swap) {
       links[swap.uncle].host,
     )
 
+  // Each of the three forks gives one term of `cost_of_four`.
   fork_costs(links, hosts, costs, swap.inner, swap.kept, swap.moved)
   fork_costs(links, hosts, costs, swap.outer, beside_uncle(links, swap), swap.uncle)
   fork_costs(links, hosts, costs, links.size - 1, swap.inner, swap.outer)
@@ -451,7 +468,6 @@ proof fn root_has_two_swaps(draft: Draft, hosts: Shape, costs: Costs, swap: Swap
       saving_of(links, hosts, costs, next) == one or saving_of(links, hosts, costs, next) == second
     }
   } by {
-    cases next.inner == swap.inner
     prove not is_plain_swap(links, next)
   }
 
