@@ -1,4 +1,5 @@
 # Reviews
+Gaps 2, 4, 7, 9 and 10 below have since been closed. The owner has chosen to leave the others as they are.
 
 ## 2027-01-09, at cf83fc2
 **No bug was found.**
