@@ -1,6 +1,6 @@
 import random
 import reconcile { Tree, UnmatchedLeaf }
-import ./cases { groups_of, random_newick }
+import ./cases { explain, groups_of, random_newick }
 
 test "groups match whatever the order of their leaves" {
   tree = Tree.from_newick("(((a,b),c),d)")
@@ -20,4 +20,19 @@ test "every shared group is found, and no other" (seed: u64) {
   other = Tree.from_newick(random_newick(edit rng, leaves))
   twins = tree.match_groups(other)
   for node, group in groups_of(tree) { expect twins[node] == groups_of(other).find(group) }
+}
+
+test "matching shows which group a rearrangement replaced" {
+  found = explain("(((a1,c1)10,b1)90,d1);", "(((a,b),c),d);")
+  better = found.rearranged(70.0) else panic("a swap is cheaper")
+  (before, after) = (found.copies, better.copies)
+  expect after.to_newick() == "((c1,(a1,b1)0)90,d1);"
+
+  twins = before.match_groups(after)
+  for node, twin in twins {
+    expect (twin is none) == (before.describe(node) == "ancestor(a1, c1)")
+  }
+
+  expect before.label(4).support == 90.0
+  expect twins[4].map(twin => after.describe(twin)) == "ancestor(c1, a1)"
 }

@@ -84,3 +84,22 @@ test "no two pairs of leaves describe an ancestor alike, whatever their names" {
     }
   }
 }
+
+test "a report has the totals, and then a line for each event" {
+  expect explain("((a1,b1),a2);", "(((a,b),c),d);").report().lines() == [
+    "1 duplication, 1 loss",
+    "ancestor(a1, a2) arose in ancestor(a, b)",
+    "ancestor(a1, a2) was duplicated in ancestor(a, b)",
+    "a copy was lost in b, on the way to a2",
+    "ancestor(a1, b1) split along with ancestor(a, b)",
+  ]
+
+  expect explain("a1;", "(((a,b),c),d);").report() == "0 duplications, 0 losses\na1 arose in a\n"
+}
+
+fn origin_line(host: Str) -> Text { explain("(a1,b1);", "(a,b)'{host}';").report().lines()[1] }
+
+test origin_line {
+  "x\ny"                 => "ancestor(a1, b1) arose in x\u{fffd}y"
+  "Muridae (rats, mice)" => "ancestor(a1, b1) arose in Muridae (rats, mice)"
+}

@@ -41,3 +41,20 @@ test "nothing is exchanged if a half is strong or has no support, or if the cost
 
   expect explain(copies, hosts).rearranged(70.0) is none
 }
+
+test "rooting afresh gives both halves the one support, so that they can be exchanged" {
+  found = explain("((a1,c1)30,(b1,d1));", hosts)
+  expect found.rearranged(70.0) is none
+
+  copies = found.copies.unrooted()
+  host_names = Map<Text, Text>.of(copies.leaf_names(), name => (name, name[..1]))
+  rooted = Reconciliation.cheapest_rooting(copies, found.hosts, host_names)
+  expect rooted.copies.to_newick() == "((a1,c1)30,(b1,d1)30);"
+  expect rooted.rearranged(70.0)?.copies.to_newick() == "((a1,b1)0,(c1,d1)0);"
+}
+
+test "both new groups get the lowest support, if that's negative" {
+  found = explain("((a1,c1)-3,(b1,d1)-7);", hosts)
+  expect found.rearranged(-2.0)?.copies.to_newick() == "((a1,b1)-7,(c1,d1)-7);"
+  expect found.rearranged(-5.0) is none
+}

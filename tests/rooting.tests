@@ -168,3 +168,17 @@ test "the first entry is the one that's chosen, wherever the text starts from" (
       == groups_of(found.copies).sorted()
   }
 }
+
+test "taking the root off a rearranged tree can give a new group's 0 to a branch with no support" {
+  (hosts, host_names) = (Tree.from_newick(four_hosts), by_letter(["a1", "b1", "c1", "d1"]))
+  found = Reconciliation.new(Tree.from_newick("(a1,((d1,b1),c1)40);"), hosts, host_names)
+  better = found.rearranged(70.0) else panic("a swap is cheaper")
+  expect found.cost() == 9 and better.cost() == 5 and better.rearranged(70.0) is none
+  expect better.copies.to_newick() == "((d1,b1),(a1,c1)0);"
+
+  rooted = Reconciliation.cheapest_rooting(better.copies.unrooted(), hosts, host_names)
+  expect rooted.copies.to_newick() == "(d1,(b1,(a1,c1)0));" and rooted.cost() == 4
+
+  best = rooted.rearranged(70.0) else panic("a swap is cheaper")
+  expect best.copies.to_newick() == "(d1,(c1,(b1,a1)0));" and best.cost() == 0
+}

@@ -93,3 +93,15 @@ test "the search ends where the documented rule does" (seed: u64) {
     expect groups_of(better.copies).sorted() == groups_of(searched(found, costs)).sorted()
   }
 }
+
+test "the copies' names steer the search" {
+  (copies, expected, cost) = each(
+    ("(((a1,b1)10,b2)10,(a2,c1)10);", "(c1,((b1,b2)0,(a1,a2)0)0);", 2),
+    ("(((a2,b1)10,b2)10,(a1,c1)10);", "(c1,((a2,b1)10,(b2,a1)0)0);", 1),
+  )
+
+  found = explain(copies, "(((a,b),c),d);")
+  better = found.rearranged(70.0) else panic("a swap is cheaper")
+  expect found.cost() == 5 and better.cost() == cost
+  expect better.copies.to_newick() == expected
+}

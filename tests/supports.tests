@@ -200,3 +200,12 @@ test "a support in any form has the same effect as that number written plainly" 
     expect Tree.from_newick(found.copies.to_newick()) == found.copies
   }
 }
+
+test "no scale is converted, and a number under another key isn't a support" {
+  found = explain("((a1,c1)0.99,b1);", "(((a,b),c),d);")
+  expect found.rearranged(70.0)?.copies.to_newick() == "(c1,(a1,b1)0);"
+  expect found.rearranged(0.95) is none
+
+  unread = "((a1,c1)[&label=40],b1);"
+  expect first_support(unread) is none and rearranged_cost(unread, 70.0) is none
+}
