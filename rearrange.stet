@@ -196,7 +196,7 @@ pub spec fn has_no_cheaper_neighbor(
       every source_of: List<Node> {
         if is_one_swap_away(found, other, swap, source_of)
             and crosses_weak_branch(found.copies, swap, min_support)
-            and not (keep_root and found.copies.parent(swap.inner) == found.copies.root()) {
+            and not (keep_root and found.copies.parent(swap.near.fork) == found.copies.root()) {
           found.cost(costs) <= other.cost(costs)
         }
       }
@@ -206,31 +206,30 @@ pub spec fn has_no_cheaper_neighbor(
 
 // The root's whole branch is weak only if both of its halves are.
 spec fn crosses_weak_branch(copies: Tree, swap: Swap, min_support: F64) -> Bool {
-  has_support_below(copies, swap.inner, min_support)
-    and (copies.parent(swap.inner) == swap.outer
-      or has_support_below(copies, swap.outer, min_support))
+  has_support_below(copies, swap.near.fork, min_support)
+    and (swap.kind is :plain or has_support_below(copies, swap.far.fork, min_support))
 }
 
 spec fn has_support_below(copies: Tree, node: Node, min_support: F64) -> Bool {
   node < copies.size() and copies.label(node).support is some(support) and support < min_support
 }
 
-// `other` differs from `found` only in that `moved` and `uncle` have changed places across one
-// branch. `source_of` takes each node of `other` to its number in `found`.
+// `other` differs from `found` only in that two subtrees have changed places across one branch.
+// `source_of` takes each node of `other` to its number in `found`.
 pub spec fn is_one_swap_away(
   found: Reconciliation,
   other: Reconciliation,
   swap: Swap,
   source_of: [Node],
 ) -> Bool {
-  Swap { moved, uncle, .. } = swap
+  (going, coming) = (swap.near.moved, swap.far.moved)
   (before, after) = (found.copies, other.copies)
   identical(other.hosts, found.hosts)
     and after.size() == before.size()
     and tree.is_numbering(source_of, before.size())
     and is_swap_in(before, swap)
     and every node, source in source_of {
-      place = if source == moved { uncle } else if source == uncle { moved } else { source }
+      place = if source == going { coming } else if source == coming { going } else { source }
       (if after.parent(node) is some(parent) {
         before.parent(place) == source_of[parent]
       } else {
@@ -239,15 +238,16 @@ pub spec fn is_one_swap_away(
     }
 }
 
-// The tree has ((kept, moved), uncle), or else `inner` and `outer` are the root's two children and
-// it's ((kept, moved), (_, uncle)).
+// The tree has both ends. Either the near one is the child that the far one keeps, or they're the
+// root's two children.
 spec fn is_swap_in(copies: Tree, swap: Swap) -> Bool {
-  Swap { inner, outer, kept, moved, uncle } = swap
-  are_children(copies, inner, kept, moved)
-    and (are_children(copies, outer, inner, uncle)
-      or (are_children(copies, copies.root(), inner, outer)
-        and uncle < copies.size()
-        and copies.parent(uncle) == outer))
+  Swap { kind, near, far } = swap
+  are_children(copies, near.fork, near.kept, near.moved)
+    and are_children(copies, far.fork, far.kept, far.moved)
+    and match kind {
+      :plain => far.kept == near.fork
+      :root => are_children(copies, copies.root(), near.fork, far.fork)
+    }
 }
 
 spec fn are_children(copies: Tree, parent: Node, one: Node, other: Node) -> Bool {

@@ -7,7 +7,7 @@ import ./events { Event }
 import ./explanation { Costs, Tally }
 import ./mapping
 import ./order
-import ./search { Draft, Link, Swap }
+import ./search { Draft, End, Link, Swap }
 import ./shape { Node, Shape }
 import ./sides { Facts, Summary }
 import ./tree { Label, Row, Side, Tree, UnrootedTree }

@@ -5,30 +5,29 @@ fn exchanged(found: Reconciliation, swap: Swap) -> (Reconciliation, List<Node>)?
     is_one_swap_away(found, other, swap, source_of)
   }
 
-  if swap_for(found.copies, swap.moved, swap.uncle) != swap { return none }
+  if swap_for(found.copies, swap.near.moved, swap.far.moved) != swap { return none }
   var rows = List.filled_by(found.copies.size(), node => Row {
     label: found.copies.label(node),
     parent: found.copies.parent(node),
   })
 
-  rows[swap.moved].parent = swap.outer
-  rows[swap.uncle].parent = swap.inner
+  rows[swap.near.moved].parent = swap.far.fork
+  rows[swap.far.moved].parent = swap.near.fork
   (other, source_of) = tree.from_rows(rows) catch _ { panic("a swap leaves a binary tree") }
   (found.with_copies(other), source_of)
 }
 
-fn swap_for(copies: Tree, moved: Node, uncle: Node) -> Swap? {
-  if moved >= copies.size() or uncle >= copies.size() { return none }
-  (inner, outer) = (try copies.parent(moved), try copies.parent(uncle))
-  above = try copies.parent(inner)
-  beside = sibling(copies, above, inner)
-  if uncle != beside and (above != copies.root() or outer != beside) { return none }
-  Swap { inner, outer, kept: sibling(copies, inner, moved), moved, uncle }
+fn swap_for(copies: Tree, going: Node, coming: Node) -> Swap? {
+  if going >= copies.size() or coming >= copies.size() { return none }
+  (near, far) = (try end_above(copies, going), try end_above(copies, coming))
+  if far.kept == near.fork { return Swap { kind: :plain, near, far } }
+  beyond = try end_above(copies, near.fork)
+  if beyond.fork != copies.root() or beyond.kept != far.fork { return none }
+  Swap { kind: :root, near, far }
 }
 
-fn sibling(copies: Tree, parent: Node, node: Node) -> Node {
-  (left, right) = copies.children(parent) else panic("a parent has children")
-  if left == node { right } else { left }
+fn end_above(copies: Tree, moved: Node) -> End? {
+  End { fork: try copies.parent(moved), kept: copies.shape.sibling(moved), moved }
 }
 
 test "every swap makes a tree that the claims count as a neighbor" {
@@ -37,8 +36,8 @@ test "every swap makes a tree that the claims count as a neighbor" {
   found = Reconciliation.new(copies, Tree.from_newick("((a,b),c)"), host_names)
 
   // These are all the nodes that have an uncle, and then the pairs across the root's whole branch.
-  (moved, uncle) =
+  (going, coming) =
     each((0, 3), (1, 3), (2, 7), (3, 7), (5, 4), (6, 4), (2, 5), (2, 6), (5, 3), (6, 3))
-  swap = swap_for(copies, moved, uncle) else panic("these two are across one branch")
+  swap = swap_for(copies, going, coming) else panic("these two are across one branch")
   expect exchanged(found, swap) is not none
 }

@@ -1,11 +1,8 @@
 // Looks for a cheaper tree of copies by swapping subtrees across weak branches.
 //
-// A swap is a nearest neighbor interchange. It turns ((kept, moved), uncle) into
-// ((kept, uncle), moved), which replaces the inner fork's group and no other. The outer fork keeps
-// its host, so only these two forks' costs change, and a swap can be priced in logarithmic time.
-//
-// The root splits its branch in two. A swap across that whole branch turns
-// ((kept, moved), (other, uncle)) into ((kept, uncle), (other, moved)), and replaces both groups.
+// A swap is a nearest neighbor interchange: the forks at the two ends of a branch trade a child
+// each. The highest fork that it touches keeps its host, so only two or three forks' costs change,
+// and a swap can be priced in logarithmic time.
 //
 // The answer mustn't depend on how the trees were written, so no choice here may go by a node's or
 // a host's number. Choices go by costs, and by the order of the draft's children and of the stack.
@@ -28,9 +25,18 @@ pub type Draft {
 }
   claim is_linked(@links, @sizes)
 
-// `inner` and `outer` are the forks at the two ends of a branch. So `outer` is the parent of
-// `inner`, or its sibling if that's the root's whole branch.
-pub data Swap { inner: Node, outer: Node, kept: Node, moved: Node, uncle: Node }
+// A fork at one end of a branch. A swap moves one of its children to the other end.
+pub data End { fork: Node, kept: Node, moved: Node }
+
+pub type SwapKind =
+  // The far fork is the near one's parent, and keeps it. So ((x, y), z) becomes ((x, z), y), which
+  // replaces the near fork's group and no other.
+  | plain
+  // The forks are the root's two children, since the root is just a point on the branch between
+  // them. So ((w, x), (y, z)) becomes ((w, y), (z, x)), which replaces both of their groups.
+  | root
+
+pub data Swap { kind: SwapKind, near: End, far: End }
 
 pub fn Draft.of(copies: Shape, host_of: [Node], is_turned: [Bool]) -> Draft {
   proved require host_of.size == copies.size() and is_turned.size == copies.size()
@@ -86,7 +92,7 @@ pub fn Draft.improve(
 
     invariant every swap: Swap {
       if is_worth_making(@links, hosts, is_weak, costs, swap) {
-        is_root_swap(@links, swap) or pending.has(swap.inner)
+        swap.kind is :root or pending.has(swap.near.fork)
       }
     }
 
@@ -103,17 +109,15 @@ pub fn Draft.improve(
     proof swap_saves(self, hosts, costs, swap)
     prove every next: Swap {
       if is_worth_making(swapped(before, hosts, swap), hosts, is_weak, costs, next)
-          and is_plain_swap(swapped(before, hosts, swap), next) {
-        is_next_to(before, swap, next.inner)
-          or (next.inner != swap.inner
-            and is_plain_swap(before, next)
+          and next.kind is :plain {
+        is_next_to(swap, next.near.fork)
+          or (next.near.fork != swap.near.fork
             and is_worth_making(before, hosts, is_weak, costs, next))
       }
     } by {
-      if is_plain_swap(before, swap) {
-        swap_is_local(self, hosts, costs, swap, next)
-      } else {
-        root_swap_is_local(self, hosts, costs, swap, next)
+      match swap.kind {
+        :plain => plain_swap_is_local(self, hosts, costs, swap, next)
+        :root => root_swap_is_local(self, hosts, costs, swap, next)
       }
     }
 
@@ -126,11 +130,10 @@ pub fn Draft.improve(
     remaining -= saving
 
     // These have a new child or a new sibling, so they're worth another look.
-    Swap { inner, outer, kept, moved, uncle } = swap
-    if @links[inner].parent == outer {
-      pending.extend([outer, moved, uncle, kept])
-    } else {
-      pending.extend([outer, inner, moved, sibling(@links, outer, moved), uncle, kept])
+    Swap { kind, near, far } = swap
+    match kind {
+      :plain => pending.extend([far.fork, near.moved, far.moved, near.kept])
+      :root => pending.extend([far.fork, near.fork, near.moved, far.kept, far.moved, near.kept])
     }
   }
 
@@ -144,7 +147,7 @@ fn Draft.best_swap(self, hosts: Shape, costs: Costs, inner: Node) -> (Swap, i128
   claim never panics
   claim if result is some((_, saving)) { saving > 0 }
   claim if result is some((swap, saving)) {
-    swap.inner == inner
+    swap.near.fork == inner
       and is_plain_swap(@links, swap)
       and saving == saving_of(@links, hosts, costs, swap)
   }
@@ -171,7 +174,8 @@ fn Draft.best_swap(self, hosts: Shape, costs: Costs, inner: Node) -> (Swap, i128
   saving = now - min(keeping_left, keeping_right)
   if saving <= 0 { return none }
   (kept, moved) = if keeping_left <= keeping_right { (left, right) } else { (right, left) }
-  (Swap { inner, outer, kept, moved, uncle }, saving)
+  far = End { fork: outer, kept: inner, moved: uncle }
+  (Swap { kind: :plain, near: End { fork: inner, kept, moved }, far }, saving)
 }
 
 // The cost of the two forks in ((a, b), c), given the hosts of those three and of the whole.
@@ -212,17 +216,13 @@ fn Draft.best_root_swap(self, hosts: Shape, is_weak: [Bool], costs: Costs) -> (S
   taking_left = pairs_cost(hosts, costs, a, c, d, b)
   taking_right = pairs_cost(hosts, costs, a, d, c, b)
 
-  proof root_has_two_swaps(
-    self,
-    hosts,
-    costs,
-    Swap { inner, outer, kept, moved, uncle: left },
-    right,
-  )
+  near = End { fork: inner, kept, moved }
+  first = Swap { kind: :root, near, far: End { fork: outer, kept: right, moved: left } }
+  second = Swap { kind: :root, near, far: End { fork: outer, kept: left, moved: right } }
+  proof root_has_two_swaps(self, hosts, costs, first, second)
   saving = now - min(taking_left, taking_right)
   if saving <= 0 { return none }
-  uncle = if taking_left <= taking_right { left } else { right }
-  (Swap { inner, outer, kept, moved, uncle }, saving)
+  (if taking_left <= taking_right { first } else { second }, saving)
 }
 
 // The cost of the three forks in ((a, b), (c, d)), given the hosts of those four.
@@ -248,18 +248,19 @@ fn Draft.apply(edit self, hosts: Shape, swap: Swap) {
   claim @links == swapped(old @links, hosts, swap)
   claim is_placed(@links, hosts)
 
-  Swap { inner, outer, kept, moved, uncle } = swap
+  Swap { kind, near, far } = swap
   proof swap_leaves_a_tree(self, hosts, swap)
   spec sizes = swapped_sizes(@links, @sizes, swap)
-  other = sibling(@links, outer, uncle)
-  @links[inner].children = (kept, uncle)
-  @links[inner].host = hosts.common_ancestor(@links[kept].host, @links[uncle].host)
-  @links[outer].children = (other, moved)
-  if other != inner {
-    @links[outer].host = hosts.common_ancestor(@links[other].host, @links[moved].host)
+  @links[near.fork].children = (near.kept, far.moved)
+  @links[near.fork].host = hosts.common_ancestor(@links[near.kept].host, @links[far.moved].host)
+  @links[far.fork].children = (far.kept, near.moved)
+
+  // In a plain swap, the far fork has the same leaves as before, and so the same host.
+  if kind is :root {
+    @links[far.fork].host = hosts.common_ancestor(@links[far.kept].host, @links[near.moved].host)
   }
 
-  @links[uncle].parent = inner
-  @links[moved].parent = outer
+  @links[far.moved].parent = near.fork
+  @links[near.moved].parent = far.fork
   @sizes = proof_only(sizes)
 }

@@ -4,13 +4,14 @@
 part of reconciliation
 
 spec fn swap_of_links(swap: Swap, link_of: [Node]) -> Swap {
-  Swap { inner, outer, kept, moved, uncle } = swap
-  Swap {
-    inner: link_of.get(inner) else 0,
-    outer: link_of.get(outer) else 0,
-    kept: link_of.get(kept) else 0,
-    moved: link_of.get(moved) else 0,
-    uncle: link_of.get(uncle) else 0,
+  Swap { ..swap, near: end_of_links(swap.near, link_of), far: end_of_links(swap.far, link_of) }
+}
+
+spec fn end_of_links(end: End, link_of: [Node]) -> End {
+  End {
+    fork: link_of.get(end.fork) else 0,
+    kept: link_of.get(end.kept) else 0,
+    moved: link_of.get(end.moved) else 0,
   }
 }
 
@@ -32,23 +33,11 @@ proof fn composed_is_numbering(first: [Node], second: [Node]) {
 
 proof fn swap_is_mirrored(copies: Tree, draft: Draft, link_of: [Node], swap: Swap) {
   require mirrors(copies.shape, draft.links, link_of) and is_swap_in(copies, swap)
-  claim if copies.parent(swap.inner) == swap.outer {
-    search.is_plain_swap(draft.links, swap_of_links(swap, link_of))
-  } else {
-    search.is_root_swap(draft.links, swap_of_links(swap, link_of))
-  }
+  claim search.is_swap(draft.links, swap_of_links(swap, link_of))
 
-  mirror_has_same_children(copies.shape, draft, link_of, swap.inner)
-  mirror_has_same_children(copies.shape, draft, link_of, swap.outer)
+  mirror_has_same_children(copies.shape, draft, link_of, swap.near.fork)
+  mirror_has_same_children(copies.shape, draft, link_of, swap.far.fork)
   mirror_has_same_children(copies.shape, draft, link_of, copies.root())
-}
-
-// The search was free to make this swap.
-spec fn crosses_weak_links(copies: Tree, swap: Swap, is_weak: [Bool], link_of: [Node]) -> Bool {
-  made = swap_of_links(swap, link_of)
-  swap.inner < copies.size()
-    and is_weak.get(made.inner) == true
-    and (copies.parent(swap.inner) == swap.outer or is_weak.get(made.outer) == true)
 }
 
 proof fn neighbor_mirrors_swap(
@@ -79,10 +68,10 @@ proof fn neighbor_mirrors_swap(
     after.links[other_links[node]].parent
       == draft.links[
         link_of[
-          if source == swap.moved {
-            swap.uncle
-          } else if source == swap.uncle {
-            swap.moved
+          if source == swap.near.moved {
+            swap.far.moved
+          } else if source == swap.far.moved {
+            swap.near.moved
           } else {
             source
           }
@@ -112,18 +101,17 @@ proof fn neighbor_is_no_cheaper(
   require has_hosts_from(found, draft.links, link_of) and is_weak.size == link_of.size
   require search.is_settled(draft.links, found.hosts.shape, is_weak, costs)
   claim if is_one_swap_away(found, other, swap, source_of)
-      and crosses_weak_links(found.copies, swap, is_weak, link_of) {
+      and search.is_across_weak(is_weak, swap_of_links(swap, link_of)) {
     found.cost(costs) <= other.cost(costs)
   }
 
   if not is_one_swap_away(found, other, swap, source_of)
-      or not crosses_weak_links(found.copies, swap, is_weak, link_of) {
+      or not search.is_across_weak(is_weak, swap_of_links(swap, link_of)) {
     return
   }
 
   (hosts, made) = (found.hosts.shape.value, swap_of_links(swap, link_of))
   neighbor_mirrors_swap(found, draft, link_of, other, swap, source_of)
-  swap_is_mirrored(found.copies, draft, link_of, swap)
   prove search.saving_of(draft.links, hosts, costs, made) <= 0
   search.swap_saves(draft, hosts, costs, made)
 
@@ -153,7 +141,7 @@ proof fn mirror_is_settled(
     every swap: Swap {
       every source_of: List<Node> {
         if is_one_swap_away(found, other, swap, source_of)
-            and crosses_weak_links(found.copies, swap, is_weak, link_of) {
+            and search.is_across_weak(is_weak, swap_of_links(swap, link_of)) {
           found.cost(costs) <= other.cost(costs)
         }
       }
@@ -232,24 +220,32 @@ pub proof fn every_swap_is_a_neighbor(
 ) {
   require is_swap_in(found.copies, swap)
   require rows.size == found.copies.size()
-    and rows[swap.moved].parent == swap.outer
-    and rows[swap.uncle].parent == swap.inner
+    and rows[swap.near.moved].parent == swap.far.fork
+    and rows[swap.far.moved].parent == swap.near.fork
   require every node, row in rows {
     identical(row.label, found.copies.label(node))
-      and (node == swap.moved or node == swap.uncle or row.parent == found.copies.parent(node))
+      and (node == swap.near.moved
+        or node == swap.far.moved
+        or row.parent == found.copies.parent(node))
   }
 
   require tree.is_made_from(other.copies, rows, source_of)
   require identical(other.hosts, found.hosts) and has_leaves_of(found, other)
   claim is_one_swap_away(found, other, swap, source_of)
 
-  prove found.copies.parent(swap.moved) == swap.inner
-    and found.copies.parent(swap.uncle) == swap.outer
+  prove found.copies.parent(swap.near.moved) == swap.near.fork
+    and found.copies.parent(swap.far.moved) == swap.far.fork
   prove every node in 0..rows.size { found.copies.is_leaf(node) or tree.has_child(rows, node) } by {
     if found.copies.children(node) is some((left, _)) {
       prove found.copies.parent(left) == node
       prove rows[
-        if left == swap.moved { swap.uncle } else if left == swap.uncle { swap.moved } else { left }
+        if left == swap.near.moved {
+          swap.far.moved
+        } else if left == swap.far.moved {
+          swap.near.moved
+        } else {
+          left
+        }
       ].parent == node
     }
   }

@@ -95,22 +95,23 @@ proof fn cost_is_not_negative(links: [Link], hosts: Shape, costs: Costs) {
   }
 }
 
+// The links have both ends, in some order, and one branch joins them.
 pub spec fn is_swap(links: [Link], swap: Swap) -> Bool {
-  is_plain_swap(links, swap) or is_root_swap(links, swap)
+  Swap { kind, near, far } = swap
+  are_children(links, near.fork, near.kept, near.moved)
+    and are_children(links, far.fork, far.kept, far.moved)
+    and match kind {
+      :plain => far.kept == near.fork
+      :root => are_children(links, links.size - 1, near.fork, far.fork)
+    }
 }
 
-// The tree has ((kept, moved), uncle), in some order.
-pub spec fn is_plain_swap(links: [Link], swap: Swap) -> Bool {
-  Swap { inner, outer, kept, moved, uncle } = swap
-  are_children(links, inner, kept, moved) and are_children(links, outer, inner, uncle)
+spec fn is_plain_swap(links: [Link], swap: Swap) -> Bool {
+  swap.kind is :plain and is_swap(links, swap)
 }
 
-// The whole tree is ((kept, moved), (_, uncle)), in some order.
-pub spec fn is_root_swap(links: [Link], swap: Swap) -> Bool {
-  Swap { inner, outer, kept, moved, uncle } = swap
-  are_children(links, inner, kept, moved)
-    and are_children(links, links.size - 1, inner, outer)
-    and are_children(links, outer, beside_uncle(links, swap), uncle)
+spec fn is_root_swap(links: [Link], swap: Swap) -> Bool {
+  swap.kind is :root and is_swap(links, swap)
 }
 
 spec fn are_children(links: [Link], parent: Int, one: Node, other: Node) -> Bool {
@@ -120,43 +121,43 @@ spec fn are_children(links: [Link], parent: Int, one: Node, other: Node) -> Bool
     and (links[parent].children == (one, other) or links[parent].children == (other, one))
 }
 
-// The child that `outer` keeps. In a plain swap, that's `inner`.
-spec fn beside_uncle(links: [Link], swap: Swap) -> Node {
-  if swap.outer >= links.size { return 0 }
-  (left, right) = links[swap.outer].children else return 0
-  if left == swap.uncle { right } else { left }
-}
-
 pub spec fn swapped(links: [Link], hosts: Shape, swap: Swap) -> [Link] {
   require is_swap(links, swap) and is_placed(links, hosts)
 
-  Swap { inner, outer, kept, moved, uncle } = swap
-  other = beside_uncle(links, swap)
-  host = hosts.common_ancestor(links[kept].host, links[uncle].host)
-  outer_host = if other == inner {
-    links[outer].host
-  } else {
-    hosts.common_ancestor(links[other].host, links[moved].host)
+  Swap { kind, near, far } = swap
+  near_host = hosts.common_ancestor(links[near.kept].host, links[far.moved].host)
+  far_host = match kind {
+    :plain => links[far.fork].host
+    :root => hosts.common_ancestor(links[far.kept].host, links[near.moved].host)
   }
 
   links
-    .with_item_at(inner, Link { ..links[inner], children: (kept, uncle), host })
-    .with_item_at(outer, Link { ..links[outer], children: (other, moved), host: outer_host })
-    .with_item_at(uncle, Link { ..links[uncle], parent: inner })
-    .with_item_at(moved, Link { ..links[moved], parent: outer })
+    .with_item_at(near.fork, Link {
+      ..links[near.fork],
+      children: (near.kept, far.moved),
+      host: near_host,
+    })
+    .with_item_at(far.fork, Link {
+      ..links[far.fork],
+      children: (far.kept, near.moved),
+      host: far_host,
+    })
+    .with_item_at(far.moved, Link { ..links[far.moved], parent: near.fork })
+    .with_item_at(near.moved, Link { ..links[near.moved], parent: far.fork })
 }
 
 spec fn swapped_sizes(links: [Link], sizes: [Size], swap: Swap) -> [Size] {
   require is_linked(links, sizes) and is_swap(links, swap)
 
-  Swap { inner, outer, kept, moved, uncle } = swap
-  other = beside_uncle(links, swap)
+  Swap { kind, near, far } = swap
+  far_size = match kind {
+    :plain => sizes[far.fork]
+    :root => sizes[far.kept] + sizes[near.moved] + 1
+  }
+
   sizes
-    .with_item_at(inner, sizes[kept] + sizes[uncle] + 1)
-    .with_item_at(
-      outer,
-      if other == inner { sizes[outer] } else { sizes[other] + sizes[moved] + 1 },
-    )
+    .with_item_at(near.fork, sizes[near.kept] + sizes[far.moved] + 1)
+    .with_item_at(far.fork, far_size)
 }
 
 // `top` is the lowest host that contains all three.
@@ -193,16 +194,13 @@ spec fn cost_of_four(hosts: Shape, costs: Costs, a: Node, b: Node, c: Node, d: N
 pub spec fn saving_of(links: [Link], hosts: Shape, costs: Costs, swap: Swap) -> Int {
   require is_swap(links, swap)
 
-  (kept, moved) = (links[swap.kept].host, links[swap.moved].host)
-  (uncle, top) = (links[swap.uncle].host, links[swap.outer].host)
-  if is_plain_swap(links, swap) {
-    return cost_of_three(hosts, costs, top, kept, moved, uncle)
-      - cost_of_three(hosts, costs, top, kept, uncle, moved)
+  Swap { kind, near, far } = swap
+  (a, b) = (links[near.kept].host, links[near.moved].host)
+  (c, d, top) = (links[far.kept].host, links[far.moved].host, links[far.fork].host)
+  match kind {
+    :plain => cost_of_three(hosts, costs, top, a, b, d) - cost_of_three(hosts, costs, top, a, d, b)
+    :root => cost_of_four(hosts, costs, a, b, c, d) - cost_of_four(hosts, costs, a, d, c, b)
   }
-
-  other = links[beside_uncle(links, swap)].host
-  cost_of_four(hosts, costs, kept, moved, other, uncle)
-    - cost_of_four(hosts, costs, kept, uncle, other, moved)
 }
 
 pub proof fn swap_leaves_a_tree(draft: Draft, hosts: Shape, swap: Swap) {
@@ -213,17 +211,17 @@ pub proof fn swap_leaves_a_tree(draft: Draft, hosts: Shape, swap: Swap) {
   // The highest fork that's touched has the same leaves as before, so it keeps its host.
   swap_changes_two_forks(draft, hosts, swap)
   (links, after) = (draft.links, swapped(draft.links, hosts, swap))
-  if is_plain_swap(links, swap) {
+  if swap.kind is :plain {
     prove hosts.is_common_ancestor(
-      links[swap.outer].host,
-      after[swap.inner].host,
-      links[swap.moved].host,
+      links[swap.far.fork].host,
+      after[swap.near.fork].host,
+      links[swap.near.moved].host,
     )
   } else {
     prove hosts.is_common_ancestor(
       links[links.size - 1].host,
-      after[swap.inner].host,
-      after[swap.outer].host,
+      after[swap.near.fork].host,
+      after[swap.far.fork].host,
     )
   }
 }
@@ -247,24 +245,28 @@ pub proof fn swap_changes_two_forks(draft: Draft, hosts: Shape, swap: Swap) {
 
   spec after = swapped(draft.links, hosts, swap)
   claim after.size == draft.links.size and every node, link in after {
-    node == swap.inner
-      or node == swap.outer
+    node == swap.near.fork
+      or node == swap.far.fork
       or (link.host == draft.links[node].host and link.children == draft.links[node].children)
   }
 
-  claim if is_plain_swap(draft.links, swap) {
-    after[swap.outer].host == draft.links[swap.outer].host
-  }
+  claim if swap.kind is :plain { after[swap.far.fork].host == draft.links[swap.far.fork].host }
 
   claim every node, link in after {
     link.parent
       == draft.links[
-        if node == swap.moved { swap.uncle } else if node == swap.uncle { swap.moved } else { node }
+        if node == swap.near.moved {
+          swap.far.moved
+        } else if node == swap.far.moved {
+          swap.near.moved
+        } else {
+          node
+        }
       ].parent
   }
 
-  claim after[swap.inner].children == (swap.kept, swap.uncle)
-  claim after[swap.outer].children == (beside_uncle(draft.links, swap), swap.moved)
+  claim after[swap.near.fork].children == (swap.near.kept, swap.far.moved)
+  claim after[swap.far.fork].children == (swap.far.kept, swap.near.moved)
 }
 
 pub proof fn swap_saves(draft: Draft, hosts: Shape, costs: Costs, swap: Swap) {
@@ -272,10 +274,9 @@ pub proof fn swap_saves(draft: Draft, hosts: Shape, costs: Costs, swap: Swap) {
   claim total_cost(swapped(draft.links, hosts, swap), hosts, costs)
     == total_cost(draft.links, hosts, costs) - saving_of(draft.links, hosts, costs, swap)
 
-  if is_plain_swap(draft.links, swap) {
-    plain_swap_saves(draft, hosts, costs, swap)
-  } else {
-    root_swap_saves(draft, hosts, costs, swap)
+  match swap.kind {
+    :plain => plain_swap_saves(draft, hosts, costs, swap)
+    :root => root_swap_saves(draft, hosts, costs, swap)
   }
 }
 
@@ -285,20 +286,15 @@ proof fn plain_swap_saves(draft: Draft, hosts: Shape, costs: Costs, swap: Swap) 
   claim total_cost(swapped(draft.links, hosts, swap), hosts, costs)
     == total_cost(draft.links, hosts, costs) - saving_of(draft.links, hosts, costs, swap)
 
-  Swap { inner, outer, kept, moved, uncle } = swap
-  (links, after) = (draft.links, swapped(draft.links, hosts, swap))
-  pair = hosts.common_ancestor(links[kept].host, links[moved].host)
-  prove links[inner].host == pair
+  Swap { near, far, .. } = swap
+  (links, after) = (draft.links, draft.after(hosts, swap).links)
+  swap_leaves_a_tree(draft, hosts, swap)
   swap_changes_two_forks(draft, hosts, swap)
-  prove link_cost(links, hosts, costs, inner)
-    == fork_cost(hosts, costs, pair, links[kept].host, links[moved].host)
-  prove link_cost(links, hosts, costs, outer)
-    == fork_cost(hosts, costs, links[outer].host, pair, links[uncle].host)
-  prove link_cost(after, hosts, costs, inner)
-    == fork_cost(hosts, costs, after[inner].host, links[kept].host, links[uncle].host)
-  prove link_cost(after, hosts, costs, outer)
-    == fork_cost(hosts, costs, links[outer].host, after[inner].host, links[moved].host)
-  few_costs_differ(links, after, hosts, costs, inner, outer, links.size, links.size)
+  fork_costs(links, hosts, costs, near.fork, near.kept, near.moved)
+  fork_costs(links, hosts, costs, far.fork, near.fork, far.moved)
+  fork_costs(after, hosts, costs, near.fork, near.kept, far.moved)
+  fork_costs(after, hosts, costs, far.fork, near.fork, near.moved)
+  few_costs_differ(links, after, hosts, costs, near.fork, far.fork, links.size, links.size)
 }
 
 // Only the costs of the root and its two children change.
@@ -310,32 +306,45 @@ proof fn root_swap_saves(draft: Draft, hosts: Shape, costs: Costs, swap: Swap) {
   (links, after) = (draft.links, draft.after(hosts, swap).links)
   swap_leaves_a_tree(draft, hosts, swap)
   swap_changes_two_forks(draft, hosts, swap)
-  prove not is_plain_swap(links, swap)
   top_costs(links, hosts, costs, swap)
-  undoing = Swap { ..swap, moved: swap.uncle, uncle: swap.moved }
-  prove beside_uncle(after, undoing) == beside_uncle(links, swap)
+  Swap { near, far, .. } = swap
+  undoing = Swap {
+    ..swap,
+    near: End { ..near, moved: far.moved },
+    far: End { ..far, moved: near.moved },
+  }
+
   top_costs(after, hosts, costs, undoing)
-  few_costs_differ(links, after, hosts, costs, swap.inner, swap.outer, links.size - 1, links.size)
+  few_costs_differ(
+    links,
+    after,
+    hosts,
+    costs,
+    swap.near.fork,
+    swap.far.fork,
+    links.size - 1,
+    links.size,
+  )
 }
 
 proof fn top_costs(links: [Link], hosts: Shape, costs: Costs, swap: Swap) {
   require is_placed(links, hosts) and is_root_swap(links, swap)
-  claim link_cost(links, hosts, costs, swap.inner)
-      + link_cost(links, hosts, costs, swap.outer)
+  claim link_cost(links, hosts, costs, swap.near.fork)
+      + link_cost(links, hosts, costs, swap.far.fork)
       + link_cost(links, hosts, costs, links.size - 1)
     == cost_of_four(
       hosts,
       costs,
-      links[swap.kept].host,
-      links[swap.moved].host,
-      links[beside_uncle(links, swap)].host,
-      links[swap.uncle].host,
+      links[swap.near.kept].host,
+      links[swap.near.moved].host,
+      links[swap.far.kept].host,
+      links[swap.far.moved].host,
     )
 
   // Each of the three forks gives one term of `cost_of_four`.
-  fork_costs(links, hosts, costs, swap.inner, swap.kept, swap.moved)
-  fork_costs(links, hosts, costs, swap.outer, beside_uncle(links, swap), swap.uncle)
-  fork_costs(links, hosts, costs, links.size - 1, swap.inner, swap.outer)
+  fork_costs(links, hosts, costs, swap.near.fork, swap.near.kept, swap.near.moved)
+  fork_costs(links, hosts, costs, swap.far.fork, swap.far.kept, swap.far.moved)
+  fork_costs(links, hosts, costs, links.size - 1, swap.near.fork, swap.far.fork)
 }
 
 proof fn fork_costs(links: [Link], hosts: Shape, costs: Costs, fork: Int, one: Node, other: Node) {
@@ -401,13 +410,13 @@ spec fn is_worth_making(
   swap: Swap,
 ) -> Bool {
   is_swap(links, swap)
-    and is_across_weak(links, is_weak, swap)
+    and is_across_weak(is_weak, swap)
     and saving_of(links, hosts, costs, swap) > 0
 }
 
-spec fn is_across_weak(links: [Link], is_weak: [Bool], swap: Swap) -> Bool {
-  is_weak.get(swap.inner) == true
-    and (is_plain_swap(links, swap) or is_weak.get(swap.outer) == true)
+pub spec fn is_across_weak(is_weak: [Bool], swap: Swap) -> Bool {
+  is_weak.get(swap.near.fork) == true
+    and (swap.kind is :plain or is_weak.get(swap.far.fork) == true)
 }
 
 spec fn has_no_better_swap(
@@ -418,18 +427,18 @@ spec fn has_no_better_swap(
   saving: Int,
 ) -> Bool {
   every swap: Swap {
-    if swap.inner == inner and is_plain_swap(links, swap) {
+    if swap.near.fork == inner and is_plain_swap(links, swap) {
       saving_of(links, hosts, costs, swap) <= saving
     }
   }
 }
 
-spec fn is_next_to(links: [Link], swap: Swap, node: Node) -> Bool {
-  node == swap.outer
-    or node == swap.moved
-    or node == swap.uncle
-    or node == swap.kept
-    or (is_root_swap(links, swap) and (node == swap.inner or node == beside_uncle(links, swap)))
+spec fn is_next_to(swap: Swap, node: Node) -> Bool {
+  node == swap.far.fork
+    or node == swap.near.moved
+    or node == swap.far.moved
+    or node == swap.near.kept
+    or (swap.kind is :root and (node == swap.near.fork or node == swap.far.kept))
 }
 
 proof fn cost_ignores_order(hosts: Shape, costs: Costs, top: Node, a: Node, b: Node, c: Node) {
@@ -447,28 +456,26 @@ proof fn pairs_ignore_order(hosts: Shape, costs: Costs, a: Node, b: Node, c: Nod
   claim cost_of_four(hosts, costs, d, c, b, a) == cost
 }
 
-// However it's described, a swap across the root's branch pairs `kept` with `uncle` or with
-// `other`.
-proof fn root_has_two_swaps(draft: Draft, hosts: Shape, costs: Costs, swap: Swap, other: Node) {
-  require is_placed(draft.links, hosts) and is_root_swap(draft.links, swap)
-  require other == beside_uncle(draft.links, swap)
+// However it's described, a swap across the root's branch gives the near end one or the other of
+// the far end's children.
+proof fn root_has_two_swaps(draft: Draft, hosts: Shape, costs: Costs, first: Swap, second: Swap) {
+  require is_placed(draft.links, hosts) and is_root_swap(draft.links, first)
+  require second
+    == Swap { ..first, far: End { ..first.far, kept: first.far.moved, moved: first.far.kept } }
 
   spec links = draft.links
-  spec a = links[swap.kept].host
-  spec b = links[swap.moved].host
-  spec c = links[swap.uncle].host
-  spec d = links[other].host
+  spec a = links[first.near.kept].host
+  spec b = links[first.near.moved].host
+  spec c = links[first.far.moved].host
+  spec d = links[first.far.kept].host
   spec one = cost_of_four(hosts, costs, a, b, c, d) - cost_of_four(hosts, costs, a, c, d, b)
-  spec second = cost_of_four(hosts, costs, a, b, c, d) - cost_of_four(hosts, costs, a, d, c, b)
-  claim saving_of(links, hosts, costs, swap) == one
-  claim is_root_swap(links, Swap { ..swap, uncle: other })
-    and saving_of(links, hosts, costs, Swap { ..swap, uncle: other }) == second
+  spec other = cost_of_four(hosts, costs, a, b, c, d) - cost_of_four(hosts, costs, a, d, c, b)
+  claim saving_of(links, hosts, costs, first) == one
+  claim is_root_swap(links, second) and saving_of(links, hosts, costs, second) == other
   claim every next: Swap {
     if is_root_swap(links, next) {
-      saving_of(links, hosts, costs, next) == one or saving_of(links, hosts, costs, next) == second
+      saving_of(links, hosts, costs, next) == one or saving_of(links, hosts, costs, next) == other
     }
-  } by {
-    prove not is_plain_swap(links, next)
   }
 
   pairs_ignore_order(hosts, costs, a, b, c, d)
@@ -478,19 +485,19 @@ proof fn root_has_two_swaps(draft: Draft, hosts: Shape, costs: Costs, swap: Swap
 
 // After the best swap across one branch, nothing more can be saved there, and the only other
 // savings that have changed are on the four branches next to it.
-proof fn swap_is_local(draft: Draft, hosts: Shape, costs: Costs, swap: Swap, next: Swap) {
+proof fn plain_swap_is_local(draft: Draft, hosts: Shape, costs: Costs, swap: Swap, next: Swap) {
   require is_placed(draft.links, hosts) and is_plain_swap(draft.links, swap)
   require saving_of(draft.links, hosts, costs, swap) > 0
   require has_no_better_swap(
     draft.links,
     hosts,
     costs,
-    swap.inner,
+    swap.near.fork,
     saving_of(draft.links, hosts, costs, swap),
   )
   claim if is_plain_swap(swapped(draft.links, hosts, swap), next)
-      and not is_next_to(draft.links, swap, next.inner) {
-    if next.inner == swap.inner {
+      and not is_next_to(swap, next.near.fork) {
+    if next.near.fork == swap.near.fork {
       saving_of(swapped(draft.links, hosts, swap), hosts, costs, next) <= 0
     } else {
       is_plain_swap(draft.links, next)
@@ -499,26 +506,29 @@ proof fn swap_is_local(draft: Draft, hosts: Shape, costs: Costs, swap: Swap, nex
     }
   }
 
-  Swap { inner, outer, kept, moved, uncle } = swap
+  Swap { near, far, .. } = swap
   (links, after) = (draft.links, swapped(draft.links, hosts, swap))
   swap_changes_two_forks(draft, hosts, swap)
-  if not is_plain_swap(after, next) or is_next_to(links, swap, next.inner) { return }
-  if next.inner == inner {
-    prove next.outer == outer and next.uncle == moved
-    (a, b, c, top) = (links[kept].host, links[moved].host, links[uncle].host, links[outer].host)
-    prove is_plain_swap(links, Swap { ..swap, kept: moved, moved: kept })
+  if not is_plain_swap(after, next) or is_next_to(swap, next.near.fork) { return }
+  if next.near.fork == near.fork {
+    prove next.far.fork == far.fork and next.far.moved == near.moved
+    (a, b, c, top) =
+      (links[near.kept].host, links[near.moved].host, links[far.moved].host, links[far.fork].host)
+    rival = Swap { ..swap, near: End { ..near, kept: near.moved, moved: near.kept } }
+    prove is_plain_swap(links, rival)
     prove cost_of_three(hosts, costs, top, a, c, b)
         <= cost_of_three(hosts, costs, top, b, c, a) by {
       cost_ignores_order(hosts, costs, top, a, b, c)
-      prove saving_of(links, hosts, costs, Swap { ..swap, kept: moved, moved: kept })
-        <= saving_of(links, hosts, costs, swap)
+      prove saving_of(links, hosts, costs, rival) <= saving_of(links, hosts, costs, swap)
     }
 
     cost_ignores_order(hosts, costs, top, a, c, b)
     cost_ignores_order(hosts, costs, top, b, c, a)
   } else {
-    prove next.outer != inner and next.outer != outer
-    prove next.kept != inner and next.moved != inner and next.uncle != inner
+    prove next.far.fork != near.fork and next.far.fork != far.fork
+    prove next.near.kept != near.fork
+      and next.near.moved != near.fork
+      and next.far.moved != near.fork
   }
 }
 
@@ -526,7 +536,7 @@ proof fn swap_is_local(draft: Draft, hosts: Shape, costs: Costs, swap: Swap, nex
 proof fn root_swap_is_local(draft: Draft, hosts: Shape, costs: Costs, swap: Swap, next: Swap) {
   require is_placed(draft.links, hosts) and is_root_swap(draft.links, swap)
   claim if is_plain_swap(swapped(draft.links, hosts, swap), next)
-      and not is_next_to(draft.links, swap, next.inner) {
+      and not is_next_to(swap, next.near.fork) {
     is_plain_swap(draft.links, next)
       and saving_of(swapped(draft.links, hosts, swap), hosts, costs, next)
         == saving_of(draft.links, hosts, costs, next)
@@ -534,8 +544,12 @@ proof fn root_swap_is_local(draft: Draft, hosts: Shape, costs: Costs, swap: Swap
 
   (links, after) = (draft.links, swapped(draft.links, hosts, swap))
   swap_changes_two_forks(draft, hosts, swap)
-  if not is_plain_swap(after, next) or is_next_to(links, swap, next.inner) { return }
-  prove next.outer != swap.inner and next.outer != swap.outer
-  prove next.kept != swap.inner and next.moved != swap.inner and next.uncle != swap.inner
-  prove next.kept != swap.outer and next.moved != swap.outer and next.uncle != swap.outer
+  if not is_plain_swap(after, next) or is_next_to(swap, next.near.fork) { return }
+  prove next.far.fork != swap.near.fork and next.far.fork != swap.far.fork
+  prove next.near.kept != swap.near.fork
+    and next.near.moved != swap.near.fork
+    and next.far.moved != swap.near.fork
+  prove next.near.kept != swap.far.fork
+    and next.near.moved != swap.far.fork
+    and next.far.moved != swap.far.fork
 }
