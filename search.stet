@@ -28,6 +28,8 @@ pub type Draft {
 // A fork at one end of a branch. A swap moves one of its children to the other end.
 pub data End { fork: Node, kept: Node, moved: Node }
 
+fn End.with_other_child(self) -> End { End { fork: @fork, kept: @moved, moved: @kept } }
+
 pub type SwapKind =
   // The far fork is the near one's parent, and keeps it. So ((x, y), z) becomes ((x, z), y), which
   // replaces the near fork's group and no other.
@@ -37,6 +39,9 @@ pub type SwapKind =
   | root
 
 pub data Swap { kind: SwapKind, near: End, far: End }
+
+// A swap, and how much it would lower the cost.
+data Offer { swap: Swap, saving: i128 }
 
 pub fn Draft.of(copies: Shape, host_of: [Node], is_turned: [Bool]) -> Draft {
   proved require host_of.size == copies.size() and is_turned.size == copies.size()
@@ -98,9 +103,9 @@ pub fn Draft.improve(
 
     decreases (remaining, pending.size)
 
-    (swap, saving) = if pending.pop() is some(node) {
+    Offer { swap, saving } = if pending.pop() is some(node) {
       if not is_weak[node] { continue }
-      @best_swap(hosts, costs, node) else continue
+      @best_plain_swap(hosts, costs, node) else continue
     } else {
       @best_root_swap(hosts, is_weak, costs) else break
     }
@@ -140,46 +145,78 @@ pub fn Draft.improve(
   remaining < cost
 }
 
-// Returns the better of the two swaps across the branch above `inner`, and what it saves, if it
-// lowers the cost.
-fn Draft.best_swap(self, hosts: Shape, costs: Costs, inner: Node) -> (Swap, i128)? {
-  proved require is_placed(@links, hosts) and inner < @links.size
+// The two swaps across the branch above `fork` differ in which of its children moves.
+fn Draft.best_plain_swap(self, hosts: Shape, costs: Costs, fork: Node) -> Offer? {
+  proved require is_placed(@links, hosts) and fork < @links.size
   claim never panics
-  claim if result is some((_, saving)) { saving > 0 }
-  claim if result is some((swap, saving)) {
-    swap.near.fork == inner
-      and is_plain_swap(@links, swap)
-      and saving == saving_of(@links, hosts, costs, swap)
+  claim if result is some(offer) {
+    is_true_offer(@links, hosts, costs, offer)
+      and offer.swap.kind is :plain
+      and offer.swap.near.fork == fork
   }
 
-  claim has_no_better_swap(
-    @links,
-    hosts,
-    costs,
-    inner,
-    if result is some((_, saving)) { saving } else { 0 },
-  )
+  claim has_no_better_swap(@links, hosts, costs, fork, result?.saving else 0)
 
-  (left, right) = try @links[inner].children
-  outer = try @links[inner].parent
-  uncle = sibling(@links, outer, inner)
+  (x, y) = try @links[fork].children
+  parent = try @links[fork].parent
+  z = sibling(@links, parent, fork)
+  near = End { fork, kept: x, moved: y }
+  far = End { fork: parent, kept: fork, moved: z }
 
-  (a, b, c, top) = (@links[left].host, @links[right].host, @links[uncle].host, @links[outer].host)
+  (a, b, c, top) = (@links[x].host, @links[y].host, @links[z].host, @links[parent].host)
   prove covers_three(hosts, top, a, b, c)
-  now = triple_cost(hosts, costs, top, a, b, c)
-  keeping_left = triple_cost(hosts, costs, top, a, c, b)
-  keeping_right = triple_cost(hosts, costs, top, b, c, a)
+  proof three_ignore_order(hosts, costs, top, a, b, c)
+  now = price_three(hosts, costs, top, a, b, c)
+  swap = Swap { kind: :plain, near, far }
+  rival = Swap { ..swap, near: near.with_other_child() }
+  better_of(
+    Offer { swap, saving: now - price_three(hosts, costs, top, a, c, b) },
+    Offer { swap: rival, saving: now - price_three(hosts, costs, top, b, c, a) },
+  )
+}
 
-  proof cost_ignores_order(hosts, costs, top, a, b, c)
-  saving = now - min(keeping_left, keeping_right)
-  if saving <= 0 { return none }
-  (kept, moved) = if keeping_left <= keeping_right { (left, right) } else { (right, left) }
-  far = End { fork: outer, kept: inner, moved: uncle }
-  (Swap { kind: :plain, near: End { fork: inner, kept, moved }, far }, saving)
+// The two swaps across the root's whole branch differ in which child of its second half moves.
+fn Draft.best_root_swap(self, hosts: Shape, is_weak: [Bool], costs: Costs) -> Offer? {
+  proved require is_placed(@links, hosts) and is_weak.size == @links.size
+  claim never panics
+  claim if result is some(offer) {
+    is_true_offer(@links, hosts, costs, offer)
+      and offer.swap.kind is :root
+      and is_across_weak(is_weak, offer.swap)
+  }
+
+  claim if result is none {
+    every swap: Swap {
+      not (swap.kind is :root and is_worth_making(@links, hosts, is_weak, costs, swap))
+    }
+  }
+
+  (first, second) = try @links[@links.size - 1].children
+  if not is_weak[first] or not is_weak[second] { return none }
+  (w, x) = try @links[first].children
+  (y, z) = try @links[second].children
+  near = End { fork: first, kept: w, moved: x }
+  far = End { fork: second, kept: z, moved: y }
+
+  (a, b, c, d) = (@links[w].host, @links[x].host, @links[y].host, @links[z].host)
+  now = price_four(hosts, costs, a, b, c, d)
+  swap = Swap { kind: :root, near, far }
+  rival = Swap { ..swap, far: far.with_other_child() }
+  proof root_has_two_swaps(self, hosts, costs, swap, rival)
+  better_of(
+    Offer { swap, saving: now - price_four(hosts, costs, a, c, d, b) },
+    Offer { swap: rival, saving: now - price_four(hosts, costs, a, d, c, b) },
+  )
+}
+
+// Returns the one that saves more, or the first on a tie, if it lowers the cost.
+fn better_of(first: Offer, second: Offer) -> Offer? {
+  best = if first.saving >= second.saving { first } else { second }
+  if best.saving > 0 { best } else { none }
 }
 
 // The cost of the two forks in ((a, b), c), given the hosts of those three and of the whole.
-fn triple_cost(hosts: Shape, costs: Costs, top: Node, a: Node, b: Node, c: Node) -> i128 {
+fn price_three(hosts: Shape, costs: Costs, top: Node, a: Node, b: Node, c: Node) -> i128 {
   proved require covers_three(hosts, top, a, b, c)
   claim never panics
   claim result >= 0 and result == cost_of_three(hosts, costs, top, a, b, c)
@@ -188,45 +225,8 @@ fn triple_cost(hosts: Shape, costs: Costs, top: Node, a: Node, b: Node, c: Node)
   tally_fork(hosts, pair, a, b).cost(costs) + tally_fork(hosts, top, pair, c).cost(costs)
 }
 
-// Returns the better of the two swaps across the root's whole branch, and what it saves, if both
-// halves are weak and it lowers the cost.
-fn Draft.best_root_swap(self, hosts: Shape, is_weak: [Bool], costs: Costs) -> (Swap, i128)? {
-  proved require is_placed(@links, hosts) and is_weak.size == @links.size
-  claim never panics
-  claim if result is some((_, saving)) { saving > 0 }
-  claim if result is some((swap, saving)) {
-    is_root_swap(@links, swap)
-      and is_worth_making(@links, hosts, is_weak, costs, swap)
-      and saving == saving_of(@links, hosts, costs, swap)
-  }
-
-  claim if result is none {
-    every swap: Swap {
-      not (is_root_swap(@links, swap) and is_worth_making(@links, hosts, is_weak, costs, swap))
-    }
-  }
-
-  (inner, outer) = try @links[@links.size - 1].children
-  if not is_weak[inner] or not is_weak[outer] { return none }
-  (kept, moved) = try @links[inner].children
-  (left, right) = try @links[outer].children
-
-  (a, b, c, d) = (@links[kept].host, @links[moved].host, @links[left].host, @links[right].host)
-  now = pairs_cost(hosts, costs, a, b, c, d)
-  taking_left = pairs_cost(hosts, costs, a, c, d, b)
-  taking_right = pairs_cost(hosts, costs, a, d, c, b)
-
-  near = End { fork: inner, kept, moved }
-  first = Swap { kind: :root, near, far: End { fork: outer, kept: right, moved: left } }
-  second = Swap { kind: :root, near, far: End { fork: outer, kept: left, moved: right } }
-  proof root_has_two_swaps(self, hosts, costs, first, second)
-  saving = now - min(taking_left, taking_right)
-  if saving <= 0 { return none }
-  (if taking_left <= taking_right { first } else { second }, saving)
-}
-
 // The cost of the three forks in ((a, b), (c, d)), given the hosts of those four.
-fn pairs_cost(hosts: Shape, costs: Costs, a: Node, b: Node, c: Node, d: Node) -> i128 {
+fn price_four(hosts: Shape, costs: Costs, a: Node, b: Node, c: Node, d: Node) -> i128 {
   proved require max(max(a, b), max(c, d)) < hosts.size()
   claim never panics
   claim result >= 0 and result == cost_of_four(hosts, costs, a, b, c, d)

@@ -203,6 +203,13 @@ pub spec fn saving_of(links: [Link], hosts: Shape, costs: Costs, swap: Swap) -> 
   }
 }
 
+// The swap can be made, and it lowers the cost by as much as the offer says.
+spec fn is_true_offer(links: [Link], hosts: Shape, costs: Costs, offer: Offer) -> Bool {
+  is_swap(links, offer.swap)
+    and offer.saving > 0
+    and offer.saving == saving_of(links, hosts, costs, offer.swap)
+}
+
 pub proof fn swap_leaves_a_tree(draft: Draft, hosts: Shape, swap: Swap) {
   require is_placed(draft.links, hosts) and is_swap(draft.links, swap)
   claim is_linked(swapped(draft.links, hosts, swap), swapped_sizes(draft.links, draft.sizes, swap))
@@ -441,11 +448,11 @@ spec fn is_next_to(swap: Swap, node: Node) -> Bool {
     or (swap.kind is :root and (node == swap.near.fork or node == swap.far.kept))
 }
 
-proof fn cost_ignores_order(hosts: Shape, costs: Costs, top: Node, a: Node, b: Node, c: Node) {
+proof fn three_ignore_order(hosts: Shape, costs: Costs, top: Node, a: Node, b: Node, c: Node) {
   claim cost_of_three(hosts, costs, top, a, b, c) == cost_of_three(hosts, costs, top, b, a, c)
 }
 
-proof fn pairs_ignore_order(hosts: Shape, costs: Costs, a: Node, b: Node, c: Node, d: Node) {
+proof fn four_ignore_order(hosts: Shape, costs: Costs, a: Node, b: Node, c: Node, d: Node) {
   spec cost = cost_of_four(hosts, costs, a, b, c, d)
   claim cost_of_four(hosts, costs, b, a, c, d) == cost
   claim cost_of_four(hosts, costs, a, b, d, c) == cost
@@ -460,8 +467,7 @@ proof fn pairs_ignore_order(hosts: Shape, costs: Costs, a: Node, b: Node, c: Nod
 // the far end's children.
 proof fn root_has_two_swaps(draft: Draft, hosts: Shape, costs: Costs, first: Swap, second: Swap) {
   require is_placed(draft.links, hosts) and is_root_swap(draft.links, first)
-  require second
-    == Swap { ..first, far: End { ..first.far, kept: first.far.moved, moved: first.far.kept } }
+  require second == Swap { ..first, far: first.far.with_other_child() }
 
   spec links = draft.links
   spec a = links[first.near.kept].host
@@ -478,9 +484,9 @@ proof fn root_has_two_swaps(draft: Draft, hosts: Shape, costs: Costs, first: Swa
     }
   }
 
-  pairs_ignore_order(hosts, costs, a, b, c, d)
-  pairs_ignore_order(hosts, costs, a, c, d, b)
-  pairs_ignore_order(hosts, costs, a, d, c, b)
+  four_ignore_order(hosts, costs, a, b, c, d)
+  four_ignore_order(hosts, costs, a, c, d, b)
+  four_ignore_order(hosts, costs, a, d, c, b)
 }
 
 // After the best swap across one branch, nothing more can be saved there, and the only other
@@ -514,16 +520,16 @@ proof fn plain_swap_is_local(draft: Draft, hosts: Shape, costs: Costs, swap: Swa
     prove next.far.fork == far.fork and next.far.moved == near.moved
     (a, b, c, top) =
       (links[near.kept].host, links[near.moved].host, links[far.moved].host, links[far.fork].host)
-    rival = Swap { ..swap, near: End { ..near, kept: near.moved, moved: near.kept } }
+    rival = Swap { ..swap, near: near.with_other_child() }
     prove is_plain_swap(links, rival)
     prove cost_of_three(hosts, costs, top, a, c, b)
         <= cost_of_three(hosts, costs, top, b, c, a) by {
-      cost_ignores_order(hosts, costs, top, a, b, c)
+      three_ignore_order(hosts, costs, top, a, b, c)
       prove saving_of(links, hosts, costs, rival) <= saving_of(links, hosts, costs, swap)
     }
 
-    cost_ignores_order(hosts, costs, top, a, c, b)
-    cost_ignores_order(hosts, costs, top, b, c, a)
+    three_ignore_order(hosts, costs, top, a, c, b)
+    three_ignore_order(hosts, costs, top, b, c, a)
   } else {
     prove next.far.fork != near.fork and next.far.fork != far.fork
     prove next.near.kept != near.fork
