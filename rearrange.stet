@@ -46,12 +46,10 @@ pub fn Reconciliation.rearranged(
 
   is_weak =
     List.filled_by(@copies.size(), node => is_weak_branch(@copies, node, min_support, keep_root))
-  is_turned = order.turned_forks(@copies)
-  var draft = Draft.of(@copies.shape, @host_of, is_turned)
+  var draft = Draft.of(@copies, @host_of)
   proof draft_has_same_cost(self, draft, costs)
   proof draft_keeps_groups(@copies.shape, @host_of, is_weak, draft)
-  pending = order.lowest_on_top(@copies.shape, is_turned)
-  if not draft.improve(@hosts.shape, is_weak, costs, @cost(costs), pending) {
+  if not draft.improve(@hosts.shape, is_weak, costs, @cost(costs)) {
     proof original_is_settled(self, min_support, costs, keep_root, is_weak, draft)
     return none
   }

@@ -6,7 +6,6 @@ import printf
 import ./events { Event }
 import ./explanation { Costs, Tally }
 import ./mapping
-import ./order
 import ./search { Draft, End, Link, Swap }
 import ./shape { Node, Shape }
 import ./sides { Facts, Summary }

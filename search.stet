@@ -5,13 +5,14 @@
 // and a swap can be priced in logarithmic time.
 //
 // The answer mustn't depend on how the trees were written, so no choice here may go by a node's or
-// a host's number. Choices go by costs, and by the order of the draft's children and of the stack.
+// a host's number. Choices go by costs, and by the order of the draft's children and of the line.
 
-part proofs/search
+part line, proofs/search
 
 import ./explanation { Costs, depths_below_fork, fork_cost, tally_fork }
-import ./order
+import ./order { Order }
 import ./shape { Node, Shape }
+import ./tree { Tree }
 
 type Cost = i128 where it >= 0
 
@@ -22,8 +23,10 @@ pub type Draft {
   pub readonly links: List<Link>,
   // The number of nodes in each subtree, which shows that there's no cycle.
   pub readonly sizes: ProofOnly<List<Size>>,
+  // The order that the children started in, which is also the one that the branches are tried in.
+  order: Order,
 }
-  claim is_linked(@links, @sizes)
+  claim is_linked(@links, @sizes) and @order.shape.size() == @links.size
 
 // A fork at one end of a branch. A swap moves one of its children to the other end.
 pub data End { fork: Node, kept: Node, moved: Node }
@@ -43,36 +46,26 @@ pub data Swap { kind: SwapKind, near: End, far: End }
 // A swap, and how much it would lower the cost.
 data Offer { swap: Swap, saving: i128 }
 
-pub fn Draft.of(copies: Shape, host_of: [Node], is_turned: [Bool]) -> Draft {
-  proved require host_of.size == copies.size() and is_turned.size == copies.size()
+// Each fork's children are put in the order of their names.
+pub fn Draft.of(copies: Tree, host_of: [Node]) -> Draft {
+  proved require host_of.size == copies.size()
   claim never panics
-  claim is_draft_of(copies, host_of, result.links)
+  claim is_draft_of(copies.shape, host_of, result.links)
 
+  order = Order.by_names(copies)
   links = List.filled_by(copies.size(), node => Link {
-    parent: if node == copies.root() { none } else { copies.parent(node) },
-    children: order.children(copies, is_turned, node),
+    parent: copies.parent(node),
+    children: order.children(node),
     host: host_of[node],
   })
 
-  Draft {
-    links,
-    sizes: proof_only(range_list(0, copies.size()).map(node => node - copies.first_leaf(node) + 1)),
-  }
+  spec sizes = range_list(0, copies.size()).map(node => node - copies.shape.first_leaf(node) + 1)
+  Draft { links, sizes: proof_only(sizes), order }
 }
 
 // Makes swaps until none lowers the cost, which starts at `cost`. Returns whether it made any.
-// `pending` is a stack of all the nodes, which says in what order to try their branches.
-pub fn Draft.improve(
-  edit self,
-  hosts: Shape,
-  is_weak: [Bool],
-  costs: Costs,
-  cost: i128,
-  take pending: List<Node>,
-) -> Bool {
+pub fn Draft.improve(edit self, hosts: Shape, is_weak: [Bool], costs: Costs, cost: i128) -> Bool {
   proved require is_placed(@links, hosts) and is_weak.size == @links.size
-  proved require every node in pending { node < @links.size }
-  proved require every node in 0..@links.size { pending.has(node) }
   proved require cost == total_cost(@links, hosts, costs)
   claim terminates
   claim never panics
@@ -85,70 +78,65 @@ pub fn Draft.improve(
   claim is_settled(@links, hosts, is_weak, costs)
 
   proof cost_is_not_negative(@links, hosts, costs)
+  var line = Line.of(@order)
   var remaining: Cost = cost
   loop {
     invariant is_placed(@links, hosts) and has_same_leaves(old @links, @links)
-    invariant every waiting in pending { waiting < @links.size }
     invariant remaining == total_cost(@links, hosts, costs)
     invariant remaining < cost or @links == old @links
     invariant every copies: Shape {
       if keeps_groups(copies, is_weak, old @links) { keeps_groups(copies, is_weak, @links) }
     }
 
-    invariant every swap: Swap {
-      if is_worth_making(@links, hosts, is_weak, costs, swap) {
-        swap.kind is :root or pending.has(swap.near.fork)
-      }
-    }
+    invariant misses_no_swap(line, @links, hosts, is_weak, costs, apart_from: none)
+    decreases remaining
 
-    decreases (remaining, pending.size)
-
-    Offer { swap, saving } = if pending.pop() is some(node) {
-      if not is_weak[node] { continue }
-      @best_plain_swap(hosts, costs, node) else continue
-    } else {
-      @best_root_swap(hosts, is_weak, costs) else break
-    }
-
-    spec before = @links
-    proof swap_saves(self, hosts, costs, swap)
-    prove every next: Swap {
-      if is_worth_making(swapped(before, hosts, swap), hosts, is_weak, costs, next)
-          and next.kind is :plain {
-        is_next_to(swap, next.near.fork)
-          or (next.near.fork != swap.near.fork
-            and is_worth_making(before, hosts, is_weak, costs, next))
-      }
-    } by {
-      match swap.kind {
-        :plain => plain_swap_is_local(self, hosts, costs, swap, next)
-        :root => root_swap_is_local(self, hosts, costs, swap, next)
-      }
-    }
-
+    Offer { swap, saving } = @next_swap(edit line, hosts, is_weak, costs) else break
+    proof swap_is_progress(self, hosts, is_weak, costs, swap)
     @apply(hosts, swap)
-    prove every copies: Shape {
-      if keeps_groups(copies, is_weak, before) { keeps_groups(copies, is_weak, @links) }
-    }
-
-    proof cost_is_not_negative(@links, hosts, costs)
+    line.rejoin(swap)
     remaining -= saving
-
-    // These have a new child or a new sibling, so they're worth another look.
-    Swap { kind, near, far } = swap
-    match kind {
-      :plain => pending.extend([far.fork, near.moved, far.moved, near.kept])
-      :root => pending.extend([far.fork, near.fork, near.moved, far.kept, far.moved, near.kept])
-    }
   }
 
   remaining < cost
+}
+
+// Takes branches from the front of the line until one has a swap that lowers the cost. If none has,
+// it tries the root's whole branch. It's inline since a deep tree needs millions of swaps.
+inline fn Draft.next_swap(
+  self,
+  edit line: Line,
+  hosts: Shape,
+  is_weak: [Bool],
+  costs: Costs,
+) -> Offer? {
+  proved require is_placed(@links, hosts) and is_weak.size == @links.size
+  proved require misses_no_swap(line, @links, hosts, is_weak, costs, apart_from: none)
+  claim never panics
+  claim if result is some(offer) { offer.saving > 0 }
+  claim if result is some(offer) {
+    is_true_offer(@links, hosts, costs, offer)
+      and is_best_across_weak(@links, hosts, is_weak, costs, offer.swap)
+      and misses_no_swap(line, @links, hosts, is_weak, costs, apart_from: offer.swap.near.fork)
+  } else {
+    is_settled(@links, hosts, is_weak, costs)
+  }
+
+  while line.take_front() is some(node) {
+    invariant misses_no_swap(line, @links, hosts, is_weak, costs, apart_from: none)
+    decreases line.size()
+
+    if is_weak[node] and @best_plain_swap(hosts, costs, node) is some(offer) { return offer }
+  }
+
+  @best_root_swap(hosts, is_weak, costs)
 }
 
 // The two swaps across the branch above `fork` differ in which of its children moves.
 fn Draft.best_plain_swap(self, hosts: Shape, costs: Costs, fork: Node) -> Offer? {
   proved require is_placed(@links, hosts) and fork < @links.size
   claim never panics
+  claim if result is some(offer) { offer.saving > 0 }
   claim if result is some(offer) {
     is_true_offer(@links, hosts, costs, offer)
       and offer.swap.kind is :plain
@@ -179,6 +167,7 @@ fn Draft.best_plain_swap(self, hosts: Shape, costs: Costs, fork: Node) -> Offer?
 fn Draft.best_root_swap(self, hosts: Shape, is_weak: [Bool], costs: Costs) -> Offer? {
   proved require is_placed(@links, hosts) and is_weak.size == @links.size
   claim never panics
+  claim if result is some(offer) { offer.saving > 0 }
   claim if result is some(offer) {
     is_true_offer(@links, hosts, costs, offer)
       and offer.swap.kind is :root

@@ -203,11 +203,9 @@ pub spec fn saving_of(links: [Link], hosts: Shape, costs: Costs, swap: Swap) -> 
   }
 }
 
-// The swap can be made, and it lowers the cost by as much as the offer says.
+// The swap can be made, and it saves what the offer says.
 spec fn is_true_offer(links: [Link], hosts: Shape, costs: Costs, offer: Offer) -> Bool {
-  is_swap(links, offer.swap)
-    and offer.saving > 0
-    and offer.saving == saving_of(links, hosts, costs, offer.swap)
+  is_swap(links, offer.swap) and offer.saving == saving_of(links, hosts, costs, offer.swap)
 }
 
 pub proof fn swap_leaves_a_tree(draft: Draft, hosts: Shape, swap: Swap) {
@@ -242,6 +240,7 @@ pub spec fn Draft.after(self, hosts: Shape, swap: Swap) -> Draft {
   proof swap_leaves_a_tree(self, hosts, swap)
 
   Draft {
+    ..self,
     links: swapped(@links, hosts, swap),
     sizes: proof_only(swapped_sizes(@links, @sizes, swap)),
   }
@@ -438,6 +437,73 @@ spec fn has_no_better_swap(
       saving_of(links, hosts, costs, swap) <= saving
     }
   }
+}
+
+spec fn is_best_across_weak(
+  links: [Link],
+  hosts: Shape,
+  is_weak: [Bool],
+  costs: Costs,
+  swap: Swap,
+) -> Bool {
+  is_worth_making(links, hosts, is_weak, costs, swap)
+    and (swap.kind is :root
+      or has_no_better_swap(
+        links,
+        hosts,
+        costs,
+        swap.near.fork,
+        saving_of(links, hosts, costs, swap),
+      ))
+}
+
+// Each branch that has a plain swap worth making is in the line, unless it has just left.
+spec fn misses_no_swap(
+  line: Line,
+  links: [Link],
+  hosts: Shape,
+  is_weak: [Bool],
+  costs: Costs,
+  apart_from: Node?,
+) -> Bool {
+  line.is_within(links.size) and every swap: Swap {
+    if swap.kind is :plain and is_worth_making(links, hosts, is_weak, costs, swap) {
+      line.has(swap.near.fork) or swap.near.fork == apart_from
+    }
+  }
+}
+
+// All that the search's loop needs to know of one swap.
+proof fn swap_is_progress(draft: Draft, hosts: Shape, is_weak: [Bool], costs: Costs, swap: Swap) {
+  require is_placed(draft.links, hosts)
+    and is_best_across_weak(draft.links, hosts, is_weak, costs, swap)
+
+  spec before = draft.links
+  spec after = swapped(before, hosts, swap)
+  claim total_cost(after, hosts, costs)
+    == total_cost(before, hosts, costs) - saving_of(before, hosts, costs, swap)
+  claim total_cost(after, hosts, costs) >= 0
+  claim every copies: Shape {
+    if keeps_groups(copies, is_weak, before) { keeps_groups(copies, is_weak, after) }
+  }
+
+  // Only on the branches next to it can a plain swap have become worth making.
+  claim every next: Swap {
+    if next.kind is :plain and is_worth_making(after, hosts, is_weak, costs, next) {
+      is_next_to(swap, next.near.fork)
+        or (next.near.fork != swap.near.fork
+          and is_worth_making(before, hosts, is_weak, costs, next))
+    }
+  } by {
+    match swap.kind {
+      :plain => plain_swap_is_local(draft, hosts, costs, swap, next)
+      :root => root_swap_is_local(draft, hosts, costs, swap, next)
+    }
+  }
+
+  swap_saves(draft, hosts, costs, swap)
+  swap_leaves_a_tree(draft, hosts, swap)
+  cost_is_not_negative(after, hosts, costs)
 }
 
 spec fn is_next_to(swap: Swap, node: Node) -> Bool {
