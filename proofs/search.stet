@@ -300,7 +300,7 @@ proof fn plain_swap_saves(draft: Draft, hosts: Shape, costs: Costs, swap: Swap) 
   fork_costs(links, hosts, costs, far.fork, near.fork, far.moved)
   fork_costs(after, hosts, costs, near.fork, near.kept, far.moved)
   fork_costs(after, hosts, costs, far.fork, near.fork, near.moved)
-  few_costs_differ(links, after, hosts, costs, near.fork, far.fork, links.size, links.size)
+  few_costs_differ(links, after, hosts, costs, [near.fork, far.fork])
 }
 
 // Only the costs of the root and its two children change.
@@ -321,16 +321,7 @@ proof fn root_swap_saves(draft: Draft, hosts: Shape, costs: Costs, swap: Swap) {
   }
 
   top_costs(after, hosts, costs, undoing)
-  few_costs_differ(
-    links,
-    after,
-    hosts,
-    costs,
-    swap.near.fork,
-    swap.far.fork,
-    links.size - 1,
-    links.size,
-  )
+  few_costs_differ(links, after, hosts, costs, [near.fork, far.fork, links.size - 1])
 }
 
 proof fn top_costs(links: [Link], hosts: Shape, costs: Costs, swap: Swap) {
@@ -360,47 +351,34 @@ proof fn fork_costs(links: [Link], hosts: Shape, costs: Costs, fork: Int, one: N
     == fork_cost(hosts, costs, links[fork].host, links[one].host, links[other].host)
 }
 
-// If just two costs differ, `third` can be past the end.
-proof fn few_costs_differ(
-  links: [Link],
-  after: [Link],
-  hosts: Shape,
-  costs: Costs,
-  first: Node,
-  second: Node,
-  third: Int,
-  size: Int,
-) {
-  require first != second and first != third and second != third and third >= 0 and size >= 0
-  require every node in 0..size {
-    node == first
-      or node == second
-      or node == third
-      or link_cost(after, hosts, costs, node) == link_cost(links, hosts, costs, node)
+// If only these forks' costs differ, so does the total, by just as much.
+proof fn few_costs_differ(links: [Link], after: [Link], hosts: Shape, costs: Costs, forks: [Node]) {
+  require after.size == links.size and forks.all_distinct(fork => fork)
+  require every fork in forks { fork < links.size }
+  require every node in 0..links.size {
+    forks.has(node) or rise_at(links, after, hosts, costs, node) == 0
   }
 
-  decreases size
-  claim range_list(0, size).sum(node => link_cost(after, hosts, costs, node))
-    == range_list(0, size).sum(node => link_cost(links, hosts, costs, node))
-      + rise_below(links, after, hosts, costs, first, size)
-      + rise_below(links, after, hosts, costs, second, size)
-      + rise_below(links, after, hosts, costs, third, size)
+  claim total_cost(after, hosts, costs)
+    == total_cost(links, hosts, costs)
+      + forks.sum(fork => rise_at(links, after, hosts, costs, fork))
 
-  if size > 0 {
-    few_costs_differ(links, after, hosts, costs, first, second, third, size - 1)
+  rises = range_list(0, links.size).map(node => rise_at(links, after, hosts, costs, node))
+  sum_skips_zeros(rises, forks)
+}
+
+proof fn sum_skips_zeros(numbers: [Int], places: [Node]) {
+  require places.all_distinct(at => at) and every at in places { at < numbers.size }
+  require every at, number in numbers { places.has(at) or number == 0 }
+  decreases places.size
+  claim numbers.sum() == places.sum(at => numbers.get(at) else 0)
+
+  if places.size > 0 {
+    sum_skips_zeros(numbers.with_item_at(places[0], 0), places[1..])
   }
 }
 
-// What a node adds to the cost of the first `size` links.
-spec fn rise_below(
-  links: [Link],
-  after: [Link],
-  hosts: Shape,
-  costs: Costs,
-  node: Int,
-  size: Int,
-) -> Int {
-  if node >= size { return 0 }
+spec fn rise_at(links: [Link], after: [Link], hosts: Shape, costs: Costs, node: Int) -> Int {
   link_cost(after, hosts, costs, node) - link_cost(links, hosts, costs, node)
 }
 
