@@ -44,35 +44,30 @@ pub fn Reconciliation.rearranged(
     identical(better.hosts, @hosts) and has_leaves_of(better, self) and has_leaves_of(self, better)
   }
 
-  is_weak =
-    List.filled_by(@copies.size(), node => is_weak_branch(@copies, node, min_support, keep_root))
+  is_weak = weak_branches(@copies, min_support, keep_root)
   var draft = Draft.of(@copies, @host_of)
-  proof draft_has_same_cost(self, draft, costs)
-  proof draft_keeps_groups(@copies.shape, @host_of, is_weak, draft)
+  proof draft_starts_alike(self, costs, is_weak, draft)
   if not draft.improve(@hosts.shape, is_weak, costs, @cost(costs)) {
     proof original_is_settled(self, min_support, costs, keep_root, is_weak, draft)
     return none
   }
 
-  prove search.keeps_groups(@copies.shape, is_weak, draft.links)
   (copies, link_of) = rebuild(@copies, draft)
-  proof names_are_shared(copies, @copies, link_of)
   better = @with_copies(copies)
-  proof mirror_has_same_cost(better, draft, link_of, costs)
   proof strong_groups_are_kept(@copies, copies, min_support, keep_root, is_weak, draft, link_of)
-  proof halves_are_kept(@copies, copies, min_support, keep_root, is_weak, draft, link_of)
-  proof strong_links_stay_strong(@copies, copies, min_support, keep_root, is_weak, draft, link_of)
-  proof new_groups_are_weak(@copies, copies, min_support, keep_root, is_weak, draft, link_of)
   proof mirror_is_settled(better, min_support, costs, keep_root, is_weak, draft, link_of)
   better
 }
 
-// If the root is to stay, the branches just below it count as strong.
-fn is_weak_branch(copies: Tree, node: Node, min_support: F64, keep_root: Bool) -> Bool {
-  require node < copies.size()
+fn weak_branches(copies: Tree, min_support: F64, keep_root: Bool) -> List<Bool> {
+  claim never panics
+  claim marks_weak_branches(result, copies, min_support, keep_root)
 
-  if keep_root and copies.parent(node) == copies.root() { return false }
-  copies.label(node).support is some(support) and support < min_support
+  // If the root is to stay, the branches just below it count as strong.
+  List.filled_by(copies.size(), node => {
+    if keep_root and copies.parent(node) == copies.root() { return false }
+    copies.label(node).support is some(support) and support < min_support
+  })
 }
 
 // There's no evidence for a new group, so it mustn't look stronger than any of the original's.
@@ -108,6 +103,7 @@ fn rebuild(original: Tree, draft: Draft) -> (Tree, List<Node>) {
   claim never panics
   claim mirrors(result.0.shape, draft.links, result.1)
   claim has_names_from(result.0, original, result.1)
+  claim tree.has_names_of(original, result.0) and tree.has_names_of(result.0, original)
   claim has_labels_by_group(result.0, original)
 
   rows = List.filled_by(draft.links.size, node => Row {
@@ -145,27 +141,10 @@ fn rebuild(original: Tree, draft: Draft) -> (Tree, List<Node>) {
   (copies, link_of)
 }
 
-// Explains another tree, whose leaves are all in this one.
-fn Reconciliation.with_copies(self, copies: Tree) -> Reconciliation {
-  proved require tree.has_names_of(@copies, copies)
-  claim never panics except [explanation.too_many_losses]
-  claim identical(result.copies, copies) and identical(result.hosts, @hosts)
-  claim has_leaves_of(self, result)
-
-  var host_of = List.filled(copies.size(), @hosts.root())
-  for node in 0..copies.size() {
-    if not copies.is_leaf(node) { continue }
-    leaf = @copies.find_leaf(copies.label(node).name) else panic("a swap leaves the same leaves")
-    host_of[node] = @host_of[leaf]
-  }
-
-  from_leaves(copies, @hosts, host_of)
-}
-
 // Each group is still there, unless it has a support and that's below the threshold.
 pub spec fn keeps_strong_groups(before: Tree, after: Tree, min_support: F64) -> Bool {
   every node in 0..before.size() {
-    (before.label(node).support is some(support) and support < min_support)
+    has_support_below(before, node, min_support)
       or any twin in 0..after.size() { tree.is_same_group(before, node, after, twin) }
   }
 }
@@ -193,8 +172,7 @@ pub spec fn has_no_cheaper_neighbor(
     every swap: Swap {
       every source_of: List<Node> {
         if is_one_swap_away(found, other, swap, source_of)
-            and crosses_weak_branch(found.copies, swap, min_support)
-            and not (keep_root and found.copies.parent(swap.near.fork) == found.copies.root()) {
+            and crosses_weak_branch(found.copies, swap, min_support, keep_root) {
           found.cost(costs) <= other.cost(costs)
         }
       }
@@ -203,9 +181,14 @@ pub spec fn has_no_cheaper_neighbor(
 }
 
 // The root's whole branch is weak only if both of its halves are.
-spec fn crosses_weak_branch(copies: Tree, swap: Swap, min_support: F64) -> Bool {
-  has_support_below(copies, swap.near.fork, min_support)
-    and (swap.kind is :plain or has_support_below(copies, swap.far.fork, min_support))
+spec fn crosses_weak_branch(copies: Tree, swap: Swap, min_support: F64, keep_root: Bool) -> Bool {
+  is_weak_branch(copies, swap.near.fork, min_support, keep_root)
+    and (swap.kind is :plain or is_weak_branch(copies, swap.far.fork, min_support, keep_root))
+}
+
+spec fn is_weak_branch(copies: Tree, node: Node, min_support: F64, keep_root: Bool) -> Bool {
+  has_support_below(copies, node, min_support)
+    and not (keep_root and copies.parent(node) == copies.root())
 }
 
 spec fn has_support_below(copies: Tree, node: Node, min_support: F64) -> Bool {
@@ -263,15 +246,5 @@ pub spec fn has_labels_by_group(copies: Tree, original: Tree) -> Bool {
     })
       and (identical(copies.label(node), Label { support: new_group_support(original) })
         or any source in 0..original.size() { tree.is_same_group(copies, node, original, source) })
-  }
-}
-
-// `whole` has each of the leaf copies in `other`, under the same name and in the same host.
-pub spec fn has_leaves_of(whole: Reconciliation, other: Reconciliation) -> Bool {
-  every node, host in other.host_of {
-    if other.copies.is_leaf(node) {
-      whole.copies.find_leaf(other.copies.label(node).name) is some(leaf)
-        and whole.host_of[leaf] == host
-    }
   }
 }

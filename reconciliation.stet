@@ -79,6 +79,24 @@ pub fn Reconciliation.new(copies: Tree, hosts: Tree, host_names: Map<Text, Text>
   from_leaves(copies, hosts, host_of)
 }
 
+// Explains another tree, whose leaves are all in this one.
+fn Reconciliation.with_copies(self, copies: Tree) -> Reconciliation {
+  proved require tree.has_names_of(@copies, copies)
+  claim never panics except [explanation.too_many_losses]
+  claim identical(result.copies, copies) and identical(result.hosts, @hosts)
+  claim has_leaves_of(self, result)
+
+  var host_of = List.filled(copies.size(), @hosts.root())
+  for node in 0..copies.size() {
+    if not copies.is_leaf(node) { continue }
+    leaf =
+      @copies.find_leaf(copies.label(node).name) else panic("this tree has each of those leaves")
+    host_of[node] = @host_of[leaf]
+  }
+
+  from_leaves(copies, @hosts, host_of)
+}
+
 // Only the leaves' entries in `host_of` matter.
 fn from_leaves(copies: Tree, hosts: Tree, take host_of: List<Node>) -> Reconciliation {
   proved require mapping.has_leaves_in_leaves(copies.shape, hosts.shape, host_of)
@@ -248,4 +266,14 @@ pub proof fn nothing_is_cheaper(
     found.copies.shape, found.hosts.shape, found.host_of, found.is_duplication, host_of,
     is_duplication,
   )
+}
+
+// `whole` has each of the leaf copies in `other`, under the same name and in the same host.
+pub spec fn has_leaves_of(whole: Reconciliation, other: Reconciliation) -> Bool {
+  every node, host in other.host_of {
+    if other.copies.is_leaf(node) {
+      whole.copies.find_leaf(other.copies.label(node).name) is some(leaf)
+        and whole.host_of[leaf] == host
+    }
+  }
 }

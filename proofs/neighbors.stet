@@ -120,6 +120,7 @@ proof fn neighbor_is_no_cheaper(
   mirror_has_same_cost(other, draft.after(hosts, made), composed(source_of, link_of), costs)
 }
 
+// A tree that mirrors a finished draft has that draft's cost, and no cheaper neighbor.
 proof fn mirror_is_settled(
   found: Reconciliation,
   min_support: F64,
@@ -131,12 +132,11 @@ proof fn mirror_is_settled(
 ) {
   require has_hosts_from(found, draft.links, link_of) and is_weak.size == link_of.size
   require search.is_settled(draft.links, found.hosts.shape, is_weak, costs)
-  require every node, link in link_of {
-    is_weak[link] or not is_weak_branch(found.copies, node, min_support, keep_root)
-  }
-
+  require covers_weak_branches(is_weak, found.copies, min_support, keep_root, link_of)
+  claim found.cost(costs) == search.total_cost(draft.links, found.hosts.shape, costs)
   claim has_no_cheaper_neighbor(found, min_support, costs, keep_root)
 
+  mirror_has_same_cost(found, draft, link_of, costs)
   prove every other: Reconciliation {
     every swap: Swap {
       every source_of: List<Node> {
@@ -160,15 +160,10 @@ proof fn original_is_settled(
   draft: Draft,
 ) {
   require search.is_draft_of(found.copies.shape, found.host_of, draft.links)
-    and is_weak.size == draft.links.size
   require search.is_settled(draft.links, found.hosts.shape, is_weak, costs)
-  require every node, it_is in is_weak {
-    it_is == is_weak_branch(found.copies, node, min_support, keep_root)
-  }
-
+  require marks_weak_branches(is_weak, found.copies, min_support, keep_root)
   claim has_no_cheaper_neighbor(found, min_support, costs, keep_root)
 
-  draft_has_same_cost(found, draft, costs)
   mirror_is_settled(
     found,
     min_support,
@@ -178,35 +173,6 @@ proof fn original_is_settled(
     draft,
     range_list(0, is_weak.size),
   )
-}
-
-// A strong link keeps its group, and so its label.
-proof fn strong_links_stay_strong(
-  before: Tree,
-  after: Tree,
-  min_support: F64,
-  keep_root: Bool,
-  is_weak: [Bool],
-  draft: Draft,
-  link_of: [Node],
-) {
-  require search.keeps_groups(before.shape, is_weak, draft.links)
-  require mirrors(after.shape, draft.links, link_of) and has_names_from(after, before, link_of)
-  require every node, it_is in is_weak {
-    it_is == is_weak_branch(before, node, min_support, keep_root)
-  }
-
-  require has_labels_by_group(after, before)
-  claim every node, link in link_of {
-    is_weak[link] or not is_weak_branch(after, node, min_support, keep_root)
-  }
-
-  halves_are_kept(before, after, min_support, keep_root, is_weak, draft, link_of)
-  prove every node, link in link_of {
-    is_weak[link] or identical(after.label(node), before.label(link))
-  } by {
-    strong_group_is_kept(before, after, is_weak, draft, link_of, node)
-  }
 }
 
 // "No neighbor is cheaper" would say too little if some swap's tree didn't count as a neighbor. It

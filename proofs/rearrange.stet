@@ -23,17 +23,15 @@ proof fn costs_add_up(found: Reconciliation, costs: Costs, size: Int) {
   if size > 0 { costs_add_up(found, costs, size - 1) }
 }
 
-proof fn draft_has_same_cost(found: Reconciliation, draft: Draft, costs: Costs) {
+// Before any swap, the draft has the original's cost and its groups.
+proof fn draft_starts_alike(found: Reconciliation, costs: Costs, is_weak: [Bool], draft: Draft) {
   require search.is_draft_of(found.copies.shape, found.host_of, draft.links)
+    and is_weak.size == found.copies.size()
   claim search.is_placed(draft.links, found.hosts.shape)
   claim found.cost(costs) == search.total_cost(draft.links, found.hosts.shape, costs)
+  claim search.keeps_groups(found.copies.shape, is_weak, draft.links)
 
-  costs_add_up(found, costs, found.copies.size())
-  prove every node in 0..found.copies.size() {
-    cost_at(found, costs, node) == search.link_cost(draft.links, found.hosts.shape, costs, node)
-  } by {
-    cases found.copies.is_leaf(node)
-  }
+  mirror_has_same_cost(found, draft, range_list(0, is_weak.size), costs)
 }
 
 spec fn has_leaf_links(original: Tree, links: [Link]) -> Bool {
@@ -180,11 +178,6 @@ proof fn numbering_is_permutation(numbers: [Node], size: Int) {
   prove every number in 0..size { range_list(0, size).count_of(number) == 1 }
 }
 
-proof fn draft_keeps_groups(copies: Shape, host_of: [Node], is_weak: [Bool], draft: Draft) {
-  require search.is_draft_of(copies, host_of, draft.links) and is_weak.size == copies.size()
-  claim search.keeps_groups(copies, is_weak, draft.links)
-}
-
 // A strong node has the same descendants as before, since no link crosses the edge of its subtree.
 proof fn descendants_are_kept(
   before: Shape,
@@ -228,6 +221,31 @@ proof fn strong_group_is_kept(
   }
 }
 
+spec fn marks_weak_branches(
+  is_weak: [Bool],
+  copies: Tree,
+  min_support: F64,
+  keep_root: Bool,
+) -> Bool {
+  is_weak.size == copies.size() and every node, it_is in is_weak {
+    it_is == is_weak_branch(copies, node, min_support, keep_root)
+  }
+}
+
+// The search was free to swap across each branch that's weak in this numbering of its draft.
+spec fn covers_weak_branches(
+  is_weak: [Bool],
+  copies: Tree,
+  min_support: F64,
+  keep_root: Bool,
+  link_of: [Node],
+) -> Bool {
+  every node, link in link_of {
+    is_weak.get(link) == true or not is_weak_branch(copies, node, min_support, keep_root)
+  }
+}
+
+// Each strong link keeps its group, and so its label. All of these claims follow from that.
 proof fn strong_groups_are_kept(
   before: Tree,
   after: Tree,
@@ -237,76 +255,39 @@ proof fn strong_groups_are_kept(
   draft: Draft,
   link_of: [Node],
 ) {
+  require marks_weak_branches(is_weak, before, min_support, keep_root)
   require search.keeps_groups(before.shape, is_weak, draft.links)
   require mirrors(after.shape, draft.links, link_of) and has_names_from(after, before, link_of)
-  require every node, it_is in is_weak {
-    it_is == is_weak_branch(before, node, min_support, keep_root)
-  }
-
-  claim keeps_strong_groups(before, after, min_support)
-
-  prove every node in 0..before.size() {
-    is_weak[node] or tree.is_same_group(before, node, after, node_of(link_of, node))
-  } by {
-    strong_group_is_kept(before, after, is_weak, draft, link_of, node_of(link_of, node))
-  }
-}
-
-// If both of the root's children are strong, neither can come to hang from anything but the root.
-proof fn halves_are_kept(
-  before: Tree,
-  after: Tree,
-  min_support: F64,
-  keep_root: Bool,
-  is_weak: [Bool],
-  draft: Draft,
-  link_of: [Node],
-) {
-  require search.keeps_groups(before.shape, is_weak, draft.links)
-  require mirrors(after.shape, draft.links, link_of) and has_names_from(after, before, link_of)
-  require every node, it_is in is_weak {
-    it_is == is_weak_branch(before, node, min_support, keep_root)
-  }
-
-  claim if keep_root { has_same_halves(before, after) }
-  claim every node, link in link_of {
-    if keep_root and before.parent(link) == before.root() { after.parent(node) == after.root() }
-  }
-
-  if not keep_root { return }
-  prove every node, link in link_of {
-    if before.parent(link) == before.root() {
-      after.parent(node) == after.root() and tree.is_same_group(before, link, after, node)
-    }
-  } by {
-    prove before.parent(before.shape.sibling(link)) == before.root()
-    strong_group_is_kept(before, after, is_weak, draft, link_of, node)
-  }
-}
-
-// A new group took the place of a weak one, and has no more support than that had.
-proof fn new_groups_are_weak(
-  before: Tree,
-  after: Tree,
-  min_support: F64,
-  keep_root: Bool,
-  is_weak: [Bool],
-  draft: Draft,
-  link_of: [Node],
-) {
-  require search.keeps_groups(before.shape, is_weak, draft.links)
-  require mirrors(after.shape, draft.links, link_of) and has_names_from(after, before, link_of)
-  require every node, it_is in is_weak {
-    it_is == is_weak_branch(before, node, min_support, keep_root)
-  }
-
   require has_labels_by_group(after, before)
+  claim keeps_strong_groups(before, after, min_support)
   claim keeps_strong_groups(after, before, min_support)
+  claim if keep_root { has_same_halves(before, after) }
+  claim covers_weak_branches(is_weak, after, min_support, keep_root, link_of)
 
   names_are_shared(after, before, link_of)
   prove every node, link in link_of {
-    tree.is_same_group(after, node, before, link) or new_group_support(before) < min_support
+    is_weak[link] or tree.is_same_group(before, link, after, node)
   } by {
     strong_group_is_kept(before, after, is_weak, draft, link_of, node)
+  }
+
+  prove every node in 0..before.size() {
+    is_weak[node] or tree.is_same_group(before, node, after, node_of(link_of, node))
+  }
+
+  prove every node, link in link_of {
+    is_weak[link] or identical(after.label(node), before.label(link))
+  }
+
+  // A new group took the place of a weak one, and has no more support than that had.
+  prove every node, link in link_of {
+    tree.is_same_group(after, node, before, link) or new_group_support(before) < min_support
+  }
+
+  // If both of the root's children are strong, neither can come to hang from anything but the root.
+  prove every node, link in link_of {
+    if keep_root and before.parent(link) == before.root() { after.parent(node) == after.root() }
+  } by {
+    prove before.parent(before.shape.sibling(link)) == before.root()
   }
 }
