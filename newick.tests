@@ -1,9 +1,5 @@
+import ./tests/cases { rewritten }
 import ./tree { Label, Row, Tree, UnrootedTree }
-
-fn rewritten(text: Str) -> Text {
-  tree = Tree.from_newick(text) catch e { return "{e.line}:{e.column}: {e.message}" }
-  tree.to_newick()
-}
 
 test "a number on an ancestor is its support, and anything else is a name" {
   tree = Tree.from_newick("((9606:0.5,mouse)95:1e-2,(c,d)'8782')amniotes;")

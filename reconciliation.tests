@@ -1,3 +1,5 @@
+import ./tests/cases { explain }
+
 // `rearranged` claims that no neighbor is cheaper, which would say nothing if no tree counted as
 // one. So this makes a neighbor, with the number that each node had, and checks that it counts.
 fn exchanged(found: Reconciliation, swap: Swap) -> (Reconciliation, List<Node>)? {
@@ -31,13 +33,11 @@ fn end_above(copies: Tree, moved: Node) -> End? {
 }
 
 test "every swap makes a tree that the claims count as a neighbor" {
-  copies = Tree.from_newick("(((a1,c1),b1),(b2,a2))")
-  host_names = Map<Text, Text>.of(["a1", "a2", "b1", "b2", "c1"], name => (name, name[..1]))
-  found = Reconciliation.new(copies, Tree.from_newick("((a,b),c)"), host_names)
+  found = explain("(((a1,c1),b1),(b2,a2))", "((a,b),c)")
 
   // These are all the nodes that have an uncle, and then the pairs across the root's whole branch.
   (going, coming) =
     each((0, 3), (1, 3), (2, 7), (3, 7), (5, 4), (6, 4), (2, 5), (2, 6), (5, 3), (6, 3))
-  swap = swap_for(copies, going, coming) else panic("these two are across one branch")
+  swap = swap_for(found.copies, going, coming) else panic("these two are across one branch")
   expect exchanged(found, swap) is not none
 }

@@ -2,7 +2,8 @@
 
 import random
 import reconcile { Reconciliation, Row, Tree }
-import ./large { Wrong, check, random_tree }
+import /tests/trees { numbered }
+import ./helpers { Wrong, bootstrapped_tree, check, random_hosts }
 
 // The same tree with each fork's children in the other order.
 fn mirrored(tree: Tree) -> Tree {
@@ -15,10 +16,9 @@ fn mirrored(tree: Tree) -> Tree {
 
 fn main() {
   var rng = random.new(4)
-  names = List.filled_by(1_000_000, at => "copy{at}")
-  hosts = random_tree(edit rng, List.filled_by(10_000, at => "host{at}"))
-  host_names = Map<Text, Text>.of(names, name => (name, "host{rng.below(10_000)}"))
-  copies = random_tree(edit rng, names)
+  names = numbered("copy", 1_000_000)
+  (hosts, host_names) = random_hosts(edit rng, names, 10_000)
+  copies = bootstrapped_tree(edit rng, names)
   found = Reconciliation.new(copies, hosts, host_names)
   better = found.rearranged(70.0) else fail Wrong { what: "a random tree can be improved" }
   other = Reconciliation.new(mirrored(copies), mirrored(hosts), host_names).rearranged(70.0)
@@ -33,7 +33,7 @@ fn main() {
 
   kept = found.rearranged(101.0, keep_root: true)
     else fail Wrong { what: "its halves can be improved" }
-  half = copies.match_groups(kept.copies)[copies.root() - 1]
+  half = copies.match_groups(kept.copies)[copies.shape.right(copies.root())]
   check(
     half is some(twin) and kept.copies.parent(twin) == kept.copies.root(),
     "a large tree's root",

@@ -2,12 +2,16 @@
 
 import random
 import reconcile { Label, Reconciliation, Tree }
+import ./trees { by_letter, mixed_supports, pick, random_newick }
 
-// The first letter of each copy's name is its host's name, so a1 and a2 are in a.
+// Each copy's host is its first letter.
 pub fn explain(copies_newick: Str, hosts_newick: Str) -> Reconciliation {
   copies = Tree.from_newick(copies_newick)
-  host_names = Map<Text, Text>.of(leaf_names(copies, copies.root()), name => (name, name[..1]))
-  Reconciliation.new(copies, Tree.from_newick(hosts_newick), host_names)
+  Reconciliation.new(
+    copies,
+    Tree.from_newick(hosts_newick),
+    by_letter(leaf_names(copies, copies.root())),
+  )
 }
 
 pub fn leaf_names(tree: Tree, node: Int) -> List<Text> {
@@ -31,7 +35,18 @@ pub fn is_tree(tree: Tree, newick: Str) -> Bool {
   labels_by_group(tree) == labels_by_group(Tree.from_newick(newick))
 }
 
-const mixed_supports: List<Text> = ["", "10", "40", "69.9", "70", "100"]
+// The text as it's written back, or else where and why it's refused.
+pub fn rewritten(text: Str) -> Text {
+  tree = Tree.from_newick(text) catch e { return "{e.line}:{e.column}: {e.message}" }
+  tree.to_newick()
+}
+
+// The copies' names, and the text of their hosts' tree, with up to this many leaves each.
+pub fn random_family(edit rng: random.Rng, max_copies: Int, max_hosts: Int) -> (List<Text>, Text) {
+  hosts = List.filled_by(1 + rng.below(max_hosts), at => "{Char(u8('a' + at))}")
+  copies = List.filled_by(1 + rng.below(max_copies), at => "{pick(edit rng, hosts)}{at}")
+  (copies, random_newick(edit rng, hosts))
+}
 
 // Two random trees, with up to this many leaves each.
 pub fn random_case(
@@ -40,28 +55,6 @@ pub fn random_case(
   max_hosts: Int,
   supports: [Text] = mixed_supports,
 ) -> Reconciliation {
-  hosts = List.filled_by(1 + rng.below(max_hosts), at => "{Char(u8('a' + at))}")
-  copies = List.filled_by(1 + rng.below(max_copies), at => "{hosts[rng.below(hosts.size)]}{at}")
-  explain(random_newick(edit rng, copies, supports), random_newick(edit rng, hosts))
-}
-
-pub fn random_newick(
-  edit rng: random.Rng,
-  take subtrees: List<Text>,
-  supports: [Text] = mixed_supports,
-) -> Text {
-  while subtrees.size > 1 {
-    left = subtrees.swap_remove(rng.below(subtrees.size))
-    right = subtrees.swap_remove(rng.below(subtrees.size))
-    subtrees.push("({left},{right}){supports[rng.below(supports.size)]}")
-  }
-
-  subtrees[0]
-}
-
-// Each leaf branches off above the one before it, and every branch is weak.
-pub fn ladder(names: [Text]) -> Text {
-  var text = "(".repeat(names.size - 1) + names[0]
-  for name in names[1..] { text.add(",{name})0") }
-  text
+  (copies, hosts) = random_family(edit rng, max_copies, max_hosts)
+  explain(random_newick(edit rng, copies, supports), hosts)
 }

@@ -1,6 +1,7 @@
 import random
 import reconcile { Tree, UnmatchedLeaf }
-import ./cases { explain, groups_of, random_newick }
+import ./cases { explain, groups_of }
+import ./trees { random_newick }
 
 test "groups match whatever the order of their leaves" {
   tree = Tree.from_newick("(((a,b),c),d)")

@@ -1,19 +1,9 @@
 // The limit on the number of losses that `events` and `report` will list.
 
-import reconcile { Reconciliation, Tally, TooManyLosses, Tree }
+import reconcile { Tally, TooManyLosses }
 import sim
-import ./cases { explain, ladder }
-
-// The copy g1 is in the host h1, and so on, but the two ladders run in opposite directions.
-fn opposite_ladders(leaves: Int) -> Reconciliation {
-  copies = List.filled_by(leaves, at => "g{leaves - at}")
-  hosts = List.filled_by(leaves, at => "h{at + 1}")
-  Reconciliation.new(
-    Tree.from_newick(ladder(copies)),
-    Tree.from_newick(ladder(hosts)),
-    Map<Text, Text>.of(copies, name => (name, "h{name[1..]}")),
-  )
-}
+import ./cases { explain }
+import ./trees { opposite_ladders }
 
 test "asking for over ten million losses doesn't fill the memory" {
   found = opposite_ladders(4500)

@@ -143,7 +143,7 @@ fn random_text(edit rng: random.Rng, leaves: [Text], edit used: List<(Text, Text
   "{start}{ending}[&&NHX:S=old:D=Y{support}]"
 }
 
-// The ticket's text for a subtree, with the hosts and events that the list of events gives.
+// The text that a subtree should have, with the hosts and events that the list of events gives.
 fn model(found: Reconciliation, used: [(Text, Text)], node: Int) -> Text {
   (ending, support) = used[node]
   (left, right) = found.copies.children(node) else return "{ending}[&&NHX:S={ending[..1]}{support}]"

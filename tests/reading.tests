@@ -3,11 +3,10 @@
 
 import random
 import reconcile { Label, Tree }
+import ./trees { pick }
 
 // What a subtree should read as: each node's label and number of leaves, with children first.
 data Written { text: Text, nodes: List<(Label, Int)> }
-
-fn pick(edit rng: random.Rng, choices: [Text]) -> Text { choices[rng.below(choices.size)] }
 
 fn gap(edit rng: random.Rng) -> Text {
   pick(edit rng, ["", "", " ", "\r\n\t", "[a (b,c)99:1;]", " [&&NHX:S=7:AB=3] "])

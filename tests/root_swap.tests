@@ -2,12 +2,13 @@
 
 import reconcile { Reconciliation, Tally, Tree, UnrootedTree }
 import ./cases { explain, is_tree }
+import ./trees { by_letter }
 
 const hosts = "((a,b),(c,d));"
 
 test "a wrong weak branch is mended when the root lands on it" {
   copies = UnrootedTree.from_newick("(a1,c1,(b1,d1)30);")
-  host_names = Map<Text, Text>.of(copies.leaf_names(), name => (name, name[..1]))
+  host_names = by_letter(copies.leaf_names())
   rooted = Reconciliation.cheapest_rooting(copies, Tree.from_newick(hosts), host_names)
   expect is_tree(rooted.copies, "((a1,c1)30,(b1,d1)30);") and rooted.cost() == 5
 
@@ -47,7 +48,7 @@ test "rooting afresh gives both halves the one support, so that they can be exch
   expect found.rearranged(70.0) is none
 
   copies = found.copies.unrooted()
-  host_names = Map<Text, Text>.of(copies.leaf_names(), name => (name, name[..1]))
+  host_names = by_letter(copies.leaf_names())
   rooted = Reconciliation.cheapest_rooting(copies, found.hosts, host_names)
   expect rooted.copies.to_newick() == "((a1,c1)30,(b1,d1)30);"
   expect rooted.rearranged(70.0)?.copies.to_newick() == "((a1,b1)0,(c1,d1)0);"

@@ -1,12 +1,10 @@
 import random
 import reconcile { Costs, Reconciliation, Rooting, Tree, UnrootedTree }
-import ./cases { groups_of, is_tree, labels_by_group, random_newick }
+import ./cases { groups_of, is_tree, labels_by_group, random_family }
 import ./divisions { random_unrooted }
+import ./trees { by_letter }
 
 const four_hosts = "(((a,b),c),d);"
-
-// The first letter of each copy's name is its host's name.
-fn by_letter(names: [Text]) -> Map<Text, Text> { Map.of(names, name => (name, name[..1])) }
 
 fn list(newick: Str, costs: Costs = Costs {}, hosts: Str = four_hosts) -> List<Rooting> {
   copies = UnrootedTree.from_newick(newick)
@@ -114,16 +112,9 @@ test "a bad map is refused, even if there's no branch" {
   expect Reconciliation.cheapest_rooting(copies, hosts, stray) fails :unknown("c1", "c")
 }
 
-// The copies' names, and the text of their hosts' tree.
-fn random_family(edit rng: random.Rng) -> (List<Text>, Text) {
-  hosts = List.filled_by(1 + rng.below(6), at => "{Char(u8('a' + at))}")
-  copies = List.filled_by(1 + rng.below(14), at => "{hosts[rng.below(hosts.size)]}{at}")
-  (copies, random_newick(edit rng, hosts))
-}
-
 test "the list is what comes of rooting on each branch and explaining that tree" (seed: u64) {
   var rng = random.new(seed)
-  (names, hosts) = random_family(edit rng)
+  (names, hosts) = random_family(edit rng, 14, 6)
   (model, text) = random_unrooted(edit rng, names)
   costs = Costs { duplication: rng.below(4), loss: rng.below(4) }
   rootings = list(text, costs, hosts)
@@ -144,16 +135,16 @@ test "the list is what comes of rooting on each branch and explaining that tree"
 }
 
 // Writes the tree with each two children in a random order.
-fn shuffled(edit rng: random.Rng, tree: Tree, node: Int) -> Text {
+fn shuffled_newick(edit rng: random.Rng, tree: Tree, node: Int) -> Text {
   (left, right) = tree.children(node) else return tree.label(node).name
-  var children = [shuffled(edit rng, tree, left), shuffled(edit rng, tree, right)]
+  var children = [shuffled_newick(edit rng, tree, left), shuffled_newick(edit rng, tree, right)]
   rng.shuffle(edit children)
   "({children.join(",")})"
 }
 
 test "the first entry is the one that's chosen, wherever the text starts from" (seed: u64) {
   var rng = random.new(seed)
-  (names, hosts) = random_family(edit rng)
+  (names, hosts) = random_family(edit rng, 14, 6)
   (_, text) = random_unrooted(edit rng, names)
   costs = Costs { duplication: rng.below(4), loss: rng.below(4) }
   (rootings, found) = (list(text, costs, hosts), cheapest(text, costs, hosts))
@@ -162,7 +153,7 @@ test "the first entry is the one that's chosen, wherever the text starts from" (
 
   for entry in rootings {
     tree = entry.tree()
-    rewritten = shuffled(edit rng, tree, tree.root())
+    rewritten = shuffled_newick(edit rng, tree, tree.root())
     expect lines(list(rewritten, costs, hosts)) == lines(rootings)
     expect groups_of(cheapest(rewritten, costs, hosts).copies).sorted()
       == groups_of(found.copies).sorted()

@@ -2,12 +2,8 @@
 
 import random
 import reconcile { Label, Row, Tree }
-import ./cases { explain }
-
-fn rewritten(text: Str) -> Text {
-  tree = Tree.from_newick(text) catch e { return "{e.line}:{e.column}: {e.message}" }
-  tree.to_newick()
-}
+import ./cases { explain, rewritten }
+import ./trees { pick }
 
 // The support of the first group that closes, which has the first two leaves.
 fn first_support(text: Str) -> F64? { Tree.from_newick(text).label(2).support }
@@ -111,8 +107,6 @@ const other_pairs: List<Text> = [
 ]
 
 const other_comments: List<Text> = ["", "", "[999 trees]", "[prob=999]", "[&999]", "[999,999]"]
-
-fn pick(edit rng: random.Rng, choices: [Text]) -> Text { choices[rng.below(choices.size)] }
 
 fn annotation(edit rng: random.Rng, pair: Str) -> Text {
   var pairs: List<Text> = [pair]

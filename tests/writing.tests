@@ -5,17 +5,17 @@ import reconcile { Costs, Row, Tree }
 import ./cases { explain, is_tree, labels_by_group, random_case }
 
 // The tree with the children of some forks in the other order. Each fork has one bit of `choice`.
-fn turned(tree: Tree, node: Int, edit choice: Int) -> Text {
+fn flipped(tree: Tree, node: Int, edit choice: Int) -> Text {
   (left, right) = tree.children(node) else return tree.label(node).name
-  is_turned = choice % 2 == 1
+  is_flipped = choice % 2 == 1
   choice /= 2
-  (one, other) = (turned(tree, left, edit choice), turned(tree, right, edit choice))
+  (one, other) = (flipped(tree, left, edit choice), flipped(tree, right, edit choice))
   support = tree.label(node).support.map(number => "{number}") else ""
-  if is_turned { "({other},{one}){support}" } else { "({one},{other}){support}" }
+  if is_flipped { "({other},{one}){support}" } else { "({one},{other}){support}" }
 }
 
 // The same tree from its rows in a random order, which also decides the order of its children.
-fn shuffled(edit rng: random.Rng, tree: Tree) -> Tree {
+fn from_shuffled_rows(edit rng: random.Rng, tree: Tree) -> Tree {
   var row_of = List.filled_by(tree.size(), node => Size(node))
   rng.shuffle(edit row_of)
   var rows = List.filled(tree.size(), Row {})
@@ -32,8 +32,8 @@ test "all 32 ways to write a tree rearrange to one tree" {
   expect found.cost() == 11 and expected.cost() <= 6
 
   var choice = each(0..32), rng = random.new(u64(choice))
-  written = turned(found.copies, found.copies.root(), edit choice)
-  copies = each(written, shuffled(edit rng, found.copies).to_newick())
+  written = flipped(found.copies, found.copies.root(), edit choice)
+  copies = each(written, from_shuffled_rows(edit rng, found.copies).to_newick())
   better = explain(copies, each("(((a,b),c),d);", "(d,(c,(b,a)));")).rearranged(70.0)
     else panic("a swap is cheaper")
   expect better.cost() == expected.cost()
@@ -50,8 +50,8 @@ test "no order of children or rows changes the groups, the labels or the cost" (
     max_copies = [5, 20][rng.below(2)]
     found = random_case(edit rng, max_copies, 6, endings)
     other = explain(
-      shuffled(edit rng, found.copies).to_newick(),
-      shuffled(edit rng, found.hosts).to_newick(),
+      from_shuffled_rows(edit rng, found.copies).to_newick(),
+      from_shuffled_rows(edit rng, found.hosts).to_newick(),
     )
     costs = Costs { duplication: rng.below(4), loss: rng.below(4) }
     for keep_root in [false, true] {
@@ -67,7 +67,7 @@ test "no order of children or rows changes the groups, the labels or the cost" (
 test "a tie between the two swaps at the root is settled alike, however it's written" {
   copies = Tree.from_newick("((a1,a2)10,(b1,b2)10);")
   var choice = each(0..8)
-  better = explain(turned(copies, copies.root(), edit choice), each("(a,b);", "(b,a);"))
+  better = explain(flipped(copies, copies.root(), edit choice), each("(a,b);", "(b,a);"))
       .rearranged(70.0)
     else panic("a swap is cheaper")
   expect is_tree(better.copies, "((a1,b1)0,(a2,b2)0);")
