@@ -1,6 +1,6 @@
 import random
 import reconcile { Costs, Reconciliation, Tree }
-import ./cases { explain, groups_of, random_case }
+import ../cases { explain, groups_of, random_case }
 
 fn rearranged(copies: Str) -> Text {
   better = explain(copies, "(((a,b),c),d)").rearranged(70.0) else return "unchanged"

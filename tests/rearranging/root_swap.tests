@@ -1,8 +1,8 @@
 // A root splits its branch in two, and a swap across that whole branch still counts as one.
 
 import reconcile { Reconciliation, Tally, Tree, UnrootedTree }
-import ./cases { explain, is_tree }
-import ./trees { by_letter }
+import ../cases { explain, is_tree }
+import ../trees { by_letter }
 
 const hosts = "((a,b),(c,d));"
 

@@ -2,7 +2,7 @@
 
 import random
 import reconcile { Costs, Row, Tree }
-import ./cases { explain, is_tree, labels_by_group, random_case }
+import ../cases { explain, is_tree, labels_by_group, random_case }
 
 // The tree with the children of some forks in the other order. Each fork has one bit of `choice`.
 fn flipped(tree: Tree, node: Int, edit choice: Int) -> Text {

@@ -2,7 +2,7 @@
 
 import random
 import reconcile { Label, Reconciliation, Tally, Tree, UnrootedTree }
-import ./cases { explain, is_tree, leaf_names, random_case }
+import ../cases { explain, is_tree, leaf_names, random_case }
 
 const hosts = "(((a,b),c),d);"
 

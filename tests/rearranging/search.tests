@@ -2,7 +2,7 @@
 
 import random
 import reconcile { Costs, Reconciliation, Tree }
-import ./cases { explain, groups_of, leaf_names, random_case }
+import ../cases { explain, groups_of, leaf_names, random_case }
 
 // Each node's children. A new group takes over the node of the one that it replaces.
 type Forks = List<(Int, Int)?>
