@@ -1,13 +1,10 @@
-// Reads and writes trees in Newick format, as in "((human,mouse)95:0.2,chicken)amniotes;".
+// Reads trees in Newick format, as in "((human,mouse)95:0.2,chicken)amniotes;".
 
 part of tree
 
 // The spaces here have to be all those that the scanner skips, or a name could lose one.
 const spaces = ascii_set_where(c => c.is_space())
 const delimiters = ascii_set_where(c => c.is_space() or "()[]':;,".has(c))
-
-// Where a comment stands, which decides the forms of support that it can hold.
-type Place = on_leaf | before_length | after_length
 
 // Reads one tree. An ancestor's unquoted label is its support if it's a number, or several as in
 // `40/55`, and any other label is a name. Comments in brackets are skipped, apart from the supports
@@ -61,32 +58,6 @@ fn outermost_children(rows: [Row]) -> List<Size> {
   }
 
   children
-}
-
-// Returns text that `from_newick` reads as the same tree.
-pub fn Tree.to_newick(self) -> Text { @to_tagged_newick(_ => "") }
-
-// The same text, with each node's NHX tags, such as ":S=human:D=Y", in its one comment.
-internal fn Tree.to_tagged_newick(self, tags_of: fn(Node) -> Text) -> Text {
-  // A fork's parenthesis opens just before its first leaf.
-  var openings: List<Size> = List.filled(@size(), 0)
-  for node in 0..@size() {
-    if not @is_leaf(node) { openings[@shape.first_leaf(node)] += 1 }
-  }
-
-  var text = ""
-  for node, label in @labels.value {
-    if @is_leaf(node) {
-      if node > 0 { text.push(',') }
-      text.add("(".repeat(openings[node]))
-    } else {
-      text.push(')')
-    }
-
-    write_label(edit text, label, @is_leaf(node), tags_of(node))
-  }
-
-  text + ";"
 }
 
 // Returns a row for each node, and where each one starts in the text.
@@ -153,14 +124,6 @@ fn read_label(edit input: Scanner, is_leaf: Bool) -> Label {
   label
 }
 
-// Returns the numbers of a word such as 40/55, if it's two or more that are joined by slashes.
-fn parse_joined(word: Str) -> List<F64>? {
-  if not word.has('/') { return none }
-  var numbers = List<F64>()
-  for part in word.split('/') { numbers.push(try part.to_float()) }
-  numbers
-}
-
 // Reads the rest of a name that began with a quote. Two quotes in a row stand for one.
 fn read_quoted(edit input: Scanner) -> Text {
   claim input.remaining() <= (old input).remaining()
@@ -188,81 +151,8 @@ fn read_comments(edit input: Scanner, edit label: Label, place: Place) {
       fail input.error_at(start, "this comment has no closing bracket")
     }
 
-    add_comment(edit label, comment, place) catch e {
+    add_comment_supports(edit label, comment, place) catch e {
       fail input.error_at(start, "expected a number after {e.key}=")
     }
-  }
-}
-
-data NotANumber { key: Text }
-
-fn add_comment(edit label: Label, comment: Str, place: Place) {
-  if comment.strip_prefix("&&NHX:") is some(tags) {
-    for tag in tags.split(':') {
-      value = tag.strip_prefix("B=") else continue
-      add_support(edit label, value.to_float() else fail NotANumber { key: "B" })
-    }
-  } else if place is not :on_leaf and comment.strip_prefix("&") is some(pairs) {
-    for pair in split_pairs(pairs) {
-      (spaced_key, some(value)) = pair.cut('=') else continue
-      key = spaced_key.trim()
-      if key != "posterior" and key != "prob" { continue }
-      add_support(edit label, value.trim().to_float() else fail NotANumber { key })
-    }
-  } else if place is :after_length and comment.trim().to_float() is some(support) {
-    add_support(edit label, support)
-  }
-}
-
-// Splits `key=value,key=value` at the commas that aren't within braces or double quotes.
-fn split_pairs(text: Str) -> List<Str> {
-  var pairs = List<Str>(), start = 0, depth = 0, is_quoted = false
-  for at, byte in text.bytes {
-    if byte == '"' { is_quoted = not is_quoted }
-    if is_quoted { continue }
-    match byte {
-      '{' => depth += 1
-      '}' if depth > 0 => depth -= 1
-      ',' if depth == 0 => {
-        pairs.push(text[start..at])
-        start = at + 1
-      }
-      else => {}
-    }
-  }
-
-  pairs.push(text[start..])
-  pairs
-}
-
-// If a node is given two supports, the lower one mustn't let a strong group be broken.
-fn add_support(edit label: Label, support: F64) {
-  if label.support is not some(known) or known < support { label.support = support }
-}
-
-fn quoted(name: Str) -> Text { "'{name.replace("'", "''")}'" }
-
-fn write_label(edit text: Text, label: Label, is_leaf: Bool, tags: Str) {
-  Label { name, support, length, joined_supports } = label
-  looks_like_support =
-    not is_leaf and (name.to_float() is not none or parse_joined(name) is not none)
-  if looks_like_support or name.find_in(delimiters) is not none or name.starts_with("\u{feff}") {
-    text.add(quoted(name))
-  } else {
-    text.add(name)
-  }
-
-  // Plain Newick has room for just one of a name, joined supports and a single support.
-  is_plain = name.is_empty() and joined_supports.is_empty()
-  if is_plain and support is some(value) { text.add("{value}") }
-  for at, value in joined_supports {
-    text.add(if at == 0 { "{value}" } else { "/{value}" })
-  }
-
-  if length is some(value) { text.add(":{value}") }
-  if not is_plain and support is some(value) and not joined_supports.has(value) {
-    text.add("[&&NHX{tags}:B={value}]")
-  } else if not tags.is_empty() {
-    text.add("[&&NHX{tags}]")
   }
 }

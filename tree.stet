@@ -1,6 +1,14 @@
 // A rooted binary tree with names, which serves for both the copies and their hosts.
 
-part groups, newick, rows, unrooted, proofs/groups, proofs/rows, proofs/unrooted
+part groups
+part newick
+part newick_writing
+part rows
+part supports
+part unrooted
+part proofs/groups
+part proofs/rows
+part proofs/unrooted
 
 import scan { Scanner }
 import ./mapping
