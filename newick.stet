@@ -13,7 +13,8 @@ const delimiters = ascii_set_where(c => c.is_space() or "()[]':;,".has(c))
 pub fn Tree.from_newick(text: Str) -> Tree fails scan.ParseError {
   claim never panics
 
-  read_tree(text, is_rooted: true)
+  parsed = parse(text)
+  Tree.new(parsed.rows) catch e { fail parsed.error_in(text, e.row, "{e.flaw}") }
 }
 
 // Reads one tree as `Tree.from_newick` does, except that its outermost node may have three
@@ -21,34 +22,43 @@ pub fn Tree.from_newick(text: Str) -> Tree fails scan.ParseError {
 pub fn UnrootedTree.from_newick(text: Str) -> UnrootedTree fails scan.ParseError {
   claim never panics
 
-  tree = read_tree(text, is_rooted: false)
-  tree.unrooted() catch e { fail scan.new(text).error_at(0, "{e.flaw}") }
+  var parsed = parse(text)
+  parsed.pair_outermost_children()
+  Tree.new(parsed.rows).unrooted() catch e {
+    fail parsed.error_in(text, e.row, unrooted_message(e.flaw))
+  }
 }
 
-fn read_tree(text: Str, is_rooted: Bool) -> Tree fails scan.ParseError {
+fn unrooted_message(flaw: Flaw) -> Text {
+  if flaw is not :too_many_children { return "{flaw}" }
+  "this node has too many children: the outermost may have three, and any other has two"
+}
+
+// A row for each node, with the outermost first, and where each one starts in the text.
+data Parsed { rows: List<Row>, offsets: List<Size> }
+
+fn parse(text: Str) -> Parsed fails scan.ParseError {
+  claim if succeeds { result.offsets.size == result.rows.size }
+
   var input = scan.new(text, scan.Comments { open: "[", close: "]" })
   _ = input.eat("\u{feff}")  // Some editors begin a file with a byte order mark.
-  var (rows, offsets) = read_rows(edit input)
+  parsed = read_rows(edit input)
   _ = input.eat_token(";")
   input.expect_end()
+  parsed
+}
 
-  // A fork with no label joins two of the three, and adds nothing to the other one's branch.
-  if not is_rooted and outermost_children(rows) is [_, second, third] {
-    rows[second].parent = rows.size
-    rows[third].parent = rows.size
-    rows.push(Row { parent: 0 })
-    offsets.push(offsets[0])
-  }
+// If the outermost node has three children, this joins two of them under a fork with no label,
+// which adds nothing to the other one's branch.
+fn Parsed.pair_outermost_children(edit self) {
+  proved require @offsets.size == @rows.size
+  claim @offsets.size == @rows.size
 
-  Tree.new(rows) catch e {
-    message = if e.flaw is :too_many_children and not is_rooted {
-      "this node has too many children: the outermost may have three, and any other has two"
-    } else {
-      "{e.flaw}"
-    }
-
-    fail input.error_at(if e.row is some(row) { offsets[row] } else { 0 }, message)
-  }
+  [_, second, third] = outermost_children(@rows) else return
+  @rows[second].parent = @rows.size
+  @rows[third].parent = @rows.size
+  @rows.push(Row { parent: 0 })
+  @offsets.push(@offsets[0])
 }
 
 fn outermost_children(rows: [Row]) -> List<Size> {
@@ -60,9 +70,15 @@ fn outermost_children(rows: [Row]) -> List<Size> {
   children
 }
 
-// Returns a row for each node, and where each one starts in the text.
-fn read_rows(edit input: Scanner) -> (List<Row>, List<Size>) {
-  claim if succeeds { result.1.size == result.0.size }
+// Points at the row's node, or at the start of the text if no one row is at fault.
+fn Parsed.error_in(self, text: Str, row: Size?, message: Str) -> scan.ParseError {
+  proved require row is not some(at) or at < @offsets.size
+
+  scan.new(text).error_at(if row is some(at) { @offsets[at] } else { 0 }, message)
+}
+
+fn read_rows(edit input: Scanner) -> Parsed {
+  claim if succeeds { result.offsets.size == result.rows.size }
 
   var rows = List<Row>(), offsets = List<Size>()
   var open_fork: Size? = none
@@ -85,7 +101,7 @@ fn read_rows(edit input: Scanner) -> (List<Row>, List<Size>) {
       open_fork = rows[fork].parent
     }
 
-    if open_fork is none { return (rows, offsets) }
+    if open_fork is none { return Parsed { rows, offsets } }
     if not input.eat_token(",") {
       fail input.error("expected a comma or a closing parenthesis")
     }
