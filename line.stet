@@ -15,6 +15,7 @@ fn Line.of(order: Order) -> Line {
 
   copies = order.shape.value
   var from_back = List<Node>(), subtrees: List<Node> = [copies.root()]
+  from_back.reserve(copies.size())
   for done in 0..copies.size() {
     invariant every top in subtrees { top < copies.size() }
     invariant every node in from_back { node < copies.size() }
