@@ -3,10 +3,10 @@
 part of tree
 
 // Returns text that `from_newick` reads as the same tree.
-pub fn Tree.to_newick(self) -> Text { @to_tagged_newick(_ => "") }
+pub fn Tree.to_newick(self) -> Text { @to_tagged_newick(_ => Tags {}) }
 
-// The same text, with each node's NHX tags, such as ":S=human:D=Y", in its one comment.
-internal fn Tree.to_tagged_newick(self, tags_of: fn(Node) -> Text) -> Text {
+// The same text, with each node's NHX tags in its one comment.
+internal fn Tree.to_tagged_newick(self, tags_of: fn(Node) -> Tags) -> Text {
   // A fork's parenthesis opens just before its first leaf.
   var openings: List<Size> = List.filled(@size(), 0)
   for node in 0..@size() {
@@ -17,7 +17,7 @@ internal fn Tree.to_tagged_newick(self, tags_of: fn(Node) -> Text) -> Text {
   for node, label in @labels.value {
     if @is_leaf(node) {
       if node > 0 { text.push(',') }
-      text.add("(".repeat(openings[node]))
+      for _ in 0..openings[node] { text.push('(') }
     } else {
       text.push(')')
     }
@@ -28,7 +28,7 @@ internal fn Tree.to_tagged_newick(self, tags_of: fn(Node) -> Text) -> Text {
   text + ";"
 }
 
-fn write_label(edit text: Text, label: Label, is_leaf: Bool, tags: Str) {
+fn write_label(edit text: Text, label: Label, is_leaf: Bool, tags: Tags) {
   Label { name, support, length, joined_supports } = label
   looks_like_support =
     not is_leaf and (name.to_float() is not none or parse_joined(name) is not none)
@@ -46,11 +46,8 @@ fn write_label(edit text: Text, label: Label, is_leaf: Bool, tags: Str) {
   }
 
   if length is some(value) { text.add(":{value}") }
-  if not is_plain and support is some(value) and not joined_supports.has(value) {
-    text.add("[&&NHX{tags}:B={value}]")
-  } else if not tags.is_empty() {
-    text.add("[&&NHX{tags}]")
-  }
+  is_left_out = not is_plain and support is some(value) and not joined_supports.has(value)
+  nhx.add_comment(edit text, tags, if is_left_out { support } else { none })
 }
 
 fn quoted(name: Str) -> Text { "'{name.replace("'", "''")}'" }

@@ -1,39 +1,37 @@
-// Writes an explanation as Newick with NHX tags, from which a tree viewer marks hosts and
-// duplications.
+// Writes a node's NHX comment, such as `[&&NHX:S=apes:D=Y:B=95]`, from which a tree viewer marks
+// hosts and duplications.
 
-part of reconciliation
+part proofs/nhx
 
-// The text of `copies.to_newick()`, with one comment on each node, such as `[&&NHX:S=apes:D=Y]`.
-// `S` is the host's name, if it has one. `D` is `Y` on a duplication and `N` on a shared split.
-// Any `B` comes last. Punctuation that a viewer could act on is percent-encoded in a host's name,
-// as in `S=O157%3AH7`. Losses aren't drawn, so there's no limit on them.
-pub fn Reconciliation.to_nhx(self) -> Text {
-  claim never panics
+// What an explanation says of a node. A host may have no name, and a leaf has no event.
+pub data Tags { host: Str = "", is_duplication: Bool? = none }
 
-  @copies.to_tagged_newick(node => @tags(node))
+// Adds nothing if there's nothing to say. It's inline since that's so for most nodes in plain
+// Newick.
+pub inline fn add_comment(edit text: Text, tags: Tags, support: F64?) {
+  if tags.host.is_empty() and tags.is_duplication is none and support is none { return }
+  text.add("[&&NHX")
+  text.add(tags.text())
+  if support is some(value) { text.add(":B={value}") }
+  text.push(']')
 }
 
-fn Reconciliation.tags(self, node: Node) -> Text {
-  require node < @copies.size()
+fn Tags.text(self) -> Text {
+  // Split at its colons, it has the host's tag and the event's, and no others. So no name can end
+  // the comment, or start another.
+  claim tags_give(result.bytes, @host.bytes, @is_duplication is none, @is_duplication == true)
 
-  // Split at its colons, it has the host's tag and the event's, and no others.
-  claim tags_give(
-    result.bytes,
-    @hosts.label(@host_of[node]).name.bytes,
-    @copies.is_leaf(node),
-    @is_duplication[node],
-  )
-
-  // No name can end the comment, or start another.
-  claim every byte in result.bytes { byte != '[' and byte != ']' }
-
-  host = @hosts.label(@host_of[node]).name
-  var tags = if host.is_empty() { "" } else { ":S={escaped(host)}" }
-  if not @copies.is_leaf(node) {
-    tags.add(if @is_duplication[node] { ":D=Y" } else { ":D=N" })
+  var text = ""
+  if not @host.is_empty() {
+    text.add(":S=")
+    text.add(escaped(@host))
   }
 
-  tags
+  if @is_duplication is some(it_is) {
+    text.add(if it_is { ":D=Y" } else { ":D=N" })
+  }
+
+  text
 }
 
 // NHX has no quotes, and a viewer may split the text at these even within a comment.

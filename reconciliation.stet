@@ -1,11 +1,12 @@
 // The cheapest explanation of a tree of copies within a tree of hosts.
 
-part nhx, rearrange, report, rooting, proofs/neighbors, proofs/nhx, proofs/rearrange, proofs/rooting
+part rearrange, report, rooting, proofs/neighbors, proofs/rearrange, proofs/rooting
 
 import printf
 import ./events { Event }
 import ./explanation { Costs, Tally }
 import ./mapping
+import ./nhx { Tags }
 import ./search { Draft, End, Link, Swap }
 import ./shape { Node, Shape }
 import ./sides { Facts, Summary }

@@ -1,4 +1,4 @@
-// Puts an explanation into words.
+// Puts an explanation into words, or into tags for a tree viewer.
 
 part of reconciliation
 
@@ -24,4 +24,26 @@ pub fn Reconciliation.report(self, max_losses: Int = default_max_losses) -> Text
   }
 
   text
+}
+
+// The text of `copies.to_newick()`, with one comment on each node, such as `[&&NHX:S=apes:D=Y]`.
+// `S` is the host's name, if it has one. `D` is `Y` on a duplication and `N` on a shared split.
+// Any `B` comes last. Punctuation that a viewer could act on is percent-encoded in a host's name,
+// as in `S=O157%3AH7`. Losses aren't drawn, so there's no limit on them.
+pub fn Reconciliation.to_nhx(self) -> Text {
+  claim never panics
+
+  @copies.to_tagged_newick(node => @tags(node))
+}
+
+fn Reconciliation.tags(self, node: Node) -> Tags {
+  require node < @copies.size()
+  claim result.host == @hosts.label(@host_of[node]).name
+  claim (result.is_duplication is none) == @copies.is_leaf(node)
+  claim (result.is_duplication == true) == @is_duplication[node]
+
+  Tags {
+    host: @hosts.label(@host_of[node]).name,
+    is_duplication: if @copies.is_leaf(node) { none } else { @is_duplication[node] },
+  }
 }

@@ -12,6 +12,7 @@ part proofs/unrooted
 
 import scan { Scanner }
 import ./mapping
+import ./nhx { Tags }
 import ./shape { Node, Shape, is_postorder, subtrees_in }
 
 pub data Label {

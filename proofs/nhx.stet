@@ -1,4 +1,4 @@
-part of reconciliation
+part of nhx
 
 // What a reader finds who splits a node's tags at their colons.
 spec fn tags_give(tags: [u8], host: [u8], is_leaf: Bool, is_duplication: Bool) -> Bool {
