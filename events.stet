@@ -262,7 +262,7 @@ pub fn branch_losses(
           + one_if(passes_through(hosts, start, true, host, other))
     }
 
-    (kept, lost) = sides(hosts, host, end)
+    (kept, lost) = children_toward(hosts, host, end)
     losses.push(Event { kind: :loss, node, host: lost })
     host = kept
   }
@@ -276,11 +276,11 @@ fn branch_start(hosts: Shape, top: Node, follows_duplication: Bool, end: Node) -
   proved require top < hosts.size() and (follows_duplication or hosts.is_fork(top))
   claim never panics
 
-  if follows_duplication { top } else { sides(hosts, top, end).0 }
+  if follows_duplication { top } else { children_toward(hosts, top, end).0 }
 }
 
 // Returns the child of `fork` that contains `node`, and then its other child.
-fn sides(hosts: Shape, fork: Node, node: Node) -> (Node, Node) {
+fn children_toward(hosts: Shape, fork: Node, node: Node) -> (Node, Node) {
   proved require fork < hosts.size() and hosts.is_fork(fork)
 
   (left, right) = (hosts.left(fork), hosts.right(fork))

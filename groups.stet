@@ -11,7 +11,7 @@ UnmatchedLeaf is Shown {
 // For each node, returns the node of `other` that has the same group, if there is one.
 pub fn Tree.match_groups(self, other: Tree) -> List<Node?> fails UnmatchedLeaf {
   claim never panics
-  claim succeeds == (has_names_of(other, self) and has_names_of(self, other))
+  claim succeeds == has_same_names(self, other)
   claim if succeeds {
     result.size == @size() and every node, matched in result {
       if matched is some(twin) { is_same_group(self, node, other, twin) }
@@ -80,7 +80,11 @@ spec fn is_subgroup(tree: Tree, node: Node, other: Tree, cover: Node) -> Bool {
 
 // `whole` has a leaf with the name of each of the leaves in `tree`.
 pub spec fn has_names_of(whole: Tree, tree: Tree) -> Bool {
-  every leaf in 0..tree.size() {
-    if tree.is_leaf(leaf) { whole.find_leaf(tree.label(leaf).name) is not none }
+  every name: Text {
+    tree.find_leaf(name) is none or whole.find_leaf(name) is not none
   }
+}
+
+pub spec fn has_same_names(tree: Tree, other: Tree) -> Bool {
+  has_names_of(tree, other) and has_names_of(other, tree)
 }

@@ -103,7 +103,7 @@ fn rebuild(original: Tree, draft: Draft) -> (Tree, List<Node>) {
   claim never panics
   claim mirrors(result.0.shape, draft.links, result.1)
   claim has_names_from(result.0, original, result.1)
-  claim tree.has_names_of(original, result.0) and tree.has_names_of(result.0, original)
+  claim tree.has_same_names(result.0, original)
   claim has_labels_by_group(result.0, original)
 
   rows = List.filled_by(draft.links.size, node => Row {

@@ -52,21 +52,11 @@ pub fn Reconciliation.new(copies: Tree, hosts: Tree, host_names: Map<Text, Text>
   claim never panics except [explanation.too_many_losses]
 
   // It's refused only if some leaf copy has no leaf host.
-  claim succeeds == every node in 0..copies.size() {
-    if copies.is_leaf(node) {
-      host_names.get(copies.label(node).name) is some(name) and hosts.find_leaf(name) is not none
-    }
-  }
+  claim succeeds == has_hosts(copies, hosts, host_names)
 
   // Each leaf copy stays in the host that it was given.
   claim if succeeds {
-    identical(result.copies, copies)
-      and identical(result.hosts, hosts)
-      and every node, host in result.host_of {
-        if copies.is_leaf(node) {
-          host_names.get(copies.label(node).name) == hosts.label(host).name
-        }
-      }
+    identical(result.copies, copies) and follows_map(result, hosts, host_names)
   }
 
   var host_of = List.filled(copies.size(), hosts.root())
@@ -267,6 +257,24 @@ pub proof fn nothing_is_cheaper(
     found.copies.shape, found.hosts.shape, found.host_of, found.is_duplication, host_of,
     is_duplication,
   )
+}
+
+// The map takes each leaf copy to a leaf of `hosts`.
+pub spec fn has_hosts(copies: Tree, hosts: Tree, host_names: Map<Text, Text>) -> Bool {
+  every node in 0..copies.size() {
+    if copies.is_leaf(node) {
+      host_names.get(copies.label(node).name) is some(name) and hosts.find_leaf(name) is not none
+    }
+  }
+}
+
+// `found` is within `hosts`, and has each leaf copy in the host that the map gives.
+pub spec fn follows_map(found: Reconciliation, hosts: Tree, host_names: Map<Text, Text>) -> Bool {
+  identical(found.hosts, hosts) and every node, host in found.host_of {
+    if found.copies.is_leaf(node) {
+      host_names.get(found.copies.label(node).name) == hosts.label(host).name
+    }
+  }
 }
 
 // `whole` has each of the leaf copies in `other`, under the same name and in the same host.

@@ -226,14 +226,6 @@ pub spec fn has_same_root(one: Tree, other: Tree) -> Bool {
   tree.is_same_division(one, one.root() - 1, other, other.root() - 1)
 }
 
-pub spec fn has_hosts(copies: Tree, hosts: Tree, host_names: Map<Text, Text>) -> Bool {
-  every node in 0..copies.size() {
-    if copies.is_leaf(node) {
-      host_names.get(copies.label(node).name) is some(name) and hosts.find_leaf(name) is not none
-    }
-  }
-}
-
 // The root's right child is left out, since it's on the same branch as the left one.
 pub spec fn has_each_branch_once(rootings: [Rooting], copies: UnrootedTree) -> Bool {
   rootings.size == max(copies.written.root() - 1, 0)
@@ -252,12 +244,4 @@ pub spec fn is_explained_rooting(
   host_names: Map<Text, Text>,
 ) -> Bool {
   tree.is_same_unrooted(found.copies, copies.written) and follows_map(found, hosts, host_names)
-}
-
-pub spec fn follows_map(found: Reconciliation, hosts: Tree, host_names: Map<Text, Text>) -> Bool {
-  identical(found.hosts, hosts) and every node, host in found.host_of {
-    if found.copies.is_leaf(node) {
-      host_names.get(found.copies.label(node).name) == hosts.label(host).name
-    }
-  }
 }

@@ -105,7 +105,8 @@ internal fn UnrootedTree.rooted_at(self, branch: Node) -> Tree {
   rooted
 }
 
-fn is_turned(shape: Shape, branch: Node, node: Node) -> Bool {
+// Whether rooting on `branch` hangs this node from what was its child.
+fn is_upside_down(shape: Shape, branch: Node, node: Node) -> Bool {
   branch < node < shape.root() and shape.contains(node, branch)
 }
 
@@ -113,7 +114,7 @@ fn is_turned(shape: Shape, branch: Node, node: Node) -> Bool {
 fn branch_above(shape: Shape, branch: Node, node: Node) -> Node {
   require node < shape.root()
 
-  if not is_turned(shape, branch, node) { return node }
+  if not is_upside_down(shape, branch, node) { return node }
   if branch <= shape.left(node) { shape.left(node) } else { shape.right(node) }
 }
 
@@ -129,7 +130,7 @@ fn rooted_parent(shape: Shape, branch: Node, node: Node) -> Node? {
 
   if node == shape.root() { return none }
   if node == branch or node == across(shape, branch) { return shape.root() }
-  if is_turned(shape, branch, node) {
+  if is_upside_down(shape, branch, node) {
     branch_above(shape, branch, node)
   } else {
     across(shape, node)
@@ -148,7 +149,7 @@ fn rooted_label(tree: Tree, branch: Node, node: Node) -> Label {
   }
 
   // A node that's turned over has another group, so its name no longer fits.
-  if not is_turned(tree.shape, branch, node) { label.name = tree.label(node).name }
+  if not is_upside_down(tree.shape, branch, node) { label.name = tree.label(node).name }
   if not label.name.is_empty() { label.joined_supports = [] }
   label
 }
@@ -201,12 +202,6 @@ pub spec fn is_same_division(tree: Tree, branch: Node, other: Tree, twin: Node) 
   below = Side { branch, is_below: true }
   is_same_side(tree, below, other, Side { branch: twin, is_below: true })
     or is_same_side(tree, below, other, Side { branch: twin, is_below: false })
-}
-
-pub spec fn has_same_names(tree: Tree, other: Tree) -> Bool {
-  every name: Text {
-    (tree.find_leaf(name) is none) == (other.find_leaf(name) is none)
-  }
 }
 
 // The trees differ at most in their roots, their labels and the order of their children.

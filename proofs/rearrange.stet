@@ -122,7 +122,7 @@ proof fn names_are_shared(copies: Tree, original: Tree, link_of: [Node]) {
     }
   }
 
-  claim tree.has_names_of(original, copies) and tree.has_names_of(copies, original)
+  claim tree.has_same_names(copies, original)
 }
 
 spec fn has_hosts_from(found: Reconciliation, links: [Link], link_of: [Node]) -> Bool {

@@ -6,7 +6,7 @@ spec fn rooted_children(shape: Shape, branch: Node, fork: Node) -> (Node, Node) 
   require branch < shape.root() and fork < shape.size() and shape.is_fork(fork)
 
   if fork == shape.root() { return (branch, across(shape, branch)) }
-  if not is_turned(shape, branch, fork) { return (shape.left(fork), shape.right(fork)) }
+  if not is_upside_down(shape, branch, fork) { return (shape.left(fork), shape.right(fork)) }
   (
     if branch <= shape.left(fork) { shape.right(fork) } else { shape.left(fork) },
     across(shape, fork),
@@ -17,7 +17,7 @@ spec fn rooted_children(shape: Shape, branch: Node, fork: Node) -> (Node, Node) 
 spec fn rooted_height(shape: Shape, branch: Node, node: Int) -> Size {
   if not 0 <= node < shape.size() { return 0 }
   if node == shape.root() { return 2 * shape.size() }
-  if is_turned(shape, branch, node) { 2 * shape.root() - node } else { node }
+  if is_upside_down(shape, branch, node) { 2 * shape.root() - node } else { node }
 }
 
 proof fn parent_has_child(shape: Shape, branch: Node, node: Node) {
@@ -103,7 +103,7 @@ proof fn rows_have_children(written: Tree, branch: Node, rows: [Row], fork: Node
 }
 
 // `row_of` takes each node of `rooted` to its number in `written`.
-spec fn is_turned_from(rooted: Tree, written: Tree, branch: Node, row_of: [Size]) -> Bool {
+spec fn is_rerooted_from(rooted: Tree, written: Tree, branch: Node, row_of: [Size]) -> Bool {
   branch < written.root()
     and rooted.size() == written.size()
     and is_numbering(row_of, written.size())
@@ -121,7 +121,7 @@ spec fn is_turned_from(rooted: Tree, written: Tree, branch: Node, row_of: [Size]
 spec fn is_under(shape: Shape, branch: Node, node: Node, leaf: Node) -> Bool {
   require branch < shape.root() and node < shape.size()
 
-  if is_turned(shape, branch, node) {
+  if is_upside_down(shape, branch, node) {
     not shape.contains(branch_above(shape, branch, node), leaf)
   } else {
     shape.contains(node, leaf)
@@ -144,7 +144,7 @@ proof fn leaves_stay_on_their_side(
   node: Node,
   leaf: Node,
 ) {
-  require is_turned_from(rooted, written, branch, row_of)
+  require is_rerooted_from(rooted, written, branch, row_of)
   require node < rooted.size() and leaf < rooted.size() and rooted.is_leaf(leaf)
   decreases node
   claim rooted.contains(node, leaf) == is_under(written.shape, branch, row_of[node], row_of[leaf])
@@ -167,13 +167,14 @@ spec fn has_namesakes(rooted: Tree, written: Tree, row_of: [Size]) -> Bool {
 }
 
 proof fn node_keeps_side(rooted: Tree, written: Tree, branch: Node, row_of: [Size], node: Node) {
-  require is_turned_from(rooted, written, branch, row_of) and has_namesakes(rooted, written, row_of)
+  require is_rerooted_from(rooted, written, branch, row_of)
+    and has_namesakes(rooted, written, row_of)
   require node < rooted.root()
 
   spec below = Side { branch: node, is_below: true }
   spec side = Side {
     branch: branch_above(written.shape, branch, row_of[node]),
-    is_below: not is_turned(written.shape, branch, row_of[node]),
+    is_below: not is_upside_down(written.shape, branch, row_of[node]),
   }
 
   claim is_same_side(rooted, below, written, side)
@@ -192,9 +193,9 @@ pub proof fn halves_divide_alike(tree: Tree, node: Node, other: Tree, half: Node
   claim is_same_division(tree, node, other, other.shape.sibling(half))
 }
 
-proof fn rows_are_turned(written: Tree, branch: Node, rows: [Row], rooted: Tree, row_of: [Size]) {
+proof fn rows_are_rerooted(written: Tree, branch: Node, rows: [Row], rooted: Tree, row_of: [Size]) {
   require are_rooted_rows(written, branch, rows) and is_made_from(rooted, rows, row_of)
-  claim is_turned_from(rooted, written, branch, row_of)
+  claim is_rerooted_from(rooted, written, branch, row_of)
   claim has_namesakes(rooted, written, row_of)
 
   prove every node, row in row_of {
@@ -251,7 +252,7 @@ proof fn node_keeps_branch(
   }
 
   (written, row) = (tree.written, row_of[node])
-  rows_are_turned(written, branch, rows, rooted, row_of)
+  rows_are_rerooted(written, branch, rows, rooted, row_of)
   node_keeps_side(rooted, written, branch, row_of, node)
   prove is_same_division(rooted, node, written, branch_above(written.shape, branch, row))
   prove (rooted.parent(node) == rooted.root())
@@ -266,7 +267,7 @@ proof fn node_keeps_branch(
 spec fn node_below(shape: Shape, branch: Node, other: Node) -> Node {
   require branch < shape.root() and other < shape.root()
 
-  if is_turned(shape, branch, other) { across(shape, other) } else { other }
+  if is_upside_down(shape, branch, other) { across(shape, other) } else { other }
 }
 
 proof fn branch_is_kept(
@@ -285,7 +286,7 @@ proof fn branch_is_kept(
   row = node_below(written.shape, branch, kept)
   prove row < written.root() and row_of.has(row)
   node = row_of.find(row) else 0
-  rows_are_turned(written, branch, rows, rooted, row_of)
+  rows_are_rerooted(written, branch, rows, rooted, row_of)
   prove node < rooted.root() and row_of[node] == row
   node_keeps_branch(tree, branch, rows, rooted, row_of, node)
   if branch_above(written.shape, branch, row) != kept {
@@ -309,7 +310,7 @@ proof fn rows_make_rooting(
   claim is_rooting(rooted, tree.written) and has_root_on(rooted, tree.written, branch)
 
   written = tree.written
-  rows_are_turned(written, branch, rows, rooted, row_of)
+  rows_are_rerooted(written, branch, rows, rooted, row_of)
   prove every node in 0..rooted.root() {
     (any kept in 0..written.root() { is_same_branch(rooted, node, written, kept) })
       and if rooted.parent(node) == rooted.root() {
