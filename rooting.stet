@@ -136,9 +136,7 @@ fn rootings_of(copies: UnrootedTree, found: Reconciliation, costs: Costs) -> Lis
 
   written = copies.written
   (below, above) = sides.summarize(written, found.hosts.shape, found.host_of)
-
-  // The root's right child comes just before it, and is on the same branch as its left one.
-  var rootings = List.filled_by(max(written.root() - 1, 0), branch => {
+  var rootings = List.filled_by(copies.branch_count(), branch => {
     Rooting.of(copies, found, costs, branch, below[branch], above[branch])
   })
 
@@ -223,12 +221,12 @@ pub proof fn root_ignores_writing(
 
 pub spec fn has_same_root(one: Tree, other: Tree) -> Bool {
   if one.root() == 0 or other.root() == 0 { return one.root() == other.root() }
-  tree.is_same_division(one, one.root() - 1, other, other.root() - 1)
+  tree.is_same_division(one, tree.root_branch(one), other, tree.root_branch(other))
 }
 
-// The root's right child is left out, since it's on the same branch as the left one.
+// The root's branch goes by its left child here. Its right child is the node just past the list.
 pub spec fn has_each_branch_once(rootings: [Rooting], copies: UnrootedTree) -> Bool {
-  rootings.size == max(copies.written.root() - 1, 0)
+  rootings.size == tree.branches_in(copies.written)
     and (every entry in rootings { identical(entry.copies, copies) })
     and every branch in 0..rootings.size {
       any entry in rootings { entry.branch == branch }

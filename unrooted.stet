@@ -14,7 +14,7 @@ pub fn Tree.unrooted(self) -> UnrootedTree fails InvalidTree {
   claim succeeds == has_finite_branches(self)
   claim if succeeds { identical(result.written, self) }
 
-  if @root() > 0 and not is_finite(branch_label(self, @root() - 1).length) {
+  if @children(@root()) is some((_, half)) and not is_finite(branch_label(self, half).length) {
     fail InvalidTree { row: none, flaw: :not_finite }
   }
 
@@ -23,6 +23,13 @@ pub fn Tree.unrooted(self) -> UnrootedTree fails InvalidTree {
 
 // The leaves' names, in the order that they were written.
 pub fn UnrootedTree.leaf_names(self) -> List<Text> { @written.leaves.keys() }
+
+// Each branch goes by one of the nodes from 0 up to this number. Those are all but the last two,
+// which are the root's right child and the root.
+internal fn UnrootedTree.branch_count(self) -> Size {
+  (_, right) = @written.children(@written.root()) else return 0
+  right
+}
 
 pub type InvalidOutgroup = unknown_leaf(name: Text) | no_branch
 
@@ -264,6 +271,18 @@ pub spec fn length_of(tree: Tree, branch: Node) -> F64? {
   one + other
 }
 
+// The root's whole branch. Either child of the root stands for it, and this is the right one.
+pub spec fn root_branch(tree: Tree) -> Node {
+  require tree.root() > 0
+
+  tree.shape.right(tree.root())
+}
+
+// There's a branch above each node but the root, and the root's two children share one.
+pub spec fn branches_in(tree: Tree) -> Int {
+  if tree.root() == 0 { 0 } else { tree.size() - 2 }
+}
+
 pub spec fn has_finite_branches(tree: Tree) -> Bool {
-  tree.root() == 0 or length_of(tree, tree.root() - 1) is not some(length) or length.is_finite()
+  tree.root() == 0 or length_of(tree, root_branch(tree)) is not some(length) or length.is_finite()
 }

@@ -58,7 +58,7 @@ spec fn is_priced(entry: Rooting, found: Reconciliation, costs: Costs) -> Bool {
 spec fn root_rank(found: Reconciliation, costs: Costs) -> Rank {
   require found.copies.root() > 0
 
-  rank_at(found, costs, found.copies.root() - 1)
+  rank_at(found, costs, tree.root_branch(found.copies))
 }
 
 spec fn is_best_rooting(
@@ -211,23 +211,23 @@ proof fn rival_has_rank_of_branch(
   claim rank_at(found, costs, branch).losses == other.tally.losses
   claim rank_at(found, costs, branch).cost == other.cost(costs)
 
-  twins_rank_alike(found, other, costs, branch, other.copies.root() - 1)
+  twins_rank_alike(found, other, costs, branch, tree.root_branch(other.copies))
   root_rank_is_tally(other, costs)
 }
 
 // The listed branch that another tree's root is on.
-spec fn root_branch(rooted: Tree, written: Tree) -> Node {
+spec fn listed_root_branch(rooted: Tree, written: Tree) -> Node {
   opaque
 
   require tree.is_same_unrooted(rooted, written) and rooted.root() > 0
-  claim result < written.root() - 1
-  claim tree.is_same_division(rooted, rooted.root() - 1, written, result)
+  claim result < tree.branches_in(written)
+  claim tree.is_same_division(rooted, tree.root_branch(rooted), written, result)
 
-  half = rooted.root() - 1
+  half = tree.root_branch(rooted)
   side = Side { branch: half, is_below: true }
   branch = sides.twin_of(rooted, side, written).branch
   prove tree.is_same_division(rooted, half, written, branch)
-  if branch < written.root() - 1 { return branch }
+  if branch != tree.root_branch(written) { return branch }
   proof tree.halves_divide_alike(rooted, half, written, branch)
   written.shape.sibling(branch)
 }
@@ -246,8 +246,8 @@ proof fn first_beats_rival(
   claim rootings.size > 0
     and not ranks_before(root_rank(other, costs), rank_at(found, costs, rootings[0].branch))
 
-  branch = root_branch(other.copies, found.copies)
-  twins_rank_alike(found, other, costs, branch, other.copies.root() - 1)
+  branch = listed_root_branch(other.copies, found.copies)
+  twins_rank_alike(found, other, costs, branch, tree.root_branch(other.copies))
   at = rootings.find_where(entry => entry.branch == branch) else 0
   prove at < rootings.size and rootings[at].branch == branch
   prove not rootings[at].is_before(rootings[0])
@@ -300,8 +300,10 @@ proof fn second_leaf_is_shared(copies: Tree, other: Tree) {
   require tree.has_same_names(other, copies) and copies.root() > 0
   claim other.root() > 0
 
-  (one, another) =
-    (copies.label(0).name, copies.label(copies.shape.first_leaf(copies.root() - 1)).name)
+  (one, another) = (
+    copies.label(0).name,
+    copies.label(copies.shape.first_leaf(copies.shape.right(copies.root()))).name,
+  )
   prove copies.find_leaf(one) == 0 and copies.find_leaf(another) is not none and one != another
 }
 
@@ -412,8 +414,8 @@ proof fn best_rootings_agree(
   sameness_is_mutual(other.copies, rewritten.written)
   sameness_is_transitive(one.copies, rewritten.written, other.copies)
   one_map_makes_rivals(other, one, hosts, host_names)
-  (half, branch) = (one.copies.root() - 1, root_branch(one.copies, other.copies))
+  (half, branch) = (tree.root_branch(one.copies), listed_root_branch(one.copies, other.copies))
   twins_rank_alike(other, one, costs, branch, half)
-  rank_tells_branch(other, costs, other.copies.root() - 1, branch)
+  rank_tells_branch(other, costs, tree.root_branch(other.copies), branch)
   tree.halves_divide_alike(one.copies, half, other.copies, branch)
 }
