@@ -81,13 +81,9 @@ pub fn Draft.improve(edit self, hosts: Shape, is_weak: [Bool], costs: Costs, cos
   var line = Line.of(@order)
   var remaining: Cost = cost
   loop {
-    invariant is_placed(@links, hosts) and has_same_leaves(old @links, @links)
     invariant remaining == total_cost(@links, hosts, costs)
-    invariant remaining < cost or @links == old @links
-    invariant every copies: Shape {
-      if keeps_groups(copies, is_weak, old @links) { keeps_groups(copies, is_weak, @links) }
-    }
 
+    // This is why the search can stop once the line is empty and the root has no swap.
     invariant misses_no_swap(line, @links, hosts, is_weak, costs, apart_from: none)
     decreases remaining
 

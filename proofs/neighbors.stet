@@ -112,7 +112,6 @@ proof fn neighbor_is_no_cheaper(
 
   (hosts, made) = (found.hosts.shape.value, swap_of_links(swap, link_of))
   neighbor_mirrors_swap(found, draft, link_of, other, swap, source_of)
-  prove search.saving_of(draft.links, hosts, costs, made) <= 0
   search.swap_saves(draft, hosts, costs, made)
 
   // Each of the two trees costs what its draft does.

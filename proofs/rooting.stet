@@ -165,11 +165,6 @@ proof fn root_rank_is_tally(found: Reconciliation, costs: Costs) {
   prove losses_under(found, root) == found.tally.losses
 }
 
-proof fn rank_ignores_order(hosts: Shape, costs: Costs, one: Facts, other: Facts) {
-  require one.host < hosts.size() and other.host < hosts.size()
-  claim rank_of(hosts, costs, one, other) == rank_of(hosts, costs, other, one)
-}
-
 proof fn twins_rank_alike(
   found: Reconciliation,
   other: Reconciliation,
@@ -196,7 +191,6 @@ proof fn twins_rank_alike(
     found.host_of,
     sides.opposite(same),
   )
-  rank_ignores_order(hosts, costs, facts_at(found, branch, true), facts_at(found, branch, false))
 }
 
 proof fn rival_has_rank_of_branch(
@@ -278,10 +272,8 @@ proof fn first_is_best(
     }
   }
 
-  prove tree.is_same_unrooted(best.copies, found.copies)
   prove follows_map(best, hosts, host_names)
 
-  one_map_makes_rivals(found, best, hosts, host_names)
   rival_has_rank_of_branch(found, best, costs, rootings[0].branch)
   prove every other: Reconciliation {
     if is_explained_rooting(other, copies, hosts, host_names) {

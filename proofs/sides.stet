@@ -267,8 +267,6 @@ proof fn twins_split_alike(
   } by {
     // In all three, the leaf is on the twin just if its namesake is on the side.
     namesake_is_on_side(copies, side, other, twin, leaf)
-    namesake_is_on_side(copies, half, other, twin_half, leaf)
-    namesake_is_on_side(copies, rest, other, twin_rest, leaf)
   }
 }
 
