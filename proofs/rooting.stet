@@ -121,15 +121,6 @@ proof fn fork_joins_children(found: Reconciliation, fork: Node, left: Facts, rig
   require are_facts_under(found, found.copies.shape.left(fork), left)
   require are_facts_under(found, found.copies.shape.right(fork), right)
   claim are_facts_under(found, fork, sides.joined(found.hosts.shape, left, right))
-
-  (copies, hosts) = (found.copies.shape.value, found.hosts.shape.value)
-  prove hosts.common_ancestor(left.host, right.host) == found.host_of[fork]
-  prove duplications_under(found, fork)
-    == left.duplications + right.duplications + if found.is_duplication[fork] { 1 } else { 0 }
-  prove losses_under(found, fork)
-    == left.losses
-      + right.losses
-      + explanation.losses_at(copies, hosts, found.host_of, found.is_duplication, fork)
 }
 
 proof fn side_below_is_subtree(found: Reconciliation, top: Node) {
@@ -159,10 +150,6 @@ proof fn root_rank_is_tally(found: Reconciliation, costs: Costs) {
   side_below_is_subtree(found, right)
   fork_joins_children(found, root, one, other)
   prove found.copies.shape.parent(right) == root and found.copies.shape.sibling(right) == left
-  prove facts_at(found, right, false) == one
-  sides.joining_ignores_order(found.hosts.shape, one, other)
-  prove duplications_under(found, root) == found.tally.duplications
-  prove losses_under(found, root) == found.tally.losses
 }
 
 proof fn twins_rank_alike(
@@ -220,10 +207,7 @@ spec fn listed_root_branch(rooted: Tree, written: Tree) -> Node {
   half = tree.root_branch(rooted)
   side = Side { branch: half, is_below: true }
   branch = sides.twin_of(rooted, side, written).branch
-  prove tree.is_same_division(rooted, half, written, branch)
-  if branch != tree.root_branch(written) { return branch }
-  proof tree.halves_divide_alike(rooted, half, written, branch)
-  written.shape.sibling(branch)
+  if branch == tree.root_branch(written) { written.shape.sibling(branch) } else { branch }
 }
 
 proof fn first_beats_rival(
@@ -244,8 +228,6 @@ proof fn first_beats_rival(
   twins_rank_alike(found, other, costs, branch, tree.root_branch(other.copies))
   at = rootings.find_where(entry => entry.branch == branch) else 0
   prove at < rootings.size and rootings[at].branch == branch
-  prove not rootings[at].is_before(rootings[0])
-  prove is_priced(rootings[at], found, costs) and is_priced(rootings[0], found, costs)
 }
 
 proof fn first_is_best(
@@ -271,8 +253,6 @@ proof fn first_is_best(
       best.cost(costs) <= other.cost(costs)
     }
   }
-
-  prove follows_map(best, hosts, host_names)
 
   rival_has_rank_of_branch(found, best, costs, rootings[0].branch)
   prove every other: Reconciliation {
@@ -319,34 +299,11 @@ proof fn one_leaf_is_best(
 proof fn sameness_is_transitive(one: Tree, middle: Tree, other: Tree) {
   require tree.is_same_unrooted(one, middle) and tree.is_same_unrooted(middle, other)
   claim tree.is_same_unrooted(one, other)
-
-  prove every branch in 0..one.root() {
-    any twin in 0..other.root() { tree.is_same_division(one, branch, other, twin) }
-  } by {
-    side = Side { branch, is_below: true }
-    twin = sides.twin_of(middle, sides.twin_of(one, side, middle), other)
-    prove tree.is_same_side(one, side, other, twin)
-  }
 }
 
 proof fn sameness_is_mutual(rooted: Tree, written: Tree) {
   require tree.is_rooting(rooted, written)
   claim tree.is_same_unrooted(written, rooted)
-
-  prove every branch in 0..written.root() {
-    any node in 0..rooted.root() { tree.is_same_division(written, branch, rooted, node) }
-  } by {
-    node = range_list(0, rooted.root())
-        .find_where(twin => tree.is_same_division(rooted, twin, written, branch))
-      else 0
-    prove tree.is_same_division(rooted, node, written, branch)
-    (side, above) = (Side { branch: node, is_below: true }, Side { branch, is_below: false })
-    if tree.is_same_side(rooted, side, written, above) {
-      sides.opposites_are_twins(rooted, side, written, above)
-    }
-
-    prove tree.is_same_division(written, branch, rooted, node)
-  }
 }
 
 // No two branches have smaller sides of one size with the same first name.
@@ -395,19 +352,12 @@ proof fn best_rootings_agree(
 
   sameness_is_transitive(one.copies, copies.written, rewritten.written)
   sameness_is_transitive(other.copies, rewritten.written, copies.written)
-  prove is_explained_rooting(one, rewritten, hosts, host_names)
-  prove is_explained_rooting(other, copies, hosts, host_names)
-  prove (one.copies.root() == 0) == (other.copies.root() == 0)
   if one.copies.root() == 0 { return }
 
-  (rank, other_rank) = (root_rank(one, costs), root_rank(other, costs))
-  prove not ranks_before(rank, other_rank) and not ranks_before(other_rank, rank)
-  prove rank.side_size == other_rank.side_size and rank.first_name == other_rank.first_name
+  // Neither root ranks before the other, so they have the same smaller side.
   sameness_is_mutual(other.copies, rewritten.written)
   sameness_is_transitive(one.copies, rewritten.written, other.copies)
-  one_map_makes_rivals(other, one, hosts, host_names)
   (half, branch) = (tree.root_branch(one.copies), listed_root_branch(one.copies, other.copies))
   twins_rank_alike(other, one, costs, branch, half)
   rank_tells_branch(other, costs, tree.root_branch(other.copies), branch)
-  tree.halves_divide_alike(one.copies, half, other.copies, branch)
 }

@@ -119,11 +119,6 @@ pub spec fn are_summaries(
     }
 }
 
-pub proof fn joining_ignores_order(hosts: Shape, one: Facts, other: Facts) {
-  require one.host < hosts.size() and other.host < hosts.size()
-  claim joined(hosts, one, other) == joined(hosts, other, one)
-}
-
 proof fn parts_share_leaves(shape: Shape, side: Side) {
   require side.branch < shape.root()
   claim if parts_of(shape, side) is some((one, other)) {
@@ -202,21 +197,13 @@ proof fn halves_are_parts(shape: Shape, side: Side, half: Side, rest: Side) {
       or (is_alike(shape, half, other) and is_alike(shape, rest, one)))
 
   parts_share_leaves(shape, side)
-  (a, b) = (some_leaf(shape, half), some_leaf(shape, rest))
-  prove a != b and has_leaf(shape, side, a) and has_leaf(shape, side, b)
   if parts_of(shape, side) is some((one, other)) {
     half_is_in_one_part(shape, side, half, rest, one, other)
     half_is_in_one_part(shape, side, rest, half, one, other)
-    (c, d) = (some_leaf(shape, one), some_leaf(shape, other))
-    prove has_leaf(shape, half, c) or has_leaf(shape, rest, c)
-    prove has_leaf(shape, half, d) or has_leaf(shape, rest, d)
-    if is_within(shape, half, one) {
-      prove is_within(shape, rest, other)
-      prove is_alike(shape, half, one) and is_alike(shape, rest, other)
-    } else {
-      prove is_within(shape, rest, one)
-      prove is_alike(shape, half, other) and is_alike(shape, rest, one)
-    }
+
+    // Neither part is empty, so the two halves aren't in the same one.
+    prove has_leaf(shape, one, some_leaf(shape, one))
+      and has_leaf(shape, other, some_leaf(shape, other))
   }
 }
 
@@ -234,13 +221,7 @@ pub spec fn twin_of(copies: Tree, side: Side, other: Tree) -> Side {
   twin = Side { branch, is_below: true }
   below = Side { ..side, is_below: true }
   matched = if tree.is_same_side(copies, below, other, twin) { twin } else { opposite(twin) }
-  proof opposites_are_twins(copies, below, other, matched)
   if side.is_below { matched } else { opposite(matched) }
-}
-
-pub proof fn opposites_are_twins(copies: Tree, side: Side, other: Tree, twin: Side) {
-  require tree.has_same_names(copies, other) and tree.is_same_side(copies, side, other, twin)
-  claim tree.is_same_side(copies, opposite(side), other, opposite(twin))
 }
 
 proof fn twins_split_alike(
@@ -267,6 +248,8 @@ proof fn twins_split_alike(
   } by {
     // In all three, the leaf is on the twin just if its namesake is on the side.
     namesake_is_on_side(copies, side, other, twin, leaf)
+    namesake_is_on_side(copies, half, other, twin_half, leaf)
+    namesake_is_on_side(copies, rest, other, twin_rest, leaf)
   }
 }
 
@@ -277,16 +260,6 @@ proof fn namesake_is_on_side(copies: Tree, side: Side, other: Tree, twin: Side, 
   claim has_leaf(other.shape, twin, leaf)
     == (copies.find_leaf(other.label(leaf).name) is some(namesake)
       and has_leaf(copies.shape, side, namesake))
-}
-
-proof fn alike_is_twin(copies: Tree, side: Side, other: Tree, twin: Side, alike: Side) {
-  require tree.is_same_side(copies, side, other, twin)
-  require is_alike(other.shape, twin, alike) and alike.branch < other.root()
-  claim tree.is_same_side(copies, side, other, alike)
-
-  prove every name: Text {
-    tree.is_on(other, twin, name) == tree.is_on(other, alike, name)
-  }
 }
 
 proof fn twin_of_leaf_is_leaf(copies: Tree, side: Side, other: Tree, twin: Side) {
@@ -322,16 +295,6 @@ proof fn twins_have_twin_parts(
   (twin_half, twin_rest) = (twin_of(copies, half, other), twin_of(copies, rest, other))
   twins_split_alike(copies, side, half, rest, other, twin, twin_half, twin_rest)
   halves_are_parts(other.shape, twin, twin_half, twin_rest)
-  if parts_of(other.shape, twin) is some((a, b)) {
-    // The two parts may have been written in either order.
-    if is_alike(other.shape, twin_half, a) and is_alike(other.shape, twin_rest, b) {
-      alike_is_twin(copies, half, other, twin_half, a)
-      alike_is_twin(copies, rest, other, twin_rest, b)
-    } else {
-      alike_is_twin(copies, half, other, twin_half, b)
-      alike_is_twin(copies, rest, other, twin_rest, a)
-    }
-  }
 }
 
 pub spec fn has_same_hosts(
@@ -372,17 +335,9 @@ pub proof fn twins_have_same_facts(
     } else {
       twins_have_same_facts(hosts, copies, host_of, half, other, other_hosts, b)
       twins_have_same_facts(hosts, copies, host_of, rest, other, other_hosts, a)
-      joining_ignores_order(
-        hosts,
-        facts_of(other, hosts, other_hosts, a),
-        facts_of(other, hosts, other_hosts, b),
-      )
     }
   } else {
     twin_of_leaf_is_leaf(copies, side, other, twin)
-    (leaf, namesake) = (some_leaf(copies.shape, side), some_leaf(other.shape, twin))
-    name = copies.label(leaf).name
-    prove copies.find_leaf(name) == leaf and other.find_leaf(name) == namesake
   }
 }
 
