@@ -45,3 +45,7 @@ test "a refusal names the leaf" {
   expect "{InvalidHost.unknown("y", "z")}"
     == "the host of y is z, which isn't a leaf of the hosts' tree"
 }
+
+test "a copy and its host can have a first letter of several bytes" {
+  expect explain("(é1,😀1)", "(😀,é)").host_of == [1, 0, 2]
+}

@@ -11,11 +11,13 @@ pub fn numbered(prefix: Str, count: Int) -> List<Text> {
 }
 
 // The first letter of each copy's name is its host's name, so a1 and a2 are in a.
-pub fn by_letter(copies: [Text]) -> Map<Text, Text> { Map.of(copies, name => (name, name[..1])) }
+pub fn by_letter(copies: [Text]) -> Map<Text, Text> {
+  Map.of(copies, name => (name, "{name.char_list()[0]}"))
+}
 
 // The copy g1 is in the host h1, and so on.
 pub fn by_number(copies: [Text]) -> Map<Text, Text> {
-  Map.of(copies, name => (name, "h{name[1..]}"))
+  Map.of(copies, name => (name, "h" + name.trim_prefix("g")))
 }
 
 pub const mixed_supports: List<Text> = ["", "10", "40", "69.9", "70", "100"]
